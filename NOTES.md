@@ -1,0 +1,21 @@
+# Notes
+
+## Open questions
+- **May an interpretation that was removed for an overlap return?** An interpretation that an example
+  contradicted never does. But one that fits every example, and was removed only because another
+  setting needed its bytes, is listed again if a new example shows that the other setting wasn't
+  there after all. Keeping it out would hide a true answer because of a coincidence.
+- **Do screens round?** The spec says that a field reproduces its value, so the match is exact. A
+  screen that shows 21.5625 as 21.6 has no fit.
+- **Are there fields smaller than a byte?** The spec speaks of offsets and byte orders, so a field is
+  whole bytes, and two settings never share one.
+
+## Rules that always hold
+1. Every field that's proposed reproduces its known value in every example.
+2. When several interpretations fit, all of them are listed, and none is called certain.
+3. Adding an example never brings back an interpretation that an earlier example contradicted.
+4. An interpretation that fits is removed only if it can't coexist with the other settings, and
+   nothing that's listed overlaps a settled field.
+5. If the device takes the suggested value, the new example rules something out, whichever
+   interpretation is the true one.
+6. My settings files are only read, and never changed.
