@@ -1,0 +1,39 @@
+fn reprinted(text: Str) -> Text {
+  if parse_value(text) is some(value) { "{value}" } else { "refused" }
+}
+
+test reprinted {
+  "0"                              => "0"
+  "-0"                             => "0"
+  "100"                            => "100"
+  "+3.250"                         => "3.25"
+  "-.5"                            => "-0.5"
+  "007."                           => "7"
+  "0.000000001000"                 => "0.000000001"
+  "99999999999999999999.999999999" => "99999999999999999999.999999999"
+  "100000000000000000000"          => "refused"
+  "0.0000000001"                   => "refused"
+  ""                               => "refused"
+  "-"                              => "refused"
+  "."                              => "refused"
+  "--1"                            => "refused"
+  "-+1"                            => "refused"
+  "1.2.3"                          => "refused"
+  "1,5"                            => "refused"
+  "1e3"                            => "refused"
+  "12 dB"                          => "refused"
+}
+
+test "a value reads back as it's printed" (value: Value) { expect parse_value("{value}") == value }
+
+test "a scale gives a stored integer only if it's exact" {
+  value = Value { billionths: -21_500_000_000 }
+  expect over(10).stored_for(value) == -215
+  expect over(2).stored_for(value) == -43
+  expect over(5).stored_for(value) is none
+  expect times(1).stored_for(value) is none
+}
+
+test "a scale is printed as a decimal if it has one" {
+  expect "{times(60)} {over(8)} {over(1_000_000)} {over(3)}" == "60 0.125 0.000001 1/3"
+}
