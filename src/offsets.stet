@@ -1,0 +1,47 @@
+// A set of offsets, kept as ranges. A setting that has always been 0 fits everywhere in a file's
+// blank space, so a list of single offsets could be many times the size of the file.
+
+// The offsets from `from` up to but not including `to`.
+pub data Span { from: Size, to: Size } where from < to
+
+// The spans are in order, with a gap between each and the next.
+pub type Offsets { pub readonly spans: List<Span> = [] }
+
+pub fn Offsets.empty() -> Offsets { Offsets {} }
+
+pub fn Offsets.below(end: Size) -> Offsets {
+  if end == 0 { Offsets {} } else { Offsets { spans: [Span { from: 0, to: end }] } }
+}
+
+pub fn Offsets.is_empty(self) -> Bool { @spans.is_empty() }
+
+pub fn Offsets.count(self) -> Int { @spans.sum(span => span.to - span.from) }
+
+pub fn Offsets.has(self, offset: Int) -> Bool { @spans.any(span => span.from <= offset < span.to) }
+
+// Returns the offsets in this set at which `bytes` has `wanted`.
+pub fn Offsets.holding(self, bytes: [u8], wanted: u8) -> Offsets {
+  var spans = List<Span>()
+  for span in @spans {
+    within = bytes[..min(span.to, bytes.size)]
+    var at = span.from
+    while at < within.size {
+      from = at + (within[at..].find(wanted) else break)
+      at = end_of_run(within, from + 1, wanted)
+      spans.push(Span { from, to: at })
+    }
+  }
+
+  Offsets { spans }
+}
+
+// Returns the position of the first byte from `from` on that isn't `repeated`, or else the size.
+fn end_of_run(bytes: [u8], from: Size, repeated: u8) -> Size {
+  require from <= bytes.size
+
+  word = u64(repeated) * 0x0101_0101_0101_0101
+  var at = from
+  while at + 8 <= bytes.size and bytes.load_le64(at) == word { at += 8 }
+  while at < bytes.size and bytes[at] == repeated { at += 1 }
+  at
+}

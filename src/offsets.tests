@@ -1,0 +1,36 @@
+fn Offsets.list(self) -> List<Int> {
+  var list = List<Int>()
+  for span in @spans {
+    for offset in span.from..span.to { list.push(offset) }
+  }
+
+  list
+}
+
+fn expect_gaps(offsets: Offsets) {
+  for i in 1..offsets.spans.size { expect offsets.spans[i - 1].to < offsets.spans[i].from }
+}
+
+// Long runs of a few different bytes, so that whole words match.
+fn runs_of(runs: [(Bool, u8)]) -> List<u8> {
+  runs.flat_map(((is_set, size)) => List.filled(size % 20, if is_set { u8(0xff) } else { 0 }))
+}
+
+test "holding keeps just the offsets that have the byte" (
+  first: List<(Bool, u8)>,
+  second: List<(Bool, u8)>,
+  end: u8,
+) {
+  a = runs_of(first)
+  b = runs_of(second)
+  kept = Offsets.below(end).holding(a, 0).holding(b, 0xff)
+  expected = List.filled_by(end, at => at).filter(at => a.get(at) == 0 and b.get(at) == 0xff)
+  expect kept.list() == expected and kept.count() == expected.size
+  expect_gaps(kept)
+}
+
+test "neighbors share a span" {
+  kept = Offsets.below(5).holding([7, 7, 0, 7, 7, 7], 7)
+  expect kept.spans == [Span { from: 0, to: 2 }, Span { from: 3, to: 5 }]
+  expect kept.has(4) and not kept.has(5) and Offsets.below(0).is_empty()
+}
