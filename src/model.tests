@@ -1,6 +1,9 @@
 // A slow and obvious version of the program's rules, for the tests to compare it with. It reads
 // numbers out of bytes, where the program writes bytes and looks for them.
+import random
 import ./encodings { Encoding }
+import ./numbers { Scale, Value }
+import ./search { Field, Sample }
 
 // Returns the integer that the bytes store, or none if they aren't valid in this encoding.
 pub fn decode(encoding: Encoding, stored: [u8]) -> i128? {
@@ -34,4 +37,75 @@ pub fn decode(encoding: Encoding, stored: [u8]) -> i128? {
   }
 
   number
+}
+
+pub fn reproduces(field: Field, sample: Sample) -> Bool {
+  bytes = sample.bytes.slice(field.offset, field.offset + field.encoding.size) else return false
+  stored = decode(field.encoding, bytes) else return false
+  stored * field.scale.numerator * 1_000_000_000
+    == sample.value.billionths * field.scale.denominator
+}
+
+// Tries every encoding and scale at every offset.
+pub fn fits(samples: [Sample], scales: [Scale]) -> Set<Field> {
+  var fields = Set<Field>()
+  for offset in 0..samples[0].bytes.size {
+    for encoding in encodings.all {
+      for scale in scales {
+        field = Field { offset, encoding, scale }
+        if samples.all(sample => reproduces(field, sample)) { fields.add(field) }
+      }
+    }
+  }
+
+  fields
+}
+
+// What follows makes up devices. Their files are full of the same few bytes, and their values are
+// often small, so that many interpretations fit by chance.
+
+pub fn pick<T: Copy>(edit rng: random.Rng, choices: [T]) -> T { choices[rng.below(choices.size)] }
+
+pub fn any_bytes(edit rng: random.Rng, size: Size) -> List<u8> {
+  alphabet: List<u8> = [0, 0, 0, 1, 0xff, '0', ' ', '1', 0x10, 5]
+  used = 1 + rng.below(alphabet.size)
+  List.filled_by(size, _ => alphabet[rng.below(used)])
+}
+
+pub fn any_field(edit rng: random.Rng, offset: Size, max_size: Int) -> Field {
+  encoding = pick(edit rng, encodings.all.filter(each => each.size <= max_size))
+  scale = if rng.below(2) == 0 {
+    numbers.simple_scales[0]
+  } else {
+    pick(edit rng, numbers.simple_scales)
+  }
+
+  Field { offset, encoding, scale }
+}
+
+// Stores some integer in the field, and returns what the screen then shows.
+pub fn store_any(edit rng: random.Rng, field: Field, edit bytes: [u8]) -> Value {
+  encoding = field.encoding
+  choices: List<i128> = [
+    0,
+    0,
+    1,
+    1,
+    5,
+    10,
+    -1,
+    100,
+    256,
+    rng.below(100_000),
+    encoding.lowest(),
+    encoding.highest(),
+  ]
+  loop {
+    stored = pick(edit rng, choices)
+    pattern = encoding.encode(stored) else continue
+    exact = stored * field.scale.numerator * 1_000_000_000 / field.scale.denominator
+    billionths = numbers.Billionths.of(exact) else continue
+    bytes[field.offset..field.offset + encoding.size].copy_from(pattern[..encoding.size])
+    return Value { billionths }
+  }
 }

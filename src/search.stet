@@ -1,0 +1,86 @@
+// Finds every interpretation that reproduces one setting's known values.
+import ./encodings { Encoding }
+import ./numbers { Scale, Value }
+import ./offsets { Offsets }
+
+// A saved file, and the value that the setting had in it.
+pub data Sample { bytes: [u8], value: Value }
+
+// One interpretation of a setting.
+pub data Field { offset: Size, encoding: Encoding, scale: Scale }
+
+// The interpretations that have this encoding, any of these scales and any of these offsets.
+// There's more than one scale only if the setting has always been 0.
+pub data Family { encoding: Encoding, scales: List<Scale>, offsets: Offsets }
+
+pub fn count(families: [Family]) -> Int {
+  families.sum(family => family.scales.size * family.offsets.count())
+}
+
+pub fn list_fields(families: [Family]) -> List<Field> {
+  var fields = List<Field>()
+  for family in families {
+    for span in family.offsets.spans {
+      for offset in span.from..span.to {
+        for scale in family.scales {
+          fields.push(Field { offset, encoding: family.encoding, scale })
+        }
+      }
+    }
+  }
+
+  fields
+}
+
+pub fn find_fits(samples: [Sample], scales: [Scale]) -> List<Family> {
+  require not samples.is_empty(), not scales.is_empty()
+
+  // Zeros match blank space, so they narrow the search least.
+  ordered = samples.sorted_by(sample => sample.value.billionths == 0)
+  is_always_zero = ordered[0].value.billionths == 0
+
+  var families = List<Family>()
+  for group in scales.chunks(if is_always_zero { scales.size } else { 1 }) {
+    stored = ordered.filter_map(sample => group[0].stored_for(sample.value))
+    if stored.size < ordered.size { continue }
+    for encoding in encodings.all {
+      offsets = find_offsets(ordered, stored, encoding)
+      if not offsets.is_empty() { families.push(Family { encoding, scales: group, offsets }) }
+    }
+  }
+
+  families
+}
+
+// Returns the offsets at which every sample has its integer from `stored`, in this encoding.
+fn find_offsets(samples: [Sample], stored: [i128], encoding: Encoding) -> Offsets {
+  require not samples.is_empty(), stored.size == samples.size
+
+  var offsets = Offsets.below(samples[0].bytes.size)
+  for i, sample in samples {
+    pattern = encoding.encode(stored[i]) else return Offsets.empty()
+    offsets = keep_matches(offsets, sample.bytes, pattern[..encoding.size])
+    if offsets.is_empty() { break }
+  }
+
+  offsets
+}
+
+// Bytes that fill unused space, or pad a short number.
+fn is_filler(byte: u8) -> Bool { byte is 0 | 0xff | ' ' | '0' }
+
+// Returns those of the offsets at which `bytes` has `pattern`.
+fn keep_matches(offsets: Offsets, bytes: [u8], pattern: [u8]) -> Offsets {
+  require not pattern.is_empty()
+
+  if bytes.size < pattern.size { return Offsets.empty() }
+
+  // The first pass may cover the whole file, so it looks for a byte that's likely to be rare.
+  rare = pattern.find_where(byte => not is_filler(byte)) else 0
+  var kept = offsets.holding(bytes[rare..], pattern[rare])
+  for at, byte in pattern {
+    if at != rare { kept = kept.holding(bytes[at..], byte) }
+  }
+
+  kept
+}

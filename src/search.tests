@@ -1,0 +1,69 @@
+import random
+import ./model
+import ./numbers { simple_scales }
+
+fn sample(bytes: [u8], shown: Str) -> Sample {
+  Sample { bytes, value: numbers.parse_value(shown) else panic("that's a number") }
+}
+
+fn described(samples: [Sample]) -> List<Text> {
+  list_fields(find_fits(samples, simple_scales)).map(
+    field => "{field.offset} {field.encoding.kind.name} {field.encoding.size} {field.encoding.order.name} {field.scale}"
+  )
+}
+
+test "a signed big-endian temperature in tenths" {
+  expect described([sample([9, 0x01, 0x31, 9], "30.5"), sample([9, 0xff, 0xd3, 9], "-4.5")])
+    == ["1 signed 2 big 0.1"]
+}
+
+test "a byte that may have a sign, or a second byte" {
+  expect described([sample([9, 43, 0, 9], "43")]) == [
+    "1 unsigned 1 fixed 1",
+    "1 signed 1 fixed 1",
+    "1 unsigned 2 little 1",
+    "1 signed 2 little 1",
+  ]
+}
+
+test "a field has to lie inside every file" {
+  expect described([sample([9, 200], "200"), sample([9, 201, 9], "201")])
+    == ["1 unsigned 1 fixed 1"]
+  expect described([sample([9, 200], "200"), sample([9], "201")]).is_empty()
+  expect described([sample([], "0")]).is_empty()
+}
+
+test "a value is never rounded to make it fit" {
+  expect described([sample([173], "21.625")]) == ["0 unsigned 1 fixed 0.125"]
+  expect described([sample([173], "21.6")]).is_empty()
+}
+
+test "zero fits every scale" {
+  expect count(find_fits([sample([0], "0")], simple_scales)) == 3 * simple_scales.size
+}
+
+test "the fits are exactly the model's, and each example only takes some away" (seed: u32) {
+  var rng = random.new(seed)
+  truth = model.any_field(edit rng, rng.below(4), encodings.max_size)
+  var files = List<List<u8>>(), values = List<Value>()
+  for _ in 0..4 {
+    var bytes = model.any_bytes(edit rng, truth.offset + truth.encoding.size + rng.below(4))
+    values.push(model.store_any(edit rng, truth, edit bytes))
+    files.push(bytes)
+  }
+
+  // The last example may be wrong.
+  if rng.below(2) == 0 { files[3] = model.any_bytes(edit rng, rng.below(12)) }
+
+  samples = List.filled_by(files.size, i => Sample { bytes: files[i], value: values[i] })
+  var before = model.fits(samples[..1], simple_scales)
+  for used in 1..=samples.size {
+    families = find_fits(samples[..used], simple_scales)
+    found = Set.of(list_fields(families))
+    expect found == model.fits(samples[..used], simple_scales)
+    expect count(families) == found.size
+    expect before.has_all(found)
+    expect used == 4 or found.has(truth)
+    before = found
+  }
+}
