@@ -61,6 +61,28 @@ pub fn fits(samples: [Sample], scales: [Scale]) -> Set<Field> {
   fields
 }
 
+pub fn overlap(a: Field, b: Field) -> Bool {
+  a.offset < b.offset + b.encoding.size and b.offset < a.offset + a.encoding.size
+}
+
+// Removes each field that overlaps all that another setting has left, until there's none to remove.
+// Returns none if that leaves a setting with nothing.
+pub fn coexisting(fitting: [List<Field>]) -> List<List<Field>>? {
+  var left = copy fitting
+  loop {
+    before = copy left
+    for a in 0..left.size {
+      for b in 0..left.size {
+        if a == b or fitting[a].is_empty() or fitting[b].is_empty() { continue }
+        left[a] = left[a].filter(field => left[b].any(other => not overlap(field, other)))
+        if left[a].is_empty() { return none }
+      }
+    }
+
+    if left == before { return left }
+  }
+}
+
 // What follows makes up devices. Their files are full of the same few bytes, and their values are
 // often small, so that many interpretations fit by chance.
 
@@ -108,4 +130,28 @@ pub fn store_any(edit rng: random.Rng, field: Field, edit bytes: [u8]) -> Value 
     bytes[field.offset..field.offset + encoding.size].copy_from(pattern[..encoding.size])
     return Value { billionths }
   }
+}
+
+// `values[setting][file]` is what the screen showed.
+pub data Device { layout: List<Field>, files: List<List<u8>>, values: List<List<Value>> }
+
+pub fn any_device(edit rng: random.Rng, file_count: Size) -> Device {
+  var layout = List<Field>(), size = 0
+  for _ in 0..2 + rng.below(3) {
+    field = any_field(edit rng, size + rng.below(2), 1 + rng.below(4))
+    size = field.offset + field.encoding.size
+    layout.push(field)
+  }
+
+  var files = List.filled(file_count, any_bytes(edit rng, size + rng.below(3)))
+  var values = List.filled(layout.size, List<Value>())
+  for edit bytes in files {
+    for setting, field in layout { values[setting].push(store_any(edit rng, field, edit bytes)) }
+  }
+
+  Device { layout, files, values }
+}
+
+pub fn Device.samples(self, setting: Size, used: Size) -> List<Sample> {
+  List.filled_by(used, file => Sample { bytes: @files[file], value: @values[setting][file] })
 }

@@ -45,3 +45,18 @@ fn end_of_run(bytes: [u8], from: Size, repeated: u8) -> Size {
   while at < bytes.size and bytes[at] == repeated { at += 1 }
   at
 }
+
+// Removes the offsets from `from` up to but not including `to`, and returns those that were there.
+pub fn Offsets.extract(edit self, from: Int, to: Int) -> Offsets {
+  first = @spans.partition_point(span => span.to <= from)
+  end = @spans.partition_point(span => span.from < to)
+  if from >= to or first >= end { return Offsets {} }
+
+  extracted =
+    @spans[first..end].map(span => Span { from: max(span.from, from), to: min(span.to, to) })
+  (low, high) = (@spans[first].from, @spans[end - 1].to)
+  @spans.remove_range(first, end)
+  if to < high { @spans.insert(first, Span { from: to, to: high }) }
+  if low < from { @spans.insert(first, Span { from: low, to: from }) }
+  Offsets { spans: extracted }
+}

@@ -34,3 +34,18 @@ test "neighbors share a span" {
   expect kept.spans == [Span { from: 0, to: 2 }, Span { from: 3, to: 5 }]
   expect kept.has(4) and not kept.has(5) and Offsets.below(0).is_empty()
 }
+
+test "extract splits a set into what's in a range and what isn't" (
+  runs: List<(Bool, u8)>,
+  from: i8,
+  to: i8,
+) {
+  bytes = runs_of(runs)
+  whole = Offsets.below(bytes.size).holding(bytes, 0)
+  var rest = copy whole
+  extracted = rest.extract(from, to)
+  expect extracted.list() == whole.list().filter(at => from <= at < to)
+  expect rest.list() == whole.list().filter(at => not (from <= at < to))
+  expect_gaps(rest)
+  expect_gaps(extracted)
+}

@@ -1,0 +1,77 @@
+// Removes the interpretations that can't coexist with the other settings.
+//
+// One is removed if it overlaps every interpretation that another setting has left. That covers a
+// settled field, and also one whose place is known though its sign or width isn't. Each removal may
+// lead to more, and the result doesn't depend on their order.
+import ./search { Family }
+
+// The latest start and the earliest end among a setting's interpretations. If the start is before
+// the end, every interpretation includes the bytes between them.
+pub data Footprint { last_start: Int, first_end: Int }
+
+pub fn footprint(families: [Family]) -> Footprint {
+  require not families.is_empty()
+
+  var last_start = 0, first_end = Int.max_value()
+  for family in families {
+    spans = family.offsets.spans[..]
+    last_start = max(last_start, spans[spans.size - 1].to - 1)
+    first_end = min(first_end, spans[0].from + family.encoding.size)
+  }
+
+  Footprint { last_start, first_end }
+}
+
+// Interpretations that fit the examples, but leave no room for the setting at position `by`.
+pub data Removal { by: Size, family: Family }
+
+pub data Candidates { kept: List<Family>, removed: List<Removal> = [] }
+
+// Every interpretation of this setting overlaps one of those others, so no layout has them all.
+pub data Clash { setting: Size, others: List<Size> }
+
+// `fits` has each setting's interpretations. A setting that has none is left out of the layout.
+pub fn remove_overlaps(fits: [List<Family>]) -> List<Candidates> fails Clash {
+  var settings = fits.map(families => Candidates { kept: families })
+  var pending = Set.of(List.filled_by(fits.size, at => at).filter(at => not fits[at].is_empty()))
+  while not pending.is_empty() {
+    for by in replace(edit pending, Set()) {
+      needed = footprint(settings[by].kept)
+      for at in 0..settings.size {
+        if at == by or not settings[at].make_room(needed, by) { continue }
+        if settings[at].kept.is_empty() {
+          fail Clash { setting: at, others: settings[at].crowded_by() }
+        }
+
+        pending.add(at)
+      }
+    }
+  }
+
+  settings
+}
+
+// Removes what overlaps all of another setting's interpretations, and returns whether there was
+// any.
+fn Candidates.make_room(edit self, needed: Footprint, by: Size) -> Bool {
+  before = @removed.size
+  for edit family in @kept {
+    offsets = family.offsets.extract(needed.last_start - family.encoding.size + 1, needed.first_end)
+    if not offsets.is_empty() {
+      @removed.push(Removal {
+        by,
+        family: Family { encoding: family.encoding, scales: family.scales, offsets },
+      })
+    }
+  }
+
+  @kept.retain(family => not family.offsets.is_empty())
+  @removed.size > before
+}
+
+// Returns the positions of the settings that interpretations were removed for.
+pub fn Candidates.crowded_by(self) -> List<Size> {
+  var others = @removed.map(removal => removal.by).sorted()
+  others.dedup()
+  others
+}
