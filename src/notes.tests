@@ -1,0 +1,20 @@
+test "spaces, blank cells and what a spreadsheet adds are all accepted" {
+  notes =
+    parse("\u{feff}File, volume ,\"gain, left\"\r\na.bin, 3 ,\r\n,,\r\n\r\nb c.bin,4,-0.5\r\n")
+  expect notes.files == ["a.bin", "b c.bin"]
+  expect notes.settings.map(setting => setting.name) == ["volume", "gain, left"]
+  expect notes.settings[0].values == [numbers.parse_value("3"), numbers.parse_value("4")]
+  expect notes.settings[1].values == [none, numbers.parse_value("-0.5")]
+}
+
+test "notes that can't be used are refused" {
+  expect parse(
+    each("", "file\na", "a.bin,3\nb.bin,4", "file,,x\na,1,2", "file;x\na;1")
+  ) fails :bad_header
+  expect parse("file,x\n") fails :no_examples
+  expect parse("file,x\na,1\n,2") fails :no_file_name(3)
+  expect parse("file,x\na,on") fails :bad_value(2, "x", "on")
+  expect parse(
+    each("file,x, x\na,1,2", "file,x\na,1,2", "file,x,y\na,1", "file,x\na,\"1")
+  ) fails :not_csv(_)
+}
