@@ -1,0 +1,110 @@
+// Words an analysis for the technician. The report is passed on a line at a time, since a setting
+// that has always been 0 can fit in a great many places.
+import printf
+import ./analysis { Analysis, Finding }
+import ./encodings { Encoding }
+import ./offsets { Span }
+import ./overlaps { Clash }
+import ./search { Family }
+
+pub fn write<E>(analysis: Analysis, print: fn(Str) fails E) {
+  if analysis.clash is some(clash) {
+    write_clash(analysis, clash, print)
+  } else {
+    write_layout(analysis.findings, print)
+  }
+
+  for finding in analysis.findings { write_finding(finding, print) }
+}
+
+fn name_of(finding: Finding) -> Text { printf.replace_control_chars(finding.name) }
+
+fn names_at(findings: [Finding], positions: [Size]) -> Text {
+  positions.map(at => name_of(findings[at])).join(", ")
+}
+
+fn write_clash<E>(analysis: Analysis, clash: Clash, print: fn(Str) fails E) {
+  name = name_of(analysis.findings[clash.setting])
+  print("No layout: wherever {name} fits, it overlaps {names_at(analysis.findings, clash.others)}.")
+  print("Check their values. If two columns show the same stored number, delete one.")
+  print("Until then nothing is settled, and nothing is removed for overlapping.")
+}
+
+fn write_layout<E>(findings: [Finding], print: fn(Str) fails E) {
+  var rows = List<(Size, Text)>()
+  for finding in findings {
+    :settled(field) = finding.verdict else continue
+    name = name_of(finding)
+      + if finding.has_changed { "" } else { " (never changed, so it may fit by chance)" }
+    encoding = field.encoding
+    rows.push(
+      (field.offset, row(hex(field.offset), encoding, encoding.kind.title, "{field.scale}", name))
+    )
+  }
+
+  print("Layout: {rows.size} of {findings.size.with_noun("setting", "settings")} settled")
+  if not rows.is_empty() { print(header("setting")) }
+  for (_, text) in rows.sorted_by(each => each.0) { print(text) }
+}
+
+fn write_finding<E>(finding: Finding, print: fn(Str) fails E) {
+  name = name_of(finding)
+  match finding.verdict {
+    :settled(_) => {}
+    :not_noted => print("\n{name}: no value was noted")
+    :no_fit => print("\n{name}: nothing fits")
+    :open => {
+      count = search.count(finding.candidates.kept)
+      print(
+        "\n{name}: not settled, {count.with_noun("interpretation fits", "interpretations fit")}"
+      )
+      write_families(finding.candidates.kept, print)
+    }
+  }
+}
+
+// Interpretations share a row if they differ only in their kind, or lie at consecutive offsets.
+fn write_families<E>(families: [Family], print: fn(Str) fails E) {
+  scales = families.map(family => if family.scales.size > 1 { "any" } else { "{family.scales[0]}" })
+  var places = List<(Span, Size)>()
+  for at, family in families {
+    for span in family.offsets.spans { places.push((span, at)) }
+  }
+
+  // Families are listed by scale, size and byte order, so those that can share a row stay together.
+  places.sort_by_int(((span, _)) => span.to)
+  places.sort_by_int(((span, _)) => span.from)
+
+  print(header(""))
+  for same in places.chunks_by(
+    ((span, at)) => (
+      span,
+      families[at].encoding.size,
+      families[at].encoding.order,
+      families[at].scales[0],
+    )
+  ) {
+    (span, first) = same[0]
+    kinds = same.map(((_, at)) => families[at].encoding.kind.title).join(", ")
+    print(row(span_text(span), families[first].encoding, kinds, scales[first], ""))
+  }
+}
+
+fn hex(offset: Size) -> Text { "0x{offset.hex(4)}" }
+
+fn span_text(span: Span) -> Text {
+  if span.to - span.from == 1 { hex(span.from) } else { "{hex(span.from)}-{hex(span.to - 1)}" }
+}
+
+fn header(last: Str) -> Text {
+  columns("offset", "size", "byte order", "scale", "encoding", last)
+}
+
+fn row(offset: Str, encoding: Encoding, kinds: Str, scale: Str, name: Str) -> Text {
+  columns(offset, "{encoding.size}", encoding.order.title, scale, kinds, name)
+}
+
+fn columns(offset: Str, size: Str, order: Str, scale: Str, kinds: Str, name: Str) -> Text {
+  end = if name.is_empty() { "{kinds}" } else { "{kinds.pad_end(17)}  {name}" }
+  "  {offset.pad_end(13)}  {size.pad_end(4)}  {order.pad_end(13)}  {scale.pad_end(8)}  {end}"
+}
