@@ -76,6 +76,18 @@ pub spec fn Scale.shows(self, stored: i128, value: Value) -> Bool {
   stored * @numerator * 1_000_000_000 == value.billionths * @denominator
 }
 
+// Returns what the screen shows for a stored integer, in billionths, rounded toward 0.
+pub fn Scale.roughly_shown(self, stored: i128) -> i128 { stored * @numerator * one / @denominator }
+
+// Returns the smallest positive value that this scale can show exactly, in billionths.
+pub fn Scale.smallest_step(self) -> i128 { one * @numerator / gcd(one * @numerator, @denominator) }
+
+pub fn gcd(a: i128, b: i128) -> i128 {
+  var divisor = a.abs(), rest = b.abs()
+  while rest != 0 { (divisor, rest) = (rest, divisor % rest) }
+  divisor
+}
+
 pub Scale is Shown {
   fn text(self) -> Text {
     if one % @denominator != 0 { return "{@numerator}/{@denominator}" }

@@ -1,0 +1,154 @@
+// Chooses values to try next, so that the file that's saved tells a setting's interpretations
+// apart.
+//
+// A value is judged by supposing that each interpretation in turn is the true one, writing the
+// value into the latest file as the device then would, and counting the interpretations that still
+// fit.
+import ./encodings { Pattern }
+import ./numbers { Billionths, Scale, Value }
+import ./search { Family, Field, Sample }
+
+// How a value compares with those that were noted. The device may refuse any value, so there's a
+// suggestion of each kind. `finer` has more decimal places than the screen has shown.
+pub table Reach | risk: Int {
+  between       | 0
+  above         | 1
+  below         | 1
+  finer         | 2
+}
+
+// If the device takes this value, at most `leaves` interpretations still fit, and that isn't all.
+pub data Trial { value: Value, reach: Reach, leaves: Int }
+
+// An interpretation can only follow a change if it overlaps the bytes that changed, and then with
+// only one scale. So no trial can leave more than this many.
+const most_left: Int = encodings.all.sum(encoding => encoding.size + encodings.max_size - 1)
+
+// Returns the best value of each reach, starting with the one that the device is likeliest to take.
+// The trials start from the last sample, which all the families have to fit.
+pub fn suggest(families: [Family], samples: [Sample]) -> List<Trial> {
+  require not samples.is_empty()
+
+  latest = samples[samples.size - 1]
+  seen = summarize(samples)
+  count = search.count(families)
+  fields = if count <= most_left { search.list_fields(families) } else { List<Field>() }
+
+  var best = Map<Reach, Trial>()
+  for value in values_to_try(families, seen).sorted_by(each => seen.strangeness(each)) {
+    reach = seen.reach(value)
+    rival = best.get(reach)
+    if value == latest.value
+        or rival is some(trial) and seen.strangeness(trial.value) < seen.strangeness(value) {
+      continue
+    }
+
+    if not families.any(family => can_hold(family, value)) { continue }
+    leaves = if count > most_left { most_left } else { most_survivors(fields, latest.bytes, value) }
+    if leaves < (rival?.leaves else count) { best[reach] = Trial { value, reach, leaves } }
+  }
+
+  best.values()
+}
+
+// What the noted values say about the setting, in billionths. `step` divides them all, and `unit`
+// is the last decimal place that any of them uses.
+data Seen { low: i128, high: i128, step: i128, unit: i128 }
+
+fn summarize(samples: [Sample]) -> Seen {
+  first = samples[0].value.billionths
+  var seen = Seen { low: first, high: first, step: 0, unit: numbers.one }
+  for sample in samples {
+    noted = sample.value.billionths
+    seen.low = min(seen.low, noted)
+    seen.high = max(seen.high, noted)
+    seen.step = numbers.gcd(seen.step, noted)
+    while noted % seen.unit != 0 { seen.unit /= 10 }
+  }
+
+  if seen.step == 0 { seen.step = seen.unit }
+  seen
+}
+
+fn Seen.reach(self, value: Value) -> Reach {
+  if value.billionths % @unit != 0 { return :finer }
+  if value.billionths > @high {
+    :above
+  } else if value.billionths < @low {
+    :below
+  } else {
+    :between
+  }
+}
+
+// A device is likelier to take a value for which this is lower: one with no new decimal places,
+// that's near those that were noted, and is a multiple of their step. A tie goes to the higher.
+fn Seen.strangeness(self, value: Value) -> (Int, i128, Bool, Bool) {
+  n = value.billionths
+  var new_places = 0, unit = @unit
+  while n % unit != 0 {
+    unit /= 10
+    new_places += 1
+  }
+
+  (new_places, max(max(@low - n, n - @high), 0), n % @step != 0, n < @low)
+}
+
+// Returns values near those that were noted, and near those at which encodings part ways: the ends
+// of each one's range, and the first carry into another digit or byte.
+fn values_to_try(families: [Family], seen: Seen) -> List<Value> {
+  var values = Set<Value>()
+  for family in families {
+    for scale in family.scales {
+      landmarks: List<i128> = [0, 9, 99, 255, family.encoding.lowest(), family.encoding.highest()]
+      centers = [seen.low, (seen.low + seen.high) / 2, seen.high]
+        + landmarks.map(stored => scale.roughly_shown(stored))
+      for center in centers {
+        for step in [seen.step, seen.unit, max(seen.unit / 10, 1), scale.smallest_step()] {
+          rounded = center.floor_div(step) * step
+          for near in [rounded + step, rounded, rounded - step] {
+            if Billionths.of(near) is some(billionths) { values.add(Value { billionths }) }
+          }
+        }
+      }
+    }
+  }
+
+  values.keys()
+}
+
+fn bytes_for(encoding: encodings.Encoding, scale: Scale, value: Value) -> Pattern? {
+  encoding.encode(try scale.stored_for(value))
+}
+
+fn can_hold(family: Family, value: Value) -> Bool {
+  family.scales.any(scale => bytes_for(family.encoding, scale, value) is not none)
+}
+
+// The bytes from `from` to `to` that an interpretation would have, if the setting had some value.
+data Patch { from: Size, to: Size, bytes: Pattern }
+
+// Returns how many of the fields fit at worst, once one of them has been given a new value.
+fn most_survivors(fields: [Field], file: [u8], value: Value) -> Int {
+  patches = fields.filter_map(
+    field => bytes_for(field.encoding, field.scale, value)
+      .map(bytes => Patch { from: field.offset, to: field.offset + field.encoding.size, bytes })
+  )
+
+  var most = 0
+  for written in patches {
+    most = max(most, patches.count(expected => is_found(expected, file, written)))
+  }
+
+  most
+}
+
+// Whether the file has the expected bytes, once the others have been written over it.
+fn is_found(expected: Patch, file: [u8], written: Patch) -> Bool {
+  for at in expected.from..expected.to {
+    byte = if written.from <= at < written.to { written.bytes[at - written.from] } else { file[at] }
+    if byte != expected.bytes[at - expected.from] { return false }
+  }
+
+  true
+}

@@ -1,0 +1,79 @@
+import random
+import ./model
+import ./numbers { simple_scales }
+
+fn sample(bytes: [u8], shown: Str) -> Sample {
+  Sample { bytes, value: numbers.parse_value(shown) else panic("that's a number") }
+}
+
+fn suggested(samples: [Sample]) -> Text {
+  suggest(search.find_fits(samples, simple_scales), samples)
+    .map(trial => "{trial.value} leaves {trial.leaves}")
+    .join(", ")
+}
+
+test "a sign shows only outside the range that both kinds share" {
+  expect suggested([sample([100], "100"), sample([110], "110")]) == "128 leaves 1, -1 leaves 1"
+}
+
+test "a second byte shows once the first is full" {
+  expect suggested([sample([200, 0], "200")]) == "256 leaves 2, -1 leaves 1"
+}
+
+test "two places that have always agreed are parted by a value that's known to be allowed" {
+  expect suggested([sample([200, 200], "200"), sample([202, 202], "202")])
+    == "200 leaves 1, 203 leaves 1, 199 leaves 1"
+}
+
+test "a setting that has always been 0 only has to change" {
+  expect suggested([sample(List.filled(1000, u8(0)), "0")]).starts_with("1 leaves {most_left}")
+}
+
+test "whichever interpretation is true, a suggestion keeps its promise" (seed: u32) {
+  var rng = random.new(seed)
+  used = 1 + rng.below(3)
+  device = model.any_device(edit rng, used)
+  samples = device.samples(0, used)
+  families = search.find_fits(samples, simple_scales)
+  fields = search.list_fields(families)
+  trials = suggest(families, samples)
+  expect trials.is_empty() == (fields.size == 1)
+
+  for trial in trials {
+    expect trial.leaves < fields.size
+    holders =
+      fields.filter(field => bytes_for(field.encoding, field.scale, trial.value) is not none)
+    expect not holders.is_empty()
+    for _ in 0..min(holders.size, 8) {
+      truth = model.pick(edit rng, holders)
+      size = truth.encoding.size
+      pattern = bytes_for(truth.encoding, truth.scale, trial.value) else panic("it's a holder")
+      var bytes = copy samples[used - 1].bytes
+      bytes[truth.offset..truth.offset + size].copy_from(pattern[..size])
+      saved = Sample { bytes, value: trial.value }
+      expect 1 <= fields.count(field => model.reproduces(field, saved)) <= trial.leaves
+    }
+  }
+}
+
+// Removing overlaps can leave any of the fits, and a pair is the hardest to tell apart.
+test "any two interpretations can be told apart" (seed: u32) {
+  var rng = random.new(seed)
+  samples = model.any_device(edit rng, 1).samples(0, 1)
+  families = search.find_fits(samples, simple_scales)
+  for _ in 0..10 {
+    (first, second) = (rng.below(families.size), rng.below(families.size))
+    if first == second { continue }
+    pair = [first, second].map(at => {
+      var family = copy families[at]
+      offset = model.pick(edit rng, family.offsets.spans).from
+      Family {
+        encoding: family.encoding,
+        scales: [model.pick(edit rng, family.scales)],
+        offsets: family.offsets.extract(offset, offset + 1),
+      }
+    })
+
+    expect not suggest(pair, samples).is_empty()
+  }
+}
