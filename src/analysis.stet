@@ -1,11 +1,15 @@
 // Works out what the examples say about each setting.
 import parallel
-import ./notes { Setting }
+import ./notes { Notes, Setting }
 import ./numbers { Scale }
 import ./overlaps { Candidates, Clash }
 import ./search { Family, Field, Sample }
+import ./trials { Trial }
 
-pub type Verdict = not_noted | no_fit | settled(Field) | open
+pub type Verdict = not_noted | no_fit | settled(Field) | open(Advice)
+
+// Values to try, best first, starting from the settings that were saved in `file`.
+pub data Advice { file: Text, trials: List<Trial> }
 
 pub data Finding { name: Text, candidates: Candidates, verdict: Verdict, has_changed: Bool }
 
@@ -13,8 +17,8 @@ pub data Finding { name: Text, candidates: Candidates, verdict: Verdict, has_cha
 pub data Analysis { findings: List<Finding>, clash: Clash? }
 
 // `files` has the contents of each file that the notes name.
-pub fn analyze(settings: [Setting], files: [List<u8>], scales: [Scale]) -> Analysis {
-  fits = parallel.map(settings, setting => {
+pub fn analyze(noted: Notes, files: [List<u8>], scales: [Scale]) -> Analysis {
+  fits = parallel.map(noted.settings, setting => {
     samples = samples_of(setting, files)
     if samples.is_empty() { List<Family>() } else { search.find_fits(samples, scales) }
   })
@@ -27,17 +31,21 @@ pub fn analyze(settings: [Setting], files: [List<u8>], scales: [Scale]) -> Analy
 
   var findings = List<Finding>()
   for at, candidates in take remaining {
-    samples = samples_of(settings[at], files)
-    findings.push(Finding {
-      name: settings[at].name,
-      verdict: if samples.is_empty() {
-        :not_noted
-      } else {
-        judge(candidates.kept, clash is not none)
-      },
-      has_changed: samples.any(sample => sample.value != samples[0].value),
-      candidates,
-    })
+    setting = noted.settings[at]
+    samples = samples_of(setting, files)
+    verdict: Verdict = match setting.values.find_last_where(value => value is not none) {
+      none => :not_noted
+      some(_) if candidates.kept.is_empty() => :no_fit
+      some(_) if clash is none and search.only_field(candidates.kept) is some(field) =>
+        :settled(field)
+      some(latest) => :open(Advice {
+        file: noted.files[latest],
+        trials: trials.suggest(candidates.kept, samples),
+      })
+    }
+
+    has_changed = samples.any(sample => sample.value != samples[0].value)
+    findings.push(Finding { name: setting.name, candidates, verdict, has_changed })
   }
 
   Analysis { findings, clash }
@@ -53,10 +61,20 @@ fn samples_of(setting: Setting, files: [List<u8>]) -> List<Sample> {
   samples
 }
 
-fn judge(families: [Family], has_clash: Bool) -> Verdict {
-  if families.is_empty() { return :no_fit }
-  if has_clash or search.count(families) != 1 { return :open }
-  :settled(search.list_fields(families)[0])
+// Returns the setting to try next, by position, and its advice: of those with a value that the
+// device is likeliest to take, the one for which that value rules out the most.
+pub fn Analysis.next_to_try(self) -> (Size, Advice)? {
+  var choices = List<(Size, Advice)>()
+  for at, finding in @findings {
+    if finding.verdict is :open(advice) and not advice.trials.is_empty() {
+      choices.push((at, advice))
+    }
+  }
+
+  choices.min_by(((at, advice)) => {
+    best = advice.trials[0]
+    (best.reach.risk, best.leaves - search.count(@findings[at].candidates.kept))
+  })
 }
 
 // Whether some layout might explain all the values that were noted.

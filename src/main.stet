@@ -46,7 +46,7 @@ fn read_example(folder: Path, name: Str) -> List<u8> {
 fn run(options: Options) -> Bool {
   noted = read_notes(options)
   files = noted.files.map(name => read_example(options.folder.path(), name))
-  found = analysis.analyze(noted.settings, files, numbers.simple_scales)
+  found = analysis.analyze(noted, files, numbers.simple_scales)
   io.with_stdout(add => report.write(found, line => add("{line}\n"))) catch e {
     fail Failure.lost_output("the output is incomplete: {e.text()}")
   }

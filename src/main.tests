@@ -28,13 +28,18 @@ test "one example leaves alternatives" with scenarios {
       offset         size  byte order     scale     encoding
       0x0000         1     -              1         unsigned
       0x0003         1     -              1         unsigned
+      To tell them apart, try 201, or else 199.
 
     heat: not settled, 2 interpretations fit
       offset         size  byte order     scale     encoding
       0x0001         2     big-endian     0.1       signed
       0x0002         1     -              0.1       signed
+      To tell them apart, try -12.9, or else 12.8.
 
     mode: no value was noted
+
+    Next: start from a, change only level, to 201, and save a new example.
+    If the device takes that value, at most 1 of the 2 interpretations will be left.
     """)
 }
 

@@ -1,7 +1,7 @@
 // Words an analysis for the technician. The report is passed on a line at a time, since a setting
 // that has always been 0 can fit in a great many places.
 import printf
-import ./analysis { Analysis, Finding }
+import ./analysis { Advice, Analysis, Finding }
 import ./encodings { Encoding }
 import ./offsets { Span }
 import ./overlaps { Clash }
@@ -15,6 +15,10 @@ pub fn write<E>(analysis: Analysis, print: fn(Str) fails E) {
   }
 
   for finding in analysis.findings { write_finding(finding, print) }
+
+  if analysis.next_to_try() is some((at, advice)) {
+    write_next(analysis.findings[at], advice, print)
+  }
 }
 
 fn name_of(finding: Finding) -> Text { printf.replace_control_chars(finding.name) }
@@ -53,14 +57,30 @@ fn write_finding<E>(finding: Finding, print: fn(Str) fails E) {
     :settled(_) => {}
     :not_noted => print("\n{name}: no value was noted")
     :no_fit => print("\n{name}: nothing fits")
-    :open => {
+    :open(advice) => {
       count = search.count(finding.candidates.kept)
       print(
         "\n{name}: not settled, {count.with_noun("interpretation fits", "interpretations fit")}"
       )
       write_families(finding.candidates.kept, print)
+      if not advice.trials.is_empty() {
+        values = advice.trials.map(trial => "{trial.value}").join(", or else ")
+        print("  To tell them apart, try {values}.")
+      }
     }
   }
+}
+
+fn write_next<E>(finding: Finding, advice: Advice, print: fn(Str) fails E) {
+  best = advice.trials[0]
+  count = search.count(finding.candidates.kept)
+  file = printf.replace_control_chars(advice.file)
+  print(
+    "\nNext: start from {file}, change only {name_of(finding)}, to {best.value}, and save a new example."
+  )
+  print(
+    "If the device takes that value, at most {best.leaves} of the {count} interpretations will be left."
+  )
 }
 
 // Interpretations share a row if they differ only in their kind, or lie at consecutive offsets.

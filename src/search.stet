@@ -32,6 +32,15 @@ pub fn list_fields(families: [Family]) -> List<Field> {
   fields
 }
 
+// Returns the one interpretation, or none if there are more or fewer.
+pub fn only_field(families: [Family]) -> Field? {
+  [family] = families else return none
+  [scale] = family.scales else return none
+  [span] = family.offsets.spans else return none
+  if span.to - span.from > 1 { return none }
+  Field { offset: span.from, encoding: family.encoding, scale }
+}
+
 pub fn find_fits(samples: [Sample], scales: [Scale]) -> List<Family> {
   require not samples.is_empty(), not scales.is_empty()
 

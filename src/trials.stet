@@ -9,12 +9,13 @@ import ./numbers { Billionths, Scale, Value }
 import ./search { Family, Field, Sample }
 
 // How a value compares with those that were noted. The device may refuse any value, so there's a
-// suggestion of each kind. `finer` has more decimal places than the screen has shown.
+// suggestion of each kind. The higher the risk, the likelier a refusal.
 pub table Reach | risk: Int {
   between       | 0
   above         | 1
   below         | 1
-  finer         | 2
+  negative      | 2  // None of the noted values is.
+  finer         | 3  // It has more decimal places than any of them.
 }
 
 // If the device takes this value, at most `leaves` interpretations still fit, and that isn't all.
@@ -72,6 +73,7 @@ fn summarize(samples: [Sample]) -> Seen {
 
 fn Seen.reach(self, value: Value) -> Reach {
   if value.billionths % @unit != 0 { return :finer }
+  if value.billionths < 0 <= @low { return :negative }
   if value.billionths > @high {
     :above
   } else if value.billionths < @low {
@@ -81,9 +83,9 @@ fn Seen.reach(self, value: Value) -> Reach {
   }
 }
 
-// A device is likelier to take a value for which this is lower: one with no new decimal places,
-// that's near those that were noted, and is a multiple of their step. A tie goes to the higher.
-fn Seen.strangeness(self, value: Value) -> (Int, i128, Bool, Bool) {
+// A device is likelier to take a value for which this is lower: one with no new decimal places or
+// sign, that's near those that were noted, and is a multiple of their step. Ties go to the higher.
+fn Seen.strangeness(self, value: Value) -> (Int, Bool, i128, Bool, Bool) {
   n = value.billionths
   var new_places = 0, unit = @unit
   while n % unit != 0 {
@@ -91,7 +93,7 @@ fn Seen.strangeness(self, value: Value) -> (Int, i128, Bool, Bool) {
     new_places += 1
   }
 
-  (new_places, max(max(@low - n, n - @high), 0), n % @step != 0, n < @low)
+  (new_places, n < 0 <= @low, max(max(@low - n, n - @high), 0), n % @step != 0, n < @low)
 }
 
 // Returns values near those that were noted, and near those at which encodings part ways: the ends
