@@ -6,7 +6,10 @@ import ./overlaps { Candidates, Clash }
 import ./search { Family, Field, Sample }
 import ./trials { Trial }
 
-pub type Verdict = not_noted | no_fit | settled(Field) | open(Advice)
+pub type Verdict = not_noted | no_fit(DeadEnd) | settled(Field) | open(Advice)
+
+// The first example that left no interpretation, and how many before it had a value.
+pub data DeadEnd { file: Text, earlier: Size }
 
 // Values to try, best first, starting from the settings that were saved in `file`.
 pub data Advice { file: Text, trials: List<Trial> }
@@ -33,13 +36,17 @@ pub fn analyze(noted: Notes, files: [List<u8>], scales: [Scale]) -> Analysis {
   for at, candidates in take remaining {
     setting = noted.settings[at]
     samples = samples_of(setting, files)
-    verdict: Verdict = match setting.values.find_last_where(value => value is not none) {
-      none => :not_noted
-      some(_) if candidates.kept.is_empty() => :no_fit
-      some(_) if clash is none and search.only_field(candidates.kept) is some(field) =>
-        :settled(field)
-      some(latest) => :open(Advice {
-        file: noted.files[latest],
+    names = names_with_values(setting, noted.files)
+    verdict: Verdict = if samples.is_empty() {
+      :not_noted
+    } else if candidates.kept.is_empty() {
+      earlier = search.find_dead_end(samples, scales)
+      :no_fit(DeadEnd { file: names[earlier], earlier })
+    } else if clash is none and search.only_field(candidates.kept) is some(field) {
+      :settled(field)
+    } else {
+      :open(Advice {
+        file: names[names.size - 1],
         trials: trials.suggest(candidates.kept, samples),
       })
     }
@@ -61,6 +68,15 @@ fn samples_of(setting: Setting, files: [List<u8>]) -> List<Sample> {
   samples
 }
 
+fn names_with_values(setting: Setting, names: [Text]) -> List<Str> {
+  var kept = List<Str>()
+  for at, noted in setting.values {
+    if noted is not none { kept.push(names[at]) }
+  }
+
+  kept
+}
+
 // Returns the setting to try next, by position, and its advice: of those with a value that the
 // device is likeliest to take, the one for which that value rules out the most.
 pub fn Analysis.next_to_try(self) -> (Size, Advice)? {
@@ -79,5 +95,5 @@ pub fn Analysis.next_to_try(self) -> (Size, Advice)? {
 
 // Whether some layout might explain all the values that were noted.
 pub fn Analysis.is_consistent(self) -> Bool {
-  @clash is none and not @findings.any(finding => finding.verdict is :no_fit)
+  @clash is none and not @findings.any(finding => finding.verdict is :no_fit(_))
 }

@@ -54,12 +54,16 @@ test "a second example settles them, in the order of their offsets" with scenari
 }
 
 test "a setting that nothing fits doesn't hide the others" with scenarios {
-  expect_report("file,level,heat\na,200,-4.5\nb,131,30.6", 1, """
-    Layout: 1 of 2 settings settled
+  expect_report("file,level,heat,gain\na,200,-4.5,\nb,131,30.6,77", 1, """
+    Layout: 1 of 3 settings settled
       offset         size  byte order     scale     encoding           setting
       0x0000         1     -              1         unsigned           level
 
     heat: nothing fits
+      b rules out all that fit the 1 example before it.
+
+    gain: nothing fits
+      Its value isn't anywhere in b.
     """)
 }
 

@@ -56,7 +56,17 @@ fn write_finding<E>(finding: Finding, print: fn(Str) fails E) {
   match finding.verdict {
     :settled(_) => {}
     :not_noted => print("\n{name}: no value was noted")
-    :no_fit => print("\n{name}: nothing fits")
+    :no_fit(dead_end) => {
+      file = printf.replace_control_chars(dead_end.file)
+      print("\n{name}: nothing fits")
+      if dead_end.earlier == 0 {
+        print("  Its value isn't anywhere in {file}.")
+      } else {
+        print(
+          "  {file} rules out all that fit the {dead_end.earlier.with_noun("example", "examples")} before it."
+        )
+      }
+    }
     :open(advice) => {
       count = search.count(finding.candidates.kept)
       print(

@@ -61,6 +61,13 @@ pub fn find_fits(samples: [Sample], scales: [Scale]) -> List<Family> {
   families
 }
 
+// Given samples that nothing fits, returns the position of the one that rules out the last fit.
+pub fn find_dead_end(samples: [Sample], scales: [Scale]) -> Size {
+  // A binary search will do, since a later sample never brings a fit back.
+  positions = List.filled_by(samples.size - 1, at => at)
+  positions.partition_point(at => not find_fits(samples[..=at], scales).is_empty())
+}
+
 // Returns the offsets at which every sample has its integer from `stored`, in this encoding.
 fn find_offsets(samples: [Sample], stored: [i128], encoding: Encoding) -> Offsets {
   require not samples.is_empty(), stored.size == samples.size

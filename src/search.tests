@@ -38,6 +38,12 @@ test "a value is never rounded to make it fit" {
   expect described([sample([173], "21.6")]).is_empty()
 }
 
+test "the example that leaves nothing is found wherever it is" {
+  wrong = each(0..5)
+  samples = List.filled_by(5, at => sample(if at == wrong { [7] } else { [199] }, "199"))
+  expect find_dead_end(samples, simple_scales) == wrong
+}
+
 test "zero fits every scale" {
   expect count(find_fits([sample([0], "0")], simple_scales)) == 3 * simple_scales.size
 }
