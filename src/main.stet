@@ -17,6 +17,7 @@ import ./report
 data Options {
   folder: cli.File,
   notes: cli.File?,  // read the notes from this file, and not FOLDER/notes.csv
+  removed: Bool,     // also list what was removed for overlapping another setting
 }
 
 Options is cli.Cli { folder as "FOLDER", notes as "--notes FILE" }
@@ -47,7 +48,7 @@ fn run(options: Options) -> Bool {
   noted = read_notes(options)
   files = noted.files.map(name => read_example(options.folder.path(), name))
   found = analysis.analyze(noted, files, numbers.simple_scales)
-  io.with_stdout(add => report.write(found, line => add("{line}\n"))) catch e {
+  io.with_stdout(add => report.write(found, options.removed, line => add("{line}\n"))) catch e {
     fail Failure.lost_output("the output is incomplete: {e.text()}")
   }
 

@@ -83,6 +83,26 @@ test "settings that need the same byte aren't settled" with scenarios {
     """)
 }
 
+test "a settled field settles another, and --removed shows how" with scenarios {
+  layout = """
+    Layout: 2 of 2 settings settled
+      offset         size  byte order     scale     encoding           setting
+      0x0000         2     big-endian     1         unsigned           span
+      0x0003         1     -              1         unsigned           level
+    """
+  removed = """
+    Removed from level, for overlapping span:
+      offset         size  byte order     scale     encoding
+      0x0000         1     -              1         unsigned
+    """
+  with_notes("file,level,span\na,200,51455\nb,131,33537", () => {
+    write_file("d/b", [131, 0x01, 0x31, 131])
+    expect run_command("d").stdout
+      == "{layout}\n\nRemoved 1 interpretation that would overlap another setting (see --removed).\n"
+    expect run_command("d --removed") == CommandResult { stdout: "{layout}\n\n{removed}\n" }
+  })
+}
+
 fn expect_refusal(arguments: Str, message: Str) {
   expect run_command(arguments) == CommandResult { exit_code: 2, stderr: "fieldfind: {message}\n" }
 }

@@ -7,7 +7,7 @@ import ./offsets { Span }
 import ./overlaps { Clash }
 import ./search { Family }
 
-pub fn write<E>(analysis: Analysis, print: fn(Str) fails E) {
+pub fn write<E>(analysis: Analysis, lists_removed: Bool, print: fn(Str) fails E) {
   if analysis.clash is some(clash) {
     write_clash(analysis, clash, print)
   } else {
@@ -15,6 +15,7 @@ pub fn write<E>(analysis: Analysis, print: fn(Str) fails E) {
   }
 
   for finding in analysis.findings { write_finding(finding, print) }
+  write_removed(analysis.findings, lists_removed, print)
 
   if analysis.next_to_try() is some((at, advice)) {
     write_next(analysis.findings[at], advice, print)
@@ -77,6 +78,28 @@ fn write_finding<E>(finding: Finding, print: fn(Str) fails E) {
         values = advice.trials.map(trial => "{trial.value}").join(", or else ")
         print("  To tell them apart, try {values}.")
       }
+    }
+  }
+}
+
+fn write_removed<E>(findings: [Finding], in_full: Bool, print: fn(Str) fails E) {
+  if not in_full {
+    count =
+      findings.sum(finding => finding.candidates.removed.sum(removal => removal.family.count()))
+    if count > 0 {
+      print(
+        "\nRemoved {count.with_noun("interpretation", "interpretations")} that would overlap another setting (see --removed)."
+      )
+    }
+
+    return
+  }
+
+  for finding in findings {
+    for other in finding.candidates.crowded_by() {
+      print("\nRemoved from {name_of(finding)}, for overlapping {name_of(findings[other])}:")
+      removals = finding.candidates.removed.filter(removal => removal.by == other)
+      write_families(removals.map(removal => removal.family), print)
     }
   }
 }

@@ -13,9 +13,9 @@ pub data Field { offset: Size, encoding: Encoding, scale: Scale }
 // There's more than one scale only if the setting has always been 0.
 pub data Family { encoding: Encoding, scales: List<Scale>, offsets: Offsets }
 
-pub fn count(families: [Family]) -> Int {
-  families.sum(family => family.scales.size * family.offsets.count())
-}
+pub fn Family.count(self) -> Int { @scales.size * @offsets.count() }
+
+pub fn count(families: [Family]) -> Int { families.sum(family => family.count()) }
 
 pub fn list_fields(families: [Family]) -> List<Field> {
   var fields = List<Field>()
