@@ -16,11 +16,14 @@ import ./report
 //     tuesday.bin,30,-4
 data Options {
   folder: cli.File,
-  notes: cli.File?,  // read the notes from this file, and not FOLDER/notes.csv
-  removed: Bool,     // also list what was removed for overlapping another setting
+  notes: cli.File?,             // read the notes from this file, and not FOLDER/notes.csv
+  scales: List<numbers.Scale>,  // also try this scale, such as 12.5 or 1/3
+  removed: Bool,                // also list what was removed for overlapping another setting
 }
 
-Options is cli.Cli { folder as "FOLDER", notes as "--notes FILE" }
+Options is cli.Cli {
+  folder as "FOLDER", notes as "--notes FILE", scales as "--scale N"
+}
 
 type Failure = bad_input(Text) | lost_output(Text)
 
@@ -47,7 +50,7 @@ fn read_example(folder: Path, name: Str) -> List<u8> {
 fn run(options: Options) -> Bool {
   noted = read_notes(options)
   files = noted.files.map(name => read_example(options.folder.path(), name))
-  found = analysis.analyze(noted, files, numbers.simple_scales)
+  found = analysis.analyze(noted, files, numbers.scales_with(options.scales))
   io.with_stdout(add => report.write(found, options.removed, line => add("{line}\n"))) catch e {
     fail Failure.lost_output("the output is incomplete: {e.text()}")
   }

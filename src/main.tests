@@ -103,6 +103,15 @@ test "a settled field settles another, and --removed shows how" with scenarios {
   })
 }
 
+test "--scale adds a scale" with scenarios {
+  with_notes("file,step\na,2500\nb,1637.5", () => {
+    expect run_command("d").exit_code == 1
+    expect run_command("d --scale 1/3 --scale 12.5 --scale 25/2").stdout
+      .ends_with("  0x0000         1     -              12.5      unsigned           step\n")
+    expect run_command("d --scale 0").exit_code == 2
+  })
+}
+
 fn expect_refusal(arguments: Str, message: Str) {
   expect run_command(arguments) == CommandResult { exit_code: 2, stderr: "fieldfind: {message}\n" }
 }

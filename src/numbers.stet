@@ -59,6 +59,23 @@ fn over(denominator: Term) -> Scale { Scale { numerator: 1, denominator } }
 pub const simple_scales: List<Scale> = [1, 2, 4, 5, 10, 60, 100, 1000].map(n => times(n))
   + [2, 4, 5, 8, 10, 20, 100, 1000, 10_000, 100_000, 1_000_000].map(n => over(n))
 
+// Reads a positive scale such as 12.5 or 1/3, and puts it in its lowest terms.
+pub Scale is FromText {
+  misfit = "must be a positive number or fraction, such as 12.5 or 1/3, with terms up to a billion"
+
+  fn read(text: Str) -> Scale? {
+    (above, below) = text.cut('/')
+    top = (try parse_value(above)).billionths
+    bottom = (try parse_value(below else "1")).billionths
+    if top <= 0 or bottom <= 0 { return none }
+    common = gcd(top, bottom)
+    Scale { numerator: try Term.of(top / common), denominator: try Term.of(bottom / common) }
+  }
+}
+
+// Returns the simple scales and these others, with none twice.
+pub fn scales_with(others: [Scale]) -> List<Scale> { Set.of(simple_scales + others).keys() }
+
 // Returns the integer that's stored when the screen shows `value`, or none if no integer gives it.
 pub fn Scale.stored_for(self, value: Value) -> i128? {
   claim if result is some(stored) { @shows(stored, value) }

@@ -37,3 +37,13 @@ test "a scale gives a stored integer only if it's exact" {
 test "a scale is printed as a decimal if it has one" {
   expect "{times(60)} {over(8)} {over(1_000_000)} {over(3)}" == "60 0.125 0.000001 1/3"
 }
+
+test "a scale is read in its lowest terms" {
+  expect Scale.read("12.5") == Scale { numerator: 25, denominator: 2 }
+  expect Scale.read("2/6") == over(3) and Scale.read("0.5/128") == over(256)
+  expect Scale.read(each("0", "-1", "1/0", "-1/-2", "1/", "/2", "1/2/3", "1000000001")) is none
+}
+
+test "a scale that's already tried isn't added again" {
+  expect scales_with([over(10), over(3), over(3)]) == simple_scales + [over(3)]
+}

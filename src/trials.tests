@@ -29,6 +29,15 @@ test "a setting that has always been 0 only has to change" {
   expect suggested([sample(List.filled(1000, u8(0)), "0")]).starts_with("1 leaves {most_left}")
 }
 
+test "the most extreme scales don't overflow" {
+  scale = Scale.read(each("1000000000", "1/1000000000", "999999999/999999937"))
+    else panic("that's a scale")
+  shown = each("0", "18446744073000000000", "-0.000000001")
+  samples = [sample(concat([[u8(0); 9], [u8(0xff); 9], u64(18_446_744_073).le_bytes()]), shown)]
+  families = search.find_fits(samples, [scale])
+  expect suggest(families, samples).is_empty() == (search.count(families) <= 1)
+}
+
 test "whichever interpretation is true, a suggestion keeps its promise" (seed: u32) {
   var rng = random.new(seed)
   used = 1 + rng.below(3)
