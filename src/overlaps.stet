@@ -3,6 +3,7 @@
 // One is removed if it overlaps every interpretation that another setting has left. That covers a
 // settled field, and also one whose place is known though its sign or width isn't. Each removal may
 // lead to more, and the result doesn't depend on their order.
+import ./encodings
 import ./search { Family }
 
 // The latest start and the earliest end among a setting's interpretations. If the start is before
@@ -22,6 +23,9 @@ pub fn footprint(families: [Family]) -> Footprint {
   Footprint { last_start, first_end }
 }
 
+// Whether the interpretations are too far apart for any field to overlap them all.
+fn Footprint.is_scattered(self) -> Bool { @last_start - @first_end >= encodings.max_size - 1 }
+
 // Interpretations that fit the examples, but leave no room for the setting at position `by`.
 pub data Removal { by: Size, family: Family }
 
@@ -37,6 +41,7 @@ pub fn remove_overlaps(fits: [List<Family>]) -> List<Candidates> fails Clash {
   while not pending.is_empty() {
     for by in replace(edit pending, Set()) {
       needed = footprint(settings[by].kept)
+      if needed.is_scattered() { continue }
       for at in 0..settings.size {
         if at == by or not settings[at].make_room(needed, by) { continue }
         if settings[at].kept.is_empty() {
