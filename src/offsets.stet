@@ -10,6 +10,8 @@ pub type Offsets { pub readonly spans: List<Span> = [] }
 pub fn Offsets.empty() -> Offsets { Offsets {} }
 
 pub fn Offsets.below(end: Size) -> Offsets {
+  claim every offset: Int { result.has(offset) == (0 <= offset < end) }
+
   if end == 0 { Offsets {} } else { Offsets { spans: [Span { from: 0, to: end }] } }
 }
 
@@ -17,15 +19,34 @@ pub fn Offsets.is_empty(self) -> Bool { @spans.is_empty() }
 
 pub fn Offsets.count(self) -> Int { @spans.sum(span => span.to - span.from) }
 
-pub fn Offsets.has(self, offset: Int) -> Bool { @spans.any(span => span.from <= offset < span.to) }
+pub spec fn Offsets.has(self, offset: Int) -> Bool { covers(@spans, offset) }
+
+spec fn covers(spans: [Span], offset: Int) -> Bool {
+  any span in spans { span.from <= offset < span.to }
+}
 
 // Returns the offsets in this set at which `bytes` has `wanted`.
 pub fn Offsets.holding(self, bytes: [u8], wanted: u8) -> Offsets {
+  claim every offset: Int {
+    result.has(offset) == (@has(offset) and bytes.get(offset) == wanted)
+  }
+
   var spans = List<Span>()
-  for span in @spans {
+  for done, span in @spans {
+    invariant every offset: Int {
+      covers(spans, offset) == (covers(@spans[..done], offset) and bytes.get(offset) == wanted)
+    }
+
     within = bytes[..min(span.to, bytes.size)]
     var at = span.from
     while at < within.size {
+      invariant span.from <= at <= span.to
+      invariant every offset: Int {
+        covers(spans, offset)
+          == ((covers(@spans[..done], offset) or span.from <= offset < at)
+            and bytes.get(offset) == wanted)
+      }
+
       from = at + (within[at..].find(wanted) else break)
       at = end_of_run(within, from + 1, wanted)
       spans.push(Span { from, to: at })
@@ -38,12 +59,23 @@ pub fn Offsets.holding(self, bytes: [u8], wanted: u8) -> Offsets {
 // Returns the position of the first byte from `from` on that isn't `repeated`, or else the size.
 fn end_of_run(bytes: [u8], from: Size, repeated: u8) -> Size {
   require from <= bytes.size
+  claim from <= result <= bytes.size
+  claim every at in from..result { bytes[at] == repeated }
+  claim result == bytes.size or bytes[result] != repeated
 
-  word = u64(repeated) * 0x0101_0101_0101_0101
   var at = from
-  while at + 8 <= bytes.size and bytes.load_le64(at) == word { at += 8 }
+  while at + 8 <= bytes.size and repeats_8_times(bytes, at, repeated) { at += 8 }
   while at < bytes.size and bytes[at] == repeated { at += 1 }
   at
+}
+
+inline fn repeats_8_times(bytes: [u8], from: Size, repeated: u8) -> Bool {
+  require from + 8 <= bytes.size
+  claim if result {
+    every k in 0..8 { bytes[from + k] == repeated }
+  } by bits
+
+  bytes.load_le64(from) == u64(repeated) * 0x0101_0101_0101_0101
 }
 
 // Removes the offsets from `from` up to but not including `to`, and returns those that were there.

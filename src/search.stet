@@ -34,6 +34,8 @@ pub fn list_fields(families: [Family]) -> List<Field> {
 
 // Returns the one interpretation, or none if there are more or fewer.
 pub fn only_field(families: [Family]) -> Field? {
+  claim if result is not none { count(families) == 1 }
+
   [family] = families else return none
   [scale] = family.scales else return none
   [span] = family.offsets.spans else return none
@@ -71,9 +73,19 @@ pub fn find_dead_end(samples: [Sample], scales: [Scale]) -> Size {
 // Returns the offsets at which every sample has its integer from `stored`, in this encoding.
 fn find_offsets(samples: [Sample], stored: [i128], encoding: Encoding) -> Offsets {
   require not samples.is_empty(), stored.size == samples.size
+  claim every offset: Int {
+    result.has(offset)
+      == every i in 0..samples.size { stores(samples[i].bytes, offset, encoding, stored[i]) }
+  }
 
   var offsets = Offsets.below(samples[0].bytes.size)
   for i, sample in samples {
+    invariant every offset: Int {
+      offsets.has(offset)
+        == (0 <= offset < samples[0].bytes.size
+          and every k in 0..i { stores(samples[k].bytes, offset, encoding, stored[k]) })
+    }
+
     pattern = encoding.encode(stored[i]) else return Offsets.empty()
     offsets = keep_matches(offsets, sample.bytes, pattern[..encoding.size])
     if offsets.is_empty() { break }
@@ -88,6 +100,9 @@ fn is_filler(byte: u8) -> Bool { byte is 0 | 0xff | ' ' | '0' }
 // Returns those of the offsets at which `bytes` has `pattern`.
 fn keep_matches(offsets: Offsets, bytes: [u8], pattern: [u8]) -> Offsets {
   require not pattern.is_empty()
+  claim every offset: Int {
+    result.has(offset) == (offsets.has(offset) and has_at(bytes, offset, pattern))
+  }
 
   if bytes.size < pattern.size { return Offsets.empty() }
 
@@ -95,8 +110,23 @@ fn keep_matches(offsets: Offsets, bytes: [u8], pattern: [u8]) -> Offsets {
   rare = pattern.find_where(byte => not is_filler(byte)) else 0
   var kept = offsets.holding(bytes[rare..], pattern[rare])
   for at, byte in pattern {
+    invariant every offset: Int {
+      kept.has(offset)
+        == (offsets.has(offset)
+          and bytes.get(offset + rare) == pattern[rare]
+          and every k in 0..at { bytes.get(offset + k) == pattern[k] })
+    }
+
     if at != rare { kept = kept.holding(bytes[at..], byte) }
   }
 
   kept
+}
+
+spec fn has_at(bytes: [u8], offset: Int, pattern: [u8]) -> Bool {
+  every k in 0..pattern.size { bytes.get(offset + k) == pattern[k] }
+}
+
+spec fn stores(bytes: [u8], offset: Int, encoding: Encoding, number: i128) -> Bool {
+  encoding.encode(number) is some(pattern) and has_at(bytes, offset, pattern[..encoding.size])
 }
