@@ -63,6 +63,8 @@ fn report_error(exit_code: u8, message: Str) -> u8 {
 }
 
 fn main() -> u8 {
+  claim never uses files except [files.read]
+
   options = cli.read<Options>("fieldfind") catch e { return cli.report(e) }
   is_consistent = run(options) catch failure {
     return match failure {

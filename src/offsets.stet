@@ -4,8 +4,15 @@
 // The offsets from `from` up to but not including `to`.
 pub data Span { from: Size, to: Size } where from < to
 
-// The spans are in order, with a gap between each and the next.
 pub type Offsets { pub readonly spans: List<Span> = [] }
+  claim are_apart(@spans)
+
+// Whether the spans are in order, with a gap between each and the next.
+spec fn are_apart(spans: [Span]) -> Bool {
+  every j in 0..spans.size {
+    every i in 0..j { spans[i].to < spans[j].from }
+  }
+}
 
 pub fn Offsets.empty() -> Offsets { Offsets {} }
 
@@ -33,6 +40,8 @@ pub fn Offsets.holding(self, bytes: [u8], wanted: u8) -> Offsets {
 
   var spans = List<Span>()
   for done, span in @spans {
+    invariant are_apart(spans)
+    invariant every kept in spans { done > 0 and kept.to <= @spans[done - 1].to }
     invariant every offset: Int {
       covers(spans, offset) == (covers(@spans[..done], offset) and bytes.get(offset) == wanted)
     }
@@ -41,6 +50,8 @@ pub fn Offsets.holding(self, bytes: [u8], wanted: u8) -> Offsets {
     var at = span.from
     while at < within.size {
       invariant span.from <= at <= span.to
+      invariant are_apart(spans)
+      invariant every kept in spans { kept.to < at or kept.to == at and within.get(at) != wanted }
       invariant every offset: Int {
         covers(spans, offset)
           == ((covers(@spans[..done], offset) or span.from <= offset < at)
@@ -80,6 +91,14 @@ inline fn repeats_8_times(bytes: [u8], from: Size, repeated: u8) -> Bool {
 
 // Removes the offsets from `from` up to but not including `to`, and returns those that were there.
 pub fn Offsets.extract(edit self, from: Int, to: Int) -> Offsets {
+  claim every offset: Int {
+    result.has(offset) == ((old self).has(offset) and from <= offset < to)
+  }
+
+  claim every offset: Int {
+    @has(offset) == ((old self).has(offset) and not (from <= offset < to))
+  }
+
   first = @spans.partition_point(span => span.to <= from)
   end = @spans.partition_point(span => span.from < to)
   if from >= to or first >= end { return Offsets {} }
@@ -87,8 +106,28 @@ pub fn Offsets.extract(edit self, from: Int, to: Int) -> Offsets {
   extracted =
     @spans[first..end].map(span => Span { from: max(span.from, from), to: min(span.to, to) })
   (low, high) = (@spans[first].from, @spans[end - 1].to)
+  spec before = @spans
   @spans.remove_range(first, end)
-  if to < high { @spans.insert(first, Span { from: to, to: high }) }
-  if low < from { @spans.insert(first, Span { from: low, to: from }) }
+  spec outside = @spans
+  prove every i in 0..first { outside[i] == before[i] }
+  prove every i in end..before.size { outside[i - (end - first)] == before[i] }
+  prove every offset: Int {
+    covers(outside, offset) == (covers(before, offset) and not (low <= offset < high))
+  }
+
+  if to < high { insert_span(edit @spans, first, Span { from: to, to: high }) }
+  if low < from {
+    insert_span(edit @spans, first, Span { from: low, to: from })
+  }
+
   Offsets { spans: extracted }
+}
+
+fn insert_span(edit spans: List<Span>, at: Size, span: Span) {
+  require at <= spans.size
+  claim every offset: Int {
+    covers(spans, offset) == (covers(old spans, offset) or span.from <= offset < span.to)
+  }
+
+  spans.insert(at, span)
 }
