@@ -80,6 +80,9 @@ pub type Pattern = [u8; max_size]
 
 // Returns the bytes that store `number`, or none if it's out of this encoding's range.
 pub fn Encoding.encode(self, number: i128) -> Pattern? {
+  claim never panics
+  claim terminates
+
   if number < @lowest() or number > @highest() { return none }
 
   // This is filled from the least significant end.
@@ -106,15 +109,16 @@ fn put_bcd(number: i128, edit bytes: [u8]) {
 
 // Writes the characters of "-007" or "  -7", last one first.
 fn put_text(number: i128, padding: u8, edit bytes: [u8]) {
-  bytes.fill(padding)
-  var rest = Int(number).abs(), digits = 0
-  while digits == 0 or rest > 0 {
-    bytes[digits] = '0' + u8(rest % 10)
-    rest /= 10
-    digits += 1
-  }
-
-  if number < 0 {
-    bytes[if padding == ' ' { digits } else { bytes.size - 1 }] = '-'
+  var rest = number.abs(), needs_sign = number < 0
+  for at in 0..bytes.size {
+    if at == 0 or rest > 0 {
+      bytes[at] = '0' + u8(rest % 10)
+      rest /= 10
+    } else if needs_sign and (padding == ' ' or at == bytes.size - 1) {
+      bytes[at] = '-'
+      needs_sign = false
+    } else {
+      bytes[at] = padding
+    }
   }
 }

@@ -52,10 +52,10 @@ pub fn find_fits(samples: [Sample], scales: [Scale]) -> List<Family> {
 
   var families = List<Family>()
   for group in scales.chunks(if is_always_zero { scales.size } else { 1 }) {
-    stored = ordered.filter_map(sample => group[0].stored_for(sample.value))
-    if stored.size < ordered.size { continue }
+    // Most scales fail on some value, which is quicker to see than to search the files.
+    if ordered.any(sample => group[0].stored_for(sample.value) is none) { continue }
     for encoding in encodings.all {
-      offsets = find_offsets(ordered, stored, encoding)
+      offsets = find_offsets(ordered, encoding, group[0])
       if not offsets.is_empty() { families.push(Family { encoding, scales: group, offsets }) }
     }
   }
@@ -70,28 +70,46 @@ pub fn find_dead_end(samples: [Sample], scales: [Scale]) -> Size {
   positions.partition_point(at => not find_fits(samples[..=at], scales).is_empty())
 }
 
-// Returns the offsets at which every sample has its integer from `stored`, in this encoding.
-fn find_offsets(samples: [Sample], stored: [i128], encoding: Encoding) -> Offsets {
-  require not samples.is_empty(), stored.size == samples.size
+// Returns the offsets at which this encoding and scale give every sample's value.
+fn find_offsets(samples: [Sample], encoding: Encoding, scale: Scale) -> Offsets {
+  require not samples.is_empty()
   claim every offset: Int {
-    result.has(offset)
-      == every i in 0..samples.size { stores(samples[i].bytes, offset, encoding, stored[i]) }
+    result.has(offset) == every sample in samples { reproduces(sample, offset, encoding, scale) }
   }
 
   var offsets = Offsets.below(samples[0].bytes.size)
-  for i, sample in samples {
+  for done, sample in samples {
     invariant every offset: Int {
       offsets.has(offset)
         == (0 <= offset < samples[0].bytes.size
-          and every k in 0..i { stores(samples[k].bytes, offset, encoding, stored[k]) })
+          and every earlier in samples[..done] { reproduces(earlier, offset, encoding, scale) })
     }
 
-    pattern = encoding.encode(stored[i]) else return Offsets.empty()
+    pattern = bytes_for(sample.value, encoding, scale) else return Offsets.empty()
     offsets = keep_matches(offsets, sample.bytes, pattern[..encoding.size])
     if offsets.is_empty() { break }
   }
 
   offsets
+}
+
+// However the examples are ordered, having more of them never adds an offset.
+pub proof fn nothing_comes_back(
+  fewer: [Sample],
+  more: [Sample],
+  encoding: Encoding,
+  scale: Scale,
+  offset: Int,
+) {
+  require not fewer.is_empty(), every sample in fewer { more.has(sample) }
+  claim if find_offsets(fewer, encoding, scale) returns before {
+    if find_offsets(more, encoding, scale).has(offset) { before.has(offset) }
+  }
+}
+
+// Returns the bytes that are stored when the screen shows `value`, or none if it can't be shown.
+pub fn bytes_for(value: Value, encoding: Encoding, scale: Scale) -> encodings.Pattern? {
+  encoding.encode(try scale.stored_for(value))
 }
 
 // Bytes that fill unused space, or pad a short number.
@@ -127,6 +145,7 @@ spec fn has_at(bytes: [u8], offset: Int, pattern: [u8]) -> Bool {
   every k in 0..pattern.size { bytes.get(offset + k) == pattern[k] }
 }
 
-spec fn stores(bytes: [u8], offset: Int, encoding: Encoding, number: i128) -> Bool {
-  encoding.encode(number) is some(pattern) and has_at(bytes, offset, pattern[..encoding.size])
+spec fn reproduces(sample: Sample, offset: Int, encoding: Encoding, scale: Scale) -> Bool {
+  bytes_for(sample.value, encoding, scale) is some(pattern)
+    and has_at(sample.bytes, offset, pattern[..encoding.size])
 }

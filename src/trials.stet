@@ -119,12 +119,8 @@ fn values_to_try(families: [Family], seen: Seen) -> List<Value> {
   values.keys()
 }
 
-fn bytes_for(encoding: encodings.Encoding, scale: Scale, value: Value) -> Pattern? {
-  encoding.encode(try scale.stored_for(value))
-}
-
 fn can_hold(family: Family, value: Value) -> Bool {
-  family.scales.any(scale => bytes_for(family.encoding, scale, value) is not none)
+  family.scales.any(scale => search.bytes_for(value, family.encoding, scale) is not none)
 }
 
 // The bytes from `from` to `to` that an interpretation would have, if the setting had some value.
@@ -133,7 +129,7 @@ data Patch { from: Size, to: Size, bytes: Pattern }
 // Returns how many of the fields fit at worst, once one of them has been given a new value.
 fn most_survivors(fields: [Field], file: [u8], value: Value) -> Int {
   patches = fields.filter_map(
-    field => bytes_for(field.encoding, field.scale, value)
+    field => search.bytes_for(value, field.encoding, field.scale)
       .map(bytes => Patch { from: field.offset, to: field.offset + field.encoding.size, bytes })
   )
 

@@ -51,12 +51,13 @@ test "whichever interpretation is true, a suggestion keeps its promise" (seed: u
   for trial in trials {
     expect trial.leaves < fields.size
     holders =
-      fields.filter(field => bytes_for(field.encoding, field.scale, trial.value) is not none)
+      fields.filter(field => search.bytes_for(trial.value, field.encoding, field.scale) is not none)
     expect not holders.is_empty()
     for _ in 0..min(holders.size, 8) {
       truth = model.pick(edit rng, holders)
       size = truth.encoding.size
-      pattern = bytes_for(truth.encoding, truth.scale, trial.value) else panic("it's a holder")
+      pattern =
+        search.bytes_for(trial.value, truth.encoding, truth.scale) else panic("it's a holder")
       var bytes = copy samples[used - 1].bytes
       bytes[truth.offset..truth.offset + size].copy_from(pattern[..size])
       saved = Sample { bytes, value: trial.value }
