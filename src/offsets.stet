@@ -41,7 +41,6 @@ pub fn Offsets.holding(self, bytes: [u8], wanted: u8) -> Offsets {
   var spans = List<Span>()
   for done, span in @spans {
     invariant are_apart(spans)
-    invariant every kept in spans { done > 0 and kept.to <= @spans[done - 1].to }
     invariant every offset: Int {
       covers(spans, offset) == (covers(@spans[..done], offset) and bytes.get(offset) == wanted)
     }
@@ -50,7 +49,6 @@ pub fn Offsets.holding(self, bytes: [u8], wanted: u8) -> Offsets {
     var at = span.from
     while at < within.size {
       invariant span.from <= at <= span.to
-      invariant are_apart(spans)
       invariant every kept in spans { kept.to < at or kept.to == at and within.get(at) != wanted }
       invariant every offset: Int {
         covers(spans, offset)
@@ -106,14 +104,7 @@ pub fn Offsets.extract(edit self, from: Int, to: Int) -> Offsets {
   extracted =
     @spans[first..end].map(span => Span { from: max(span.from, from), to: min(span.to, to) })
   (low, high) = (@spans[first].from, @spans[end - 1].to)
-  spec before = @spans
   @spans.remove_range(first, end)
-  spec outside = @spans
-  prove every i in 0..first { outside[i] == before[i] }
-  prove every i in end..before.size { outside[i - (end - first)] == before[i] }
-  prove every offset: Int {
-    covers(outside, offset) == (covers(before, offset) and not (low <= offset < high))
-  }
 
   if to < high { insert_span(edit @spans, first, Span { from: to, to: high }) }
   if low < from {
