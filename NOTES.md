@@ -19,3 +19,18 @@
 5. If the device takes the suggested value, the new example rules something out, whichever
    interpretation is the true one.
 6. My settings files are only read, and never changed.
+
+## Other rules
+- Offsets count from the start of the file. Files may differ in size, but a field has to lie inside
+  every file for which its value was noted.
+- A setting that nothing fits, or that has no noted value, takes no bytes from the others.
+- If removing overlaps would leave a setting with nothing, then nothing is removed or settled, and
+  the report names the settings that clash.
+- Overlaps are judged between two settings at a time, so three settings that compete for two places
+  all stay listed, and no clash is reported.
+- A settled field whose value never changed is marked as a possible coincidence.
+- Suggestions prefer a value between those noted, then the nearest outside them, then a first
+  negative one, and last one with more decimal places. They start from the last file that has a
+  value for the setting.
+- A value has at most 20 digits before the point and 9 after. A scale, as a fraction in its lowest
+  terms, has terms of at most a billion. Anything more is refused, and never rounded.

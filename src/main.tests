@@ -140,3 +140,17 @@ test "a reader that goes away ends the tool with 141" with scenarios {
     expect process.wait_for_exit(1m) == 141
   })
 }
+
+const example = embed "../example/"
+const readme: [u8] = embed "../README.md"
+
+test "the README shows what its example prints" with scenarios {
+  with_notes("", () => {
+    for (name, contents) in example { write_file("d/{name}", contents) }
+    printed = run_command("d").stdout
+      .lines()
+      .map(line => if line.is_empty() { "" } else { "    {line}" })
+      .join("\n")
+    expect printed.size > 0 and readme.contains("prints\n\n{printed}\n\nSave")
+  })
+}
