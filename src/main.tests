@@ -124,6 +124,11 @@ test "input that can't be used" with scenarios {
     expect_refusal("d --notes other.csv", "\"../other.csv\" isn't a file inside the folder")
     write_file("other.csv", "file,x\n,1")
     expect_refusal("d --notes other.csv", "in the notes, line 2: the file's name is missing")
+    write_file("other.csv", "file,gain\na,12 dB")
+    expect_refusal(
+      "d --notes other.csv",
+      "in the notes, line 2: gain is \"12 dB\", but must be a number such as -12.5, with at most 20 digits before the point and 9 after",
+    )
   })
 }
 

@@ -29,6 +29,11 @@ printf 'file,heat\na,30.5\nb,-4.6\n' > wrong.csv
 expect_exit 1 "$PROGRAM" device --notes wrong.csv
 expect_text out 'heat: nothing fits'
 
+if [ -w /dev/full ]; then
+  expect_exit 3 sh -c '"$PROGRAM" device > /dev/full'
+  expect_text err 'the output is incomplete'
+fi
+
 expect_exit 2 "$PROGRAM" missing
 expect_text err 'no such file or folder'
 
