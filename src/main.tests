@@ -83,6 +83,43 @@ test "settings that need the same byte aren't settled" with scenarios {
     """)
 }
 
+// The value 200 is in two places, and each is part of a different setting.
+fn with_crowded_level(last_byte: u8, scene: fn()) {
+  with_notes("file,left,right,level\na,{0xa1c8},{0xb2c8},200", () => {
+    write_file("d/a", [0xa1, 200, 9, 0xb2, 200, 9, last_byte])
+    scene()
+  })
+}
+
+test "a clash names every setting that's in the way" with scenarios {
+  with_crowded_level(9, () => {
+    result = run_command("d")
+    expect result.exit_code == 1
+    expect result.stdout.starts_with("No layout: wherever level fits, it overlaps left, right.\n")
+  })
+}
+
+test "--removed lists each removal under just the setting that it overlaps" with scenarios {
+  with_crowded_level(200, () => {
+    expect run_command("d --removed").stdout == """
+      Layout: 3 of 3 settings settled
+        offset         size  byte order     scale     encoding           setting
+        0x0000         2     big-endian     1         unsigned           left (never changed, so it may fit by chance)
+        0x0003         2     big-endian     1         unsigned           right (never changed, so it may fit by chance)
+        0x0006         1     -              1         unsigned           level (never changed, so it may fit by chance)
+
+      Removed from level, for overlapping left:
+        offset         size  byte order     scale     encoding
+        0x0001         1     -              1         unsigned
+
+      Removed from level, for overlapping right:
+        offset         size  byte order     scale     encoding
+        0x0004         1     -              1         unsigned
+
+      """
+  })
+}
+
 test "a settled field settles another, and --removed shows how" with scenarios {
   layout = """
     Layout: 2 of 2 settings settled
