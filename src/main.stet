@@ -62,7 +62,7 @@ fn report_error(exit_code: u8, message: Str) -> u8 {
   io.report(exit_code, "fieldfind: {system.unquoted_line(message)}")
 }
 
-fn main() -> u8 {
+pub fn main() -> u8 {
   claim never uses files except [files.read]
 
   options = cli.read<Options>("fieldfind") catch e { return cli.report(e) }

@@ -94,13 +94,14 @@ pub fn any_bytes(edit rng: random.Rng, size: Size) -> List<u8> {
   List.filled_by(size, _ => alphabet[rng.below(used)])
 }
 
-pub fn any_field(edit rng: random.Rng, offset: Size, max_size: Int) -> Field {
+pub fn any_field(
+  edit rng: random.Rng,
+  offset: Size,
+  max_size: Int,
+  scales: [Scale] = numbers.simple_scales,
+) -> Field {
   encoding = pick(edit rng, encodings.all.filter(each => each.size <= max_size))
-  scale = if rng.below(2) == 0 {
-    numbers.simple_scales[0]
-  } else {
-    pick(edit rng, numbers.simple_scales)
-  }
+  scale = if rng.below(2) == 0 { numbers.simple_scales[0] } else { pick(edit rng, scales) }
 
   Field { offset, encoding, scale }
 }
@@ -135,10 +136,14 @@ pub fn store_any(edit rng: random.Rng, field: Field, edit bytes: [u8]) -> Value 
 // `values[setting][file]` is what the screen showed.
 pub data Device { layout: List<Field>, files: List<List<u8>>, values: List<List<Value>> }
 
-pub fn any_device(edit rng: random.Rng, file_count: Size) -> Device {
+pub fn any_device(
+  edit rng: random.Rng,
+  file_count: Size,
+  scales: [Scale] = numbers.simple_scales,
+) -> Device {
   var layout = List<Field>(), size = 0
   for _ in 0..2 + rng.below(3) {
-    field = any_field(edit rng, size + rng.below(2), 1 + rng.below(4))
+    field = any_field(edit rng, size + rng.below(2), 1 + rng.below(4), scales)
     size = field.offset + field.encoding.size
     layout.push(field)
   }

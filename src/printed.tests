@@ -1,0 +1,90 @@
+// Reads a printed report back, for the tests to compare with the model. Its settings have to be
+// named by their positions.
+import ./encodings { Encoding, Kind, Order, Width }
+import ./numbers { Scale }
+import ./search { Field }
+
+// All that the report says about one setting. A field that's printed twice is here twice.
+pub data Entry {
+  is_settled: Bool = false,
+  listed: List<Field> = [],
+  removed: List<(Int, Field)> = [],  // Each is with the setting that it's said to overlap.
+  lines: List<Text> = [],            // These are the lines of its section that aren't in a table.
+}
+
+pub data Printed { entries: List<Entry>, other_lines: List<Text> = [] }
+
+type Section = layout | setting(Int) | removed(setting: Int, by: Int) | other
+
+// `scales` are those that "any" stands for.
+pub fn read(text: Str, setting_count: Size, scales: [Scale]) -> Printed {
+  var printed = Printed { entries: List.filled(setting_count, Entry {}) }
+  for paragraph in text.split_text("\n\n") {
+    lines = paragraph.lines()
+    section = section_of(lines[0])
+    for line in lines {
+      if line.starts_with("  offset  ") { continue }
+      if line.starts_with("  0x") {
+        printed.add_row(section, line, scales)
+      } else if section is :setting(at) {
+        printed.entries[at].lines.push(line)
+      } else if section is not :removed(_, _) {
+        printed.other_lines.push(line)
+      }
+    }
+  }
+
+  printed
+}
+
+fn section_of(title: Str) -> Section {
+  if title.starts_with("Layout: ") { return :layout }
+  if title.cut(':').0.to_int() is some(at) { return :setting(at) }
+  if numbers_in(title) is [setting, by]
+      and title == "Removed from {setting}, for overlapping {by}:" {
+    return :removed(setting, by)
+  }
+
+  :other
+}
+
+// Returns the words of a line that are whole numbers.
+pub fn numbers_in(line: Str) -> List<Int> {
+  line.words().filter_map(word => word.trim_chars(ascii_set(",.:")).to_int())
+}
+
+fn Printed.add_row(edit self, section: Section, row: Str, scales: [Scale]) {
+  cells = row.split_text("  ").map(cell => cell.trim()).filter(cell => not cell.is_empty())
+  fields = fields_in(cells, scales) else panic("the report has a malformed row")
+  match section {
+    :layout => {
+      edit entry = @entries[numbers_in(cells[5])[0]]
+      entry.is_settled = true
+      entry.listed.extend(fields)
+    }
+    :setting(at) => @entries[at].listed.extend(fields)
+    :removed(at, by) => @entries[at].removed.extend(fields.map(field => (by, field)))
+    :other => panic("the report has a row outside any table")
+  }
+}
+
+fn fields_in(cells: [Str], any_scale: [Scale]) -> List<Field>? {
+  (first, last) = cells[0].cut('-')
+  from = try first[2..].parse_digits(16)
+  to = try (last else first)[2..].parse_digits(16)
+  size = try Width.of(try cells[1].to_int())
+  order = try Order.all.first_where(each => each.title == cells[2])
+  scales: List<Scale> = if cells[3] == "any" { any_scale } else { [try Scale.read(cells[3])] }
+
+  var fields = List<Field>()
+  for title in cells[4].split(',') {
+    kind = try Kind.all.first_where(each => each.title == title.trim())
+    for offset in Int(from)..=Int(to) {
+      for scale in scales {
+        fields.push(Field { offset, encoding: Encoding { kind, size, order }, scale })
+      }
+    }
+  }
+
+  fields
+}
