@@ -7,6 +7,7 @@ import ./search { Field }
 // All that the report says about one setting. A field that's printed twice is here twice.
 pub data Entry {
   is_settled: Bool = false,
+  may_be_chance: Bool = false,
   listed: List<Field> = [],
   removed: List<(Int, Field)> = [],  // Each is with the setting that it's said to overlap.
   lines: List<Text> = [],            // These are the lines of its section that aren't in a table.
@@ -48,9 +49,9 @@ fn section_of(title: Str) -> Section {
   :other
 }
 
-// Returns the words of a line that are whole numbers.
+// Returns the words of a line that are whole numbers, which may be written as in 1,235.
 pub fn numbers_in(line: Str) -> List<Int> {
-  line.words().filter_map(word => word.trim_chars(ascii_set(",.:")).to_int())
+  line.words().filter_map(word => word.replace(",", "").trim_chars(ascii_set(".:")).to_int())
 }
 
 fn Printed.add_row(edit self, section: Section, row: Str, scales: [Scale]) {
@@ -60,6 +61,7 @@ fn Printed.add_row(edit self, section: Section, row: Str, scales: [Scale]) {
     :layout => {
       edit entry = @entries[numbers_in(cells[5])[0]]
       entry.is_settled = true
+      entry.may_be_chance = cells[5].ends_with(" (never changed, so it may fit by chance)")
       entry.listed.extend(fields)
     }
     :setting(at) => @entries[at].listed.extend(fields)

@@ -106,15 +106,50 @@ fn expect_removals(job: Job, report: Printed, fitting: [List<Field>], left: [Lis
   expect counts == [total].filter(_ => total > 0 and not job.lists_removed)
 }
 
+fn Job.fitting(self) -> List<List<Field>> {
+  List.filled_by(@values.size, at => {
+    samples = @samples(at)
+    if samples.is_empty() { List<Field>() } else { model.fits(samples, @scales()).keys() }
+  })
+}
+
+// Returns the lines that should explain why nothing is listed for a setting.
+fn Job.excuse(self, setting: Size) -> List<Text> {
+  samples = @samples(setting)
+  if samples.is_empty() { return ["{setting}: no value was noted"] }
+
+  var earlier = 0
+  while not model.fits(samples[..=earlier], @scales()).is_empty() { earlier += 1 }
+  file = "f{@noted_in(setting)[earlier]}"
+  reason = match earlier {
+    0 => "Its value isn't anywhere in {file}."
+    1 => "{file} rules out all that fit the 1 example before it."
+    else => "{file} rules out all that fit the {earlier} examples before it."
+  }
+
+  ["{setting}: nothing fits", "  {reason}"]
+}
+
+// The settings that a clash names are enough to explain it, and each has a part in it.
+fn expect_clash(line: Str, fitting: [List<Field>]) {
+  named = printed.numbers_in(line)
+  (crowded, others) = (named[0], named[1..])
+  expect line.starts_with("No layout: ") and not fitting[crowded].is_empty()
+  expect not others.has(crowded) and Set.of(others).size == others.size
+  for field in fitting[crowded] {
+    expect others.any(other => fitting[other].any(each => model.overlap(field, each)))
+  }
+
+  for other in others {
+    expect fitting[crowded].any(field => fitting[other].any(each => model.overlap(field, each)))
+  }
+}
+
 test "the report lists what the model does, and settles only what has one fit" (seed: u32)
     with scenarios {
   var rng = random.new(seed)
   job = any_job(edit rng)
-  fitting = List.filled_by(job.values.size, at => {
-    samples = job.samples(at)
-    if samples.is_empty() { List<Field>() } else { model.fits(samples, job.scales()).keys() }
-  })
-
+  fitting = job.fitting()
   coexisting = model.coexisting(fitting)
   left = coexisting else fitting
   scenarios.run(main.main, autostart: false, () => {
@@ -128,9 +163,68 @@ test "the report lists what the model does, and settles only what has one fit" (
       }
     }
 
+    for at, entry in report.entries {
+      if entry.is_settled {
+        values = Set.of(job.values[at].filter_map(cell => cell))
+        expect entry.may_be_chance == (values.size == 1)
+      } else if left[at].is_empty() {
+        expect entry.lines == job.excuse(at)
+      } else {
+        expect printed.numbers_in(entry.lines[0]) == [at, left[at].size]
+      }
+    }
+
+    if coexisting is none {
+      expect_clash(report.other_lines[0], fitting)
+    } else {
+      settled = left.count(fields => fields.size == 1)
+      expect report.other_lines[0] == "Layout: {settled} of {left.size} settings settled"
+    }
+
     expect_removals(job, report, fitting, left)
     misfits =
       List.filled_by(left.size, at => left[at].is_empty() and not job.samples(at).is_empty())
     expect exit_code == if coexisting is none or misfits.has(true) { 1 } else { 0 }
+  })
+}
+
+test "doing what the report says next leaves no more than it promises" (seed: u32) with scenarios {
+  var rng = random.new(seed)
+  var job = any_job(edit rng)
+  scenarios.run(main.main, autostart: false, () => {
+    (_, before) = job.run()
+    at = before.other_lines.find_where(line => line.starts_with("Next: ")) else {
+      expect before.entries.all(entry => entry.listed.size <= 1)
+      return
+    }
+
+    words = before.other_lines[at].words().map(word => word.trim_suffix(","))
+    start = words[3][1..].to_int() else panic("that's a file")
+    setting = words[6].to_int() else panic("that's a setting")
+    value = numbers.parse_value(words[8]) else panic("that's a value")
+    [at_most, count] = printed.numbers_in(before.other_lines[at + 1]) else panic("it has a promise")
+    listed = before.entries[setting].listed[..]
+    expect start == job.noted_in(setting).last() and at_most < count and count == listed.size
+
+    // The device turns out to use one of the interpretations that can hold the value.
+    holders =
+      listed.filter(field => search.bytes_for(value, field.encoding, field.scale) is not none)
+    truth = model.pick(edit rng, holders)
+    pattern = search.bytes_for(value, truth.encoding, truth.scale) else panic("it's a holder")
+    var bytes = copy job.files[start]
+    bytes[truth.offset..][..truth.encoding.size].copy_from(pattern[..truth.encoding.size])
+    job.files.push(bytes)
+    for other, edit column in job.values {
+      column.push(if other == setting { value } else { none })
+    }
+
+    (_, after) = job.run()
+    survivors = listed.filter(field => model.reproduces(field, Sample { bytes, value }))
+    expect survivors.has(truth) and survivors.size <= at_most
+
+    // A clash puts back what was removed for overlapping.
+    if after.other_lines[0].starts_with("Layout: ") {
+      expect Set.of(survivors).has_all(Set.of(after.entries[setting].listed))
+    }
   })
 }
