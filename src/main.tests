@@ -149,6 +149,27 @@ test "--scale adds a scale" with scenarios {
   })
 }
 
+test "rows are in the order of their offsets, and share one only at the same scale" with scenarios {
+  with_notes("file,x\na,2", () => {
+    write_file("d/a", [0x10, 7, 1])
+    expect run_command("d").stdout.lines().filter(line => line.starts_with("  0x")) == [
+      "  0x0000         1     -              0.2       BCD",
+      "  0x0000         1     -              0.125     unsigned, signed",
+      "  0x0002         1     -              2         unsigned, signed, BCD",
+    ]
+  })
+}
+
+test "the next setting is the likeliest to be taken, and then the most telling" with scenarios {
+  // Only a value that's out of range can show the sign of `signs`. The others are in several
+  // places.
+  with_notes("file,signs,twice,thrice\na,43,201,203\nb,47,205,207", () => {
+    write_file("d/a", [43, 201, 201, 203, 203, 203])
+    write_file("d/b", [47, 205, 205, 207, 207, 207])
+    expect run_command("d").stdout.contains("Next: start from b, change only thrice, to 204,")
+  })
+}
+
 fn expect_refusal(arguments: Str, message: Str) {
   expect run_command(arguments) == CommandResult { exit_code: 2, stderr: "fieldfind: {message}\n" }
 }
@@ -161,6 +182,13 @@ test "input that can't be used" with scenarios {
     expect_refusal("d --notes other.csv", "\"../other.csv\" isn't a file inside the folder")
     write_file("other.csv", "file,x\n,1")
     expect_refusal("d --notes other.csv", "in the notes, line 2: the file's name is missing")
+    write_file("other.csv", "file,x\n")
+    expect_refusal("d --notes other.csv", "in the notes, there are no examples")
+    write_file("other.csv", "a,200\nb,131")
+    expect_refusal(
+      "d --notes other.csv",
+      "in the notes, the first row must be \"file\" and then a name for each setting, with commas between",
+    )
     write_file("other.csv", "file,gain\na,12 dB")
     expect_refusal(
       "d --notes other.csv",
@@ -172,6 +200,14 @@ test "input that can't be used" with scenarios {
 test "a name can't send control codes to the terminal" with scenarios {
   with_notes("file,\u{1b}[2J\na,", () => {
     expect run_command("d").stdout.ends_with("\u{fffd}[2J: no value was noted\n")
+  })
+}
+
+test "nor can a file's name" with scenarios {
+  with_notes("file,fits,misfit\n\u{1b}[2J,200,77", () => {
+    write_file("d/\u{1b}[2J", a)
+    printed = run_command("d").stdout
+    expect printed.count("\u{fffd}[2J") == 2 and not printed.contains("\u{1b}")
   })
 }
 

@@ -1,6 +1,6 @@
 test "spaces, blank cells and what a spreadsheet adds are all accepted" {
   notes =
-    parse("\u{feff}File, volume ,\"gain, left\"\r\na.bin, 3 ,\r\n,,\r\n\r\nb c.bin,4,-0.5\r\n")
+    parse("\u{feff}File, volume ,\"gain, left\"\r\n a.bin , 3 ,\r\n,,\r\n\r\nb c.bin,4,-0.5\r\n")
   expect notes.files == ["a.bin", "b c.bin"]
   expect notes.settings.map(setting => setting.name) == ["volume", "gain, left"]
   expect notes.settings[0].values == [numbers.parse_value("3"), numbers.parse_value("4")]

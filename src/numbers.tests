@@ -47,3 +47,15 @@ test "a scale is read in its lowest terms" {
 test "a scale that's already tried isn't added again" {
   expect scales_with([over(10), over(3), over(3)]) == simple_scales + [over(3)]
 }
+
+test "the simple scales are those that the README lists" {
+  expect simple_scales.map(scale => "{scale}").join(" ")
+    == "1 2 4 5 10 60 100 1000 0.5 0.25 0.2 0.125 0.1 0.05 0.01 0.001 0.0001 0.00001 0.000001"
+}
+
+test "a value means what its digits say" (whole: u64, fraction: u32, is_negative: Bool) {
+  billionths = fraction % 1_000_000_000
+  sign = if is_negative { -1 } else { 1 }
+  text = "{if is_negative { "-" } else { "" }}{whole}.{Int(billionths).zero_pad(9)}"
+  expect parse_value(text)?.billionths == (i128(whole) * 1_000_000_000 + billionths) * sign
+}
