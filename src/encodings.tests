@@ -26,6 +26,19 @@ test hex_of {
 
 test "no encoding is listed twice" { expect all.size == 46 and Set.of(all).size == 46 }
 
+test "the encodings are those that the README lists" {
+  (kind, size, order) = (each(Kind.all), each(1..=max_size), each(Order.all))
+  has_usual_order = (order == :fixed) == (size == 1)
+  is_listed = match kind {
+    :unsigned | :signed => has_usual_order and size is 1..=4 | 8
+    :bcd => has_usual_order and size <= 5
+    :zero_padded => order == :fixed
+    :space_padded => order == :fixed and size >= 2
+  }
+
+  expect all.has(Encoding { kind, size, order }) == is_listed
+}
+
 test "an integer's bytes read back as that integer" (number: Int, shift: u8) {
   for encoding in all {
     for n in [i128(number >> (shift % 64)), encoding.lowest(), encoding.highest()] {
