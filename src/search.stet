@@ -9,6 +9,19 @@ pub data Sample { bytes: [u8], value: Value }
 // One interpretation of a setting.
 pub data Field { offset: Size, encoding: Encoding, scale: Scale }
 
+// Whether the file has a number at this offset that, times the scale, is the value on the screen.
+spec fn reproduces(sample: Sample, offset: Int, encoding: Encoding, scale: Scale) -> Bool {
+  0 <= offset
+    and offset + encoding.size <= sample.bytes.size
+    and means(sample.bytes[offset..offset + encoding.size], encoding, scale, sample.value)
+}
+
+spec fn means(bytes: [u8], encoding: Encoding, scale: Scale, value: Value) -> Bool {
+  any stored: i128 {
+    encoding.stores(bytes, stored) and scale.shows(stored, value)
+  }
+}
+
 // The interpretations that have this encoding, any of these scales and any of these offsets.
 // There's more than one scale only if the setting has always been 0.
 pub data Family { encoding: Encoding, scales: List<Scale>, offsets: Offsets }
@@ -86,6 +99,11 @@ fn find_offsets(samples: [Sample], encoding: Encoding, scale: Scale) -> Offsets 
     }
 
     pattern = bytes_for(sample.value, encoding, scale) else return Offsets.empty()
+    prove every offset: Int {
+      reproduces(sample, offset, encoding, scale)
+        == has_at(sample.bytes, offset, pattern[..encoding.size])
+    }
+
     offsets = keep_matches(offsets, sample.bytes, pattern[..encoding.size])
     if offsets.is_empty() { break }
   }
@@ -109,6 +127,11 @@ pub proof fn nothing_comes_back(
 
 // Returns the bytes that are stored when the screen shows `value`, or none if it can't be shown.
 pub fn bytes_for(value: Value, encoding: Encoding, scale: Scale) -> encodings.Pattern? {
+  claim every bytes: List<u8> {
+    means(bytes, encoding, scale, value)
+      == (result is some(pattern) and pattern[..encoding.size] == bytes)
+  }
+
   encoding.encode(try scale.stored_for(value))
 }
 
@@ -143,9 +166,4 @@ fn keep_matches(offsets: Offsets, bytes: [u8], pattern: [u8]) -> Offsets {
 
 spec fn has_at(bytes: [u8], offset: Int, pattern: [u8]) -> Bool {
   every k in 0..pattern.size { bytes.get(offset + k) == pattern[k] }
-}
-
-spec fn reproduces(sample: Sample, offset: Int, encoding: Encoding, scale: Scale) -> Bool {
-  bytes_for(sample.value, encoding, scale) is some(pattern)
-    and has_at(sample.bytes, offset, pattern[..encoding.size])
 }
