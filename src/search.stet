@@ -22,9 +22,31 @@ spec fn means(bytes: [u8], encoding: Encoding, scale: Scale, value: Value) -> Bo
   }
 }
 
+// Whether this is one of the interpretations that are tried, and no sample contradicts it.
+pub spec fn Field.fits(self, samples: [Sample], scales: [Scale]) -> Bool {
+  encodings.all.has(@encoding)
+    and scales.has(@scale)
+    and every sample in samples { reproduces(sample, @offset, @encoding, @scale) }
+}
+
 // The interpretations that have this encoding, any of these scales and any of these offsets.
 // There's more than one scale only if the setting has always been 0.
 pub data Family { encoding: Encoding, scales: List<Scale>, offsets: Offsets }
+
+pub spec fn Family.has(self, field: Field) -> Bool {
+  field.encoding == @encoding and @scales.has(field.scale) and @offsets.has(field.offset)
+}
+
+pub spec fn lists(families: [Family], field: Field) -> Bool {
+  any family in families { family.has(field) }
+}
+
+// Whether every family has an interpretation.
+pub spec fn are_filled(families: [Family]) -> Bool {
+  every family in families {
+    not family.scales.is_empty() and not family.offsets.is_empty()
+  }
+}
 
 pub fn Family.count(self) -> Int { @scales.size * @offsets.count() }
 
@@ -48,6 +70,9 @@ pub fn list_fields(families: [Family]) -> List<Field> {
 // Returns the one interpretation, or none if there are more or fewer.
 pub fn only_field(families: [Family]) -> Field? {
   claim if result is not none { count(families) == 1 }
+  claim if result is some(only) {
+    every field: Field { lists(families, field) == (field == only) }
+  }
 
   [family] = families else return none
   [scale] = family.scales else return none
@@ -58,22 +83,73 @@ pub fn only_field(families: [Family]) -> Field? {
 
 pub fn find_fits(samples: [Sample], scales: [Scale]) -> List<Family> {
   require not samples.is_empty(), not scales.is_empty()
+  claim every field: Field { lists(result, field) == field.fits(samples, scales) }
+  claim are_filled(result)
 
   // Zeros match blank space, so they narrow the search least.
   ordered = samples.sorted_by(sample => sample.value.billionths == 0)
-  is_always_zero = ordered[0].value.billionths == 0
+  prove every field: Field { field.fits(ordered, scales) == field.fits(samples, scales) }
 
   var families = List<Family>()
-  for group in scales.chunks(if is_always_zero { scales.size } else { 1 }) {
-    // Most scales fail on some value, which is quicker to see than to search the files.
-    if ordered.any(sample => group[0].stored_for(sample.value) is none) { continue }
-    for encoding in encodings.all {
-      offsets = find_offsets(ordered, encoding, group[0])
-      if not offsets.is_empty() { families.push(Family { encoding, scales: group, offsets }) }
+  if ordered[0].value.billionths == 0 {
+    // Then they all are, and 0 is stored in the same way at every scale.
+    prove every sample in ordered { sample.value.billionths == 0 }
+    add_fits(edit families, ordered, scales)
+  } else {
+    for done in 0..scales.size {
+      invariant are_filled(families)
+      invariant every field: Field {
+        lists(families, field) == field.fits(ordered, scales[..done])
+      }
+
+      add_fits(edit families, ordered, scales[done..=done])
     }
   }
 
   families
+}
+
+// Adds the fits that have one of these scales, though it only searches with the first.
+fn add_fits(edit families: List<Family>, samples: [Sample], scales: [Scale]) {
+  require not samples.is_empty(), not scales.is_empty()
+  proved require scales.size == 1 or every sample in samples { sample.value.billionths == 0 }
+  claim every field: Field {
+    lists(families, field) == (lists(old families, field) or field.fits(samples, scales))
+  }
+
+  claim if are_filled(old families) { are_filled(families) }
+
+  prove every field: Field {
+    every sample in samples {
+      if scales.has(field.scale) {
+        reproduces(sample, field.offset, field.encoding, field.scale)
+          == reproduces(sample, field.offset, field.encoding, scales[0])
+      }
+    }
+  }
+
+  // Most scales fail on some value, which is quicker to see than to search the files.
+  if samples.any(sample => scales[0].stored_for(sample.value) is none) { return }
+
+  for done, encoding in encodings.all {
+    invariant if are_filled(old families) { are_filled(families) }
+    invariant every field: Field {
+      lists(families, field)
+        == (lists(old families, field)
+          or encodings.all[..done].has(field.encoding) and field.fits(samples, scales))
+    }
+
+    offsets = find_offsets(samples, encoding, scales[0])
+    if not offsets.is_empty() { families.push(Family { encoding, scales, offsets }) }
+  }
+}
+
+// However the examples are ordered, having more of them never adds an interpretation.
+pub proof fn nothing_comes_back(fewer: [Sample], more: [Sample], scales: [Scale], field: Field) {
+  require not fewer.is_empty(), not scales.is_empty(), every sample in fewer { more.has(sample) }
+  claim if find_fits(fewer, scales) returns before {
+    if lists(find_fits(more, scales), field) { lists(before, field) }
+  }
 }
 
 // Given samples that nothing fits, returns the position of the one that rules out the last fit.
@@ -109,20 +185,6 @@ fn find_offsets(samples: [Sample], encoding: Encoding, scale: Scale) -> Offsets 
   }
 
   offsets
-}
-
-// However the examples are ordered, having more of them never adds an offset.
-pub proof fn nothing_comes_back(
-  fewer: [Sample],
-  more: [Sample],
-  encoding: Encoding,
-  scale: Scale,
-  offset: Int,
-) {
-  require not fewer.is_empty(), every sample in fewer { more.has(sample) }
-  claim if find_offsets(fewer, encoding, scale) returns before {
-    if find_offsets(more, encoding, scale).has(offset) { before.has(offset) }
-  }
 }
 
 // Returns the bytes that are stored when the screen shows `value`, or none if it can't be shown.
