@@ -9,6 +9,10 @@ pub data Sample { bytes: [u8], value: Value }
 // One interpretation of a setting.
 pub data Field { offset: Size, encoding: Encoding, scale: Scale }
 
+pub spec fn Field.overlaps(self, other: Field) -> Bool {
+  @offset < other.offset + other.encoding.size and other.offset < @offset + @encoding.size
+}
+
 // Whether the file has a number at this offset that, times the scale, is the value on the screen.
 spec fn reproduces(sample: Sample, offset: Int, encoding: Encoding, scale: Scale) -> Bool {
   0 <= offset
@@ -45,6 +49,16 @@ pub spec fn lists(families: [Family], field: Field) -> Bool {
 pub spec fn are_filled(families: [Family]) -> Bool {
   every family in families {
     not family.scales.is_empty() and not family.offsets.is_empty()
+  }
+}
+
+pub proof fn lists_something(families: [Family]) {
+  require are_filled(families)
+  claim families.is_empty() or any field: Field { lists(families, field) }
+
+  if families.first() is some(family) {
+    offset = family.offsets.spans[0].from
+    prove lists(families, Field { offset, encoding: family.encoding, scale: family.scales[0] })
   }
 }
 
