@@ -1,9 +1,10 @@
 // Works out what the examples say about each setting.
 import parallel
+import ./encodings
 import ./notes { Notes, Setting }
 import ./numbers { Scale }
 import ./overlaps { Candidates, Clash }
-import ./search { Family, Field, Sample }
+import ./search { Family, Field, Sample, lists }
 import ./trials { Trial }
 
 pub type Verdict = not_noted | no_fit(DeadEnd) | settled(Field) | open(Advice)
@@ -19,12 +20,109 @@ pub data Finding { name: Text, candidates: Candidates, verdict: Verdict, has_cha
 // After a clash there's no telling which setting is at fault, so nothing is removed or settled.
 pub data Analysis { findings: List<Finding>, clash: Clash? }
 
+// Whether this is one of the interpretations that are tried, and it reproduces the setting's value
+// in every file for which one was noted. There has to be such a file.
+spec fn explains(field: Field, setting: Setting, files: [List<u8>], scales: [Scale]) -> Bool {
+  encodings.all.has(field.encoding)
+    and scales.has(field.scale)
+    and (any noted in setting.values { noted is not none })
+    and every at, noted in setting.values {
+      if noted is some(value) {
+        at < files.size
+          and search.reproduces(
+            Sample { bytes: files[at], value },
+            field.offset,
+            field.encoding,
+            field.scale,
+          )
+      }
+    }
+}
+
+// Whether this gives each setting a field that explains it, if any does, with no two overlapping.
+spec fn is_possible(
+  layout: [Field],
+  settings: [Setting],
+  files: [List<u8>],
+  scales: [Scale],
+) -> Bool {
+  layout.size == settings.size and every a in 0..settings.size {
+    not is_explained(settings[a], files, scales)
+      or explains(layout[a], settings[a], files, scales) and every b in 0..settings.size {
+        a == b or not is_explained(settings[b], files, scales) or not layout[a].overlaps(layout[b])
+      }
+  }
+}
+
+spec fn is_explained(setting: Setting, files: [List<u8>], scales: [Scale]) -> Bool {
+  any field: Field { explains(field, setting, files, scales) }
+}
+
+spec fn Finding.proposes(self, field: Field) -> Bool { lists(@candidates.kept, field) }
+
+// Whether the verdict is borne out by the interpretations that are proposed.
+spec fn Finding.is_fair(self) -> Bool {
+  match @verdict {
+    :not_noted | :no_fit(_) => @candidates.kept.is_empty()
+    :settled(only) => every field: Field { @proposes(field) == (field == only) }
+    :open(_) => not @candidates.kept.is_empty()
+  }
+}
+
+// Whether the field overlaps all that's proposed for some setting, other than the one at `at`.
+spec fn Analysis.has_no_room_for(self, field: Field, at: Int) -> Bool {
+  any by, other in @findings {
+    by != at
+      and not other.candidates.kept.is_empty()
+      and overlaps.crowds_out(field, other.candidates.kept)
+  }
+}
+
 // `files` has the contents of each file that the notes name.
 pub fn analyze(noted: Notes, files: [List<u8>], scales: [Scale]) -> Analysis {
-  fits = parallel.map(noted.settings, setting => {
-    samples = samples_of(setting, files)
-    if samples.is_empty() { List<Family>() } else { search.find_fits(samples, scales) }
-  })
+  claim result.findings.size == noted.settings.size
+  claim every at, finding in result.findings { finding.name == noted.settings[at].name }
+
+  // What's proposed is exactly what explains the values, apart from what there's no room for.
+  claim every at, finding in result.findings {
+    every field: Field {
+      finding.proposes(field)
+        == (explains(field, noted.settings[at], files, scales)
+          and (result.clash is not none or not result.has_no_room_for(field, at)))
+    }
+  }
+
+  // A setting is only settled if one interpretation is left, and only given up on if none fits.
+  claim every at, finding in result.findings {
+    finding.is_fair()
+      and finding.candidates.kept.is_empty() != is_explained(noted.settings[at], files, scales)
+  }
+
+  // Nothing is settled after a clash, and nothing that's proposed overlaps a settled field.
+  claim every at, finding in result.findings {
+    if finding.verdict is :settled(settled) {
+      result.clash is none and every position, other in result.findings {
+        every field: Field {
+          position == at or not (other.proposes(field) and field.overlaps(settled))
+        }
+      }
+    }
+  }
+
+  // Whichever layout the device really has, it's never ruled out or reported as a clash.
+  claim every layout: List<Field> {
+    if is_possible(layout, noted.settings, files, scales) {
+      result.clash is none and every at, finding in result.findings {
+        finding.candidates.kept.is_empty() or finding.proposes(layout[at])
+      }
+    }
+  }
+
+  fits = parallel.map(noted.settings, setting => fits_of(setting, files, scales))
+  prove every at in 0..fits.size { are_fits(fits[at], noted.settings[at], files, scales) }
+  prove every layout: List<Field> {
+    if is_possible(layout, noted.settings, files, scales) { overlaps.is_layout(layout, fits) }
+  }
 
   var clash: Clash? = none
   remaining = overlaps.remove_overlaps(fits) catch found {
@@ -32,8 +130,17 @@ pub fn analyze(noted: Notes, files: [List<u8>], scales: [Scale]) -> Analysis {
     fits.map(families => Candidates { kept: families })
   }
 
+  spec left = remaining
   var findings = List<Finding>()
   for at, candidates in take remaining {
+    invariant findings.size == at
+    invariant every done, finding in findings {
+      finding.name == noted.settings[done].name
+        and identical(finding.candidates, left[done])
+        and finding.is_fair()
+        and (clash is none or finding.verdict is not :settled(_))
+    }
+
     setting = noted.settings[at]
     samples = samples_of(setting, files)
     names = names_with_values(setting, noted.files)
@@ -58,8 +165,34 @@ pub fn analyze(noted: Notes, files: [List<u8>], scales: [Scale]) -> Analysis {
   Analysis { findings, clash }
 }
 
+spec fn are_fits(families: [Family], setting: Setting, files: [List<u8>], scales: [Scale]) -> Bool {
+  search.are_filled(families)
+    and families.is_empty() != is_explained(setting, files, scales)
+    and every field: Field {
+      lists(families, field) == explains(field, setting, files, scales)
+    }
+}
+
+fn fits_of(setting: Setting, files: [List<u8>], scales: [Scale]) -> List<Family> {
+  claim are_fits(result, setting, files, scales) by { search.lists_something(result) }
+
+  samples = samples_of(setting, files)
+  if samples.is_empty() { [] } else { search.find_fits(samples, scales) }
+}
+
 // Leaves out the files for which the setting's value wasn't noted.
 fn samples_of(setting: Setting, files: [List<u8>]) -> List<Sample> {
+  claim result.is_empty() == every noted in setting.values { noted is none }
+  claim every at, noted in setting.values {
+    if noted is some(value) {
+      at < files.size and result.has(Sample { bytes: files[at], value })
+    }
+  }
+
+  claim every sample in result {
+    any at, noted in setting.values { noted == sample.value and files[at] == sample.bytes }
+  }
+
   var samples = List<Sample>()
   for at, noted in setting.values {
     if noted is some(value) { samples.push(Sample { bytes: files[at], value }) }

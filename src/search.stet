@@ -14,7 +14,7 @@ pub spec fn Field.overlaps(self, other: Field) -> Bool {
 }
 
 // Whether the file has a number at this offset that, times the scale, is the value on the screen.
-spec fn reproduces(sample: Sample, offset: Int, encoding: Encoding, scale: Scale) -> Bool {
+pub spec fn reproduces(sample: Sample, offset: Int, encoding: Encoding, scale: Scale) -> Bool {
   0 <= offset
     and offset + encoding.size <= sample.bytes.size
     and means(sample.bytes[offset..offset + encoding.size], encoding, scale, sample.value)
