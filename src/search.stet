@@ -64,17 +64,58 @@ pub proof fn lists_something(families: [Family]) {
 
 pub fn Family.count(self) -> Int { @scales.size * @offsets.count() }
 
-pub fn count(families: [Family]) -> Int { families.sum(family => family.count()) }
+pub fn count(families: [Family]) -> Int {
+  claim result == exact_count(families)
+
+  families.sum(family => family.count())
+}
+
+// The same, in arithmetic that can't overflow.
+pub spec fn exact_count(families: [Family]) -> Int { families.sum(family => family.exact_count()) }
+
+spec fn Family.exact_count(self) -> Int {
+  @scales.size * @offsets.spans.sum(span => span.to - span.from)
+}
 
 pub fn list_fields(families: [Family]) -> List<Field> {
+  claim every field: Field { result.has(field) == lists(families, field) }
+  claim result.size == exact_count(families)
+
   var fields = List<Field>()
-  for family in families {
-    for span in family.offsets.spans {
-      for offset in span.from..span.to {
-        for scale in family.scales {
-          fields.push(Field { offset, encoding: family.encoding, scale })
-        }
+  for done, family in families {
+    invariant every field: Field { fields.has(field) == lists(families[..done], field) }
+    invariant fields.size == exact_count(families[..done])
+
+    fields.append(family.list_fields())
+  }
+
+  fields
+}
+
+fn Family.list_fields(self) -> List<Field> {
+  claim every field: Field { result.has(field) == @has(field) }
+  claim result.size == @exact_count()
+
+  var fields = List<Field>()
+  spans = @offsets.spans[..]
+  for done, span in spans {
+    invariant every field: Field {
+      fields.has(field)
+        == (@has(field) and any each in spans[..done] { each.from <= field.offset < each.to })
+    }
+
+    invariant fields.size == @scales.size * spans[..done].sum(each => each.to - each.from)
+
+    spec before = fields
+    for offset in span.from..span.to {
+      invariant every field: Field {
+        fields.has(field)
+          == (before.has(field) or @has(field) and span.from <= field.offset < offset)
       }
+
+      invariant fields.size == before.size + @scales.size * (offset - span.from)
+
+      fields.append(@scales.map(scale => Field { offset, encoding: @encoding, scale }))
     }
   }
 
@@ -83,7 +124,7 @@ pub fn list_fields(families: [Family]) -> List<Field> {
 
 // Returns the one interpretation, or none if there are more or fewer.
 pub fn only_field(families: [Family]) -> Field? {
-  claim if result is not none { count(families) == 1 }
+  claim if result is not none { exact_count(families) == 1 }
   claim if result is some(only) {
     every field: Field { lists(families, field) == (field == only) }
   }

@@ -4,6 +4,8 @@
 // A value is judged by supposing that each interpretation in turn is the true one, writing the
 // value into the latest file as the device then would, and counting the interpretations that still
 // fit.
+part proofs/trials
+
 import ./encodings { Pattern }
 import ./numbers { Billionths, Scale, Value }
 import ./search { Family, Field, Sample }
@@ -21,6 +23,28 @@ pub table Reach | risk: Int {
 // If the device takes this value, at most `leaves` interpretations still fit, and that isn't all.
 pub data Trial { value: Value, reach: Reach, leaves: Int }
 
+// Whether `saved` is the file once the device has stored this value in the field, and done no more.
+spec fn is_change(file: [u8], saved: [u8], field: Field, value: Value) -> Bool {
+  saved.size == file.size and gives(saved, field, value) and every at in 0..file.size {
+    saved[at] == file[at] or field.offset <= at < field.offset + field.encoding.size
+  }
+}
+
+spec fn gives(bytes: [u8], field: Field, value: Value) -> Bool {
+  search.reproduces(Sample { bytes, value }, field.offset, field.encoding, field.scale)
+}
+
+// Whether this value leaves at most so many of the fields, whichever of them is the true one.
+spec fn leaves_at_most(most: Int, fields: [Field], file: [u8], value: Value) -> Bool {
+  every truth in fields {
+    every saved: List<u8> {
+      if is_change(file, saved, truth, value) {
+        fields.count(field => gives(saved, field, value)) <= most
+      }
+    }
+  }
+}
+
 // An interpretation can only follow a change if it overlaps the bytes that changed, and then with
 // only one scale. So no trial can leave more than this many.
 const most_left: Int = encodings.all.sum(encoding => encoding.size + encodings.max_size - 1)
@@ -29,6 +53,19 @@ const most_left: Int = encodings.all.sum(encoding => encoding.size + encodings.m
 // The trials start from the last sample, which all the families have to fit.
 pub fn suggest(families: [Family], samples: [Sample]) -> List<Trial> {
   require not samples.is_empty()
+  claim every trial in result { trial.leaves < search.exact_count(families) }
+
+  // With more interpretations than this, the promise rests on the reasoning at `most_left`.
+  claim if search.exact_count(families) <= most_left {
+    every trial in result {
+      leaves_at_most(
+        trial.leaves,
+        search.list_fields(families),
+        samples[samples.size - 1].bytes,
+        trial.value,
+      )
+    }
+  }
 
   latest = samples[samples.size - 1]
   seen = summarize(samples)
@@ -37,6 +74,11 @@ pub fn suggest(families: [Family], samples: [Sample]) -> List<Trial> {
 
   var best = Map<Reach, Trial>()
   for value in values_to_try(families, seen).sorted_by(each => seen.strangeness(each)) {
+    invariant every _, trial in best {
+      trial.leaves < count
+        and (count > most_left or leaves_at_most(trial.leaves, fields, latest.bytes, trial.value))
+    }
+
     reach = seen.reach(value)
     rival = best.get(reach)
     if value == latest.value
@@ -128,21 +170,34 @@ data Patch { from: Size, to: Size, bytes: Pattern }
 
 // Returns how many of the fields fit at worst, once one of them has been given a new value.
 fn most_survivors(fields: [Field], file: [u8], value: Value) -> Int {
-  patches = fields.filter_map(
-    field => search.bytes_for(value, field.encoding, field.scale)
-      .map(bytes => Patch { from: field.offset, to: field.offset + field.encoding.size, bytes })
-  )
+  claim leaves_at_most(result, fields, file, value)
 
+  patches = fields.filter_map(field => patch_for(field, value))
   var most = 0
-  for written in patches {
+  for done, written in patches {
+    invariant every earlier in patches[..done] {
+      patches.count(expected => shows_through(expected, file, earlier)) <= most
+    }
+
     most = max(most, patches.count(expected => is_found(expected, file, written)))
+  }
+
+  prove leaves_at_most(most, fields, file, value) by {
+    survivors_are_found(fields, file, value, most)
   }
 
   most
 }
 
+fn patch_for(field: Field, value: Value) -> Patch? {
+  bytes = try search.bytes_for(value, field.encoding, field.scale)
+  Patch { from: field.offset, to: field.offset + field.encoding.size, bytes }
+}
+
 // Whether the file has the expected bytes, once the others have been written over it.
 fn is_found(expected: Patch, file: [u8], written: Patch) -> Bool {
+  claim if shows_through(expected, file, written) { result }
+
   for at in expected.from..expected.to {
     byte = if written.from <= at < written.to { written.bytes[at - written.from] } else { file[at] }
     if byte != expected.bytes[at - expected.from] { return false }
