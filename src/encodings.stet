@@ -111,6 +111,7 @@ pub type Pattern = [u8; max_size]
 pub fn Encoding.encode(self, number: i128) -> Pattern? {
   claim never panics
   claim terminates
+
   claim if result is some(pattern) { @stores(pattern[..@size], number) } by {
     has_one_spelling(self, spelling(self, number), number)
   }
@@ -124,7 +125,6 @@ pub fn Encoding.encode(self, number: i128) -> Pattern? {
 
   if number < @lowest() or number > @highest() { return none }
 
-  proof has_one_spelling(self, spelling(self, number), number)
   var bytes = [u8(0); max_size]
   match @kind {
     :unsigned | :signed => put_binary(number, edit bytes[..@size])
@@ -171,7 +171,6 @@ fn put_text(number: i128, padding: u8, edit bytes: [u8]) {
 
   var rest = number.abs(), needs_sign = number < 0
   for at in reverse 0..bytes.size {
-    invariant rest >= 0
     invariant text_bytes(number, padding, bytes.size)
       == padded(
         if at == bytes.size or rest > 0 { decimal(rest) } else { [] },

@@ -194,7 +194,6 @@ fn make_room_for(by: Size, edit settings: List<Candidates>, edit changed: Set<In
 
     if at == by or not settings[at].make_room(needed, by) { continue }
     if settings[at].kept.is_empty() {
-      prove is_crowded(old settings, at, by)
       fail Clash { setting: at, others: settings[at].crowded_by() }
     }
 
@@ -216,10 +215,6 @@ fn Candidates.make_room(edit self, needed: Footprint, by: Size) -> Bool {
 
   before = @removed.size
   for done, edit family in @kept {
-    invariant @kept.size == old @kept.size
-      and @removed.size >= before
-      and (done > 0 or @removed.size == before)
-    invariant every at in done..@kept.size { identical(@kept[at], (old @kept)[at]) }
     invariant every at in 0..done {
       not @kept[at].scales.is_empty() and every field: Field {
         @kept[at].has(field) == ((old @kept)[at].has(field) and not needed.is_crossed(field))

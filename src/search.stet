@@ -82,13 +82,7 @@ pub fn list_fields(families: [Family]) -> List<Field> {
   claim result.size == exact_count(families)
 
   var fields = List<Field>()
-  for done, family in families {
-    invariant every field: Field { fields.has(field) == lists(families[..done], field) }
-    invariant fields.size == exact_count(families[..done])
-
-    fields.append(family.list_fields())
-  }
-
+  for family in families { fields.append(family.list_fields()) }
   fields
 }
 
@@ -97,15 +91,7 @@ fn Family.list_fields(self) -> List<Field> {
   claim result.size == @exact_count()
 
   var fields = List<Field>()
-  spans = @offsets.spans[..]
-  for done, span in spans {
-    invariant every field: Field {
-      fields.has(field)
-        == (@has(field) and any each in spans[..done] { each.from <= field.offset < each.to })
-    }
-
-    invariant fields.size == @scales.size * spans[..done].sum(each => each.to - each.from)
-
+  for span in @offsets.spans {
     spec before = fields
     for offset in span.from..span.to {
       invariant every field: Field {
@@ -143,7 +129,6 @@ pub fn find_fits(samples: [Sample], scales: [Scale]) -> List<Family> {
 
   // Zeros match blank space, so they narrow the search least.
   ordered = samples.sorted_by(sample => sample.value.billionths == 0)
-  prove every field: Field { field.fits(ordered, scales) == field.fits(samples, scales) }
 
   var families = List<Family>()
   if ordered[0].value.billionths == 0 {
@@ -151,14 +136,7 @@ pub fn find_fits(samples: [Sample], scales: [Scale]) -> List<Family> {
     prove every sample in ordered { sample.value.billionths == 0 }
     add_fits(edit families, ordered, scales)
   } else {
-    for done in 0..scales.size {
-      invariant are_filled(families)
-      invariant every field: Field {
-        lists(families, field) == field.fits(ordered, scales[..done])
-      }
-
-      add_fits(edit families, ordered, scales[done..=done])
-    }
+    for at in 0..scales.size { add_fits(edit families, ordered, scales[at..=at]) }
   }
 
   families
@@ -174,6 +152,7 @@ fn add_fits(edit families: List<Family>, samples: [Sample], scales: [Scale]) {
 
   claim if are_filled(old families) { are_filled(families) }
 
+  // The scale makes no difference to which offsets fit.
   prove every field: Field {
     every sample in samples {
       if scales.has(field.scale) {
@@ -187,7 +166,6 @@ fn add_fits(edit families: List<Family>, samples: [Sample], scales: [Scale]) {
   if samples.any(sample => scales[0].stored_for(sample.value) is none) { return }
 
   for done, encoding in encodings.all {
-    invariant if are_filled(old families) { are_filled(families) }
     invariant every field: Field {
       lists(families, field)
         == (lists(old families, field)
@@ -230,11 +208,6 @@ fn find_offsets(samples: [Sample], encoding: Encoding, scale: Scale) -> Offsets 
     }
 
     pattern = bytes_for(sample.value, encoding, scale) else return Offsets.empty()
-    prove every offset: Int {
-      reproduces(sample, offset, encoding, scale)
-        == has_at(sample.bytes, offset, pattern[..encoding.size])
-    }
-
     offsets = keep_matches(offsets, sample.bytes, pattern[..encoding.size])
     if offsets.is_empty() { break }
   }

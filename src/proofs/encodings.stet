@@ -30,20 +30,9 @@ proof fn has_one_spelling(encoding: Encoding, bytes: [u8], number: Int) {
 
 proof fn tables_hold_powers(n: Int) {
   require 0 <= n <= max_size
-  claim powers_of_10[n] == pow10(n) by {
-    cases n
-    unfold pow10 11
-  }
-
-  claim powers_of_100[n] == pow100(n) by {
-    cases n
-    unfold pow100 11
-  }
-
-  claim powers_of_256[n] == pow256(n) by {
-    cases n
-    unfold pow256 11
-  }
+  claim powers_of_10[n] == pow10(n)
+  claim powers_of_100[n] == pow100(n)
+  claim powers_of_256[n] == pow256(n)
 }
 
 spec fn binary_bytes(number: Int, size: Int) -> [u8] {
