@@ -23,6 +23,7 @@ pub fn read(text: Str, setting_count: Size, scales: [Scale]) -> Printed {
   for paragraph in text.split_text("\n\n") {
     lines = paragraph.lines()
     section = section_of(lines[0])
+    expect lines.filter_map(line => offsets_in(line)).is_sorted()
     for line in lines {
       if line.starts_with("  offset  ") { continue }
       if line.starts_with("  0x") {
@@ -70,10 +71,15 @@ fn Printed.add_row(edit self, section: Section, row: Str, scales: [Scale]) {
   }
 }
 
+// Returns the first and last offset of a row, or none for any other line.
+fn offsets_in(line: Str) -> (Int, Int)? {
+  (first, last) = line.trim().cut(' ').0.cut('-')
+  from = try (try first.strip_prefix("0x")).parse_digits(16)
+  (from, try (last else first)[2..].parse_digits(16))
+}
+
 fn fields_in(cells: [Str], any_scale: [Scale]) -> List<Field>? {
-  (first, last) = cells[0].cut('-')
-  from = try first[2..].parse_digits(16)
-  to = try (last else first)[2..].parse_digits(16)
+  (from, to) = try offsets_in(cells[0])
   size = try Width.of(try cells[1].to_int())
   order = try Order.all.first_where(each => each.title == cells[2])
   scales: List<Scale> = if cells[3] == "any" { any_scale } else { [try Scale.read(cells[3])] }
@@ -81,7 +87,7 @@ fn fields_in(cells: [Str], any_scale: [Scale]) -> List<Field>? {
   var fields = List<Field>()
   for title in cells[4].split(',') {
     kind = try Kind.all.first_where(each => each.title == title.trim())
-    for offset in Int(from)..=Int(to) {
+    for offset in from..=to {
       for scale in scales {
         fields.push(Field { offset, encoding: Encoding { kind, size, order }, scale })
       }
