@@ -82,21 +82,35 @@ On four cores, 50 files of a megabyte with 200 settings take half a second.
 
 ## What's proved, and what's tested
 
-Proved, for all inputs:
-- For one encoding and scale, the search finds exactly the offsets at which every example has the
-  bytes for its value. So with more examples, it never finds an offset that it didn't with fewer.
-- Scaling is exact: a value gives a stored integer just when that integer times the scale equals it.
-- A setting's one remaining field is picked out only if there's no other to count.
-- Each step that removes overlaps takes just the offsets that overlap all of the other setting's
-  interpretations.
+Proved, for any files and noted values:
+- **What's proposed is exactly what fits.** An interpretation is proposed just when its bytes, read
+  as the table above says and times its scale, give the noted value in every example, unless it
+  overlaps all that another setting has left. So one that an example contradicted never comes back.
+- A setting is settled only if one interpretation is left, and the field is that one. Nothing that's
+  proposed overlaps a settled field, and after a clash nothing is settled or removed.
+- A setting is left with no interpretation only if none fits.
+- If the settings can all be placed without overlapping, no field of such a layout is removed, and
+  no clash is reported.
+- For a setting with up to 622 interpretations, a suggested value leaves no more of them than it
+  says, and fewer than there were, whichever is the true one. That's if the device takes the value,
+  starting from the last example, and changes nothing else in the file.
+
+The first four are the claims on `analyze`, in src/analysis.stet. They start once the notes and the
+files have been read, and stop before the report is worded. What bytes mean is defined by
+`Encoding.stores`, apart from the code that encodes them. The last is claimed of `suggest`, in
+src/trials.stet, and stops where that returns. None says that a run ends, or that it can't panic.
 
 The compiler checks that the program only reads files, and the runtime keeps it to those under the
 paths on its command line.
 
-Only tested, mostly against a slow model that decodes every offset of made-up devices:
-- That the bytes for an integer are right in each encoding. Python's packing is a second reference.
-- That every encoding and scale is tried, that removal goes on until nothing more can go and keeps
-  the true layout, and that the printed report lists just what's left and settles nothing else.
-- That a suggested value leaves no more interpretations than it says, if nothing else in the file
-  changes. Whether the device will take the value is a guess.
-- Reading the notes, and the speed.
+Only tested, mostly by running the command on made-up devices, and comparing its report with a slow
+model that decodes every offset:
+- Reading the notes, their values and the options, and giving each row its file.
+- That the encodings and scales that are tried are those listed above.
+- That the report prints what was found, each interpretation once, with the right counts and exit
+  code, and that a setting with one interpretation left does get settled.
+- What `--removed` lists, which settings a clash names, and which example left a setting with no fit.
+- That there's a suggestion whenever several interpretations are left, which one comes next, the
+  file that it starts from, and its promise for a setting with more than 622 interpretations.
+  Whether the device will take the value is a guess.
+- The speed, on files that Python packs, which is a second reference for the encodings.

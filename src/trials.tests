@@ -29,6 +29,9 @@ test "a setting that has always been 0 only has to change" {
   expect suggested([sample(List.filled(1000, u8(0)), "0")]).starts_with("1 leaves {most_left}")
 }
 
+// The README says that suggestions are proved up to this many interpretations.
+expect most_left == 622
+
 test "values are preferred in the order that NOTES.md gives" {
   risks = [Reach.between, :above, :negative, :finer].map(reach => reach.risk)
   expect risks.is_sorted() and Set.of(risks).size == 4 and Reach.below.risk == Reach.above.risk
