@@ -140,6 +140,22 @@ test "a settled field settles another, and --removed shows how" with scenarios {
   })
 }
 
+test "a setting that isn't settled doesn't settle another" with scenarios {
+  // The timeout has two bytes. Mute is a bit of the third, and only fits the second by chance.
+  with_notes("file,timeout,mute\na,200,0\nb,240,0", () => {
+    write_file("d/a", [200, 0, 0xa0])
+    write_file("d/b", [240, 0, 0xa0])
+    expect run_command("d").stdout.starts_with("""
+      Layout: 0 of 2 settings settled
+
+      timeout: not settled, 3 interpretations fit
+        offset         size  byte order     scale     encoding
+        0x0000         1     -              1         unsigned
+        0x0000         2     little-endian  1         unsigned, signed
+      """)
+  })
+}
+
 test "--scale adds a scale" with scenarios {
   with_notes("file,step\na,2500\nb,1637.5", () => {
     expect run_command("d").exit_code == 1
