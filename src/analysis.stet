@@ -69,12 +69,10 @@ spec fn Finding.is_fair(self) -> Bool {
   }
 }
 
-// Whether the field overlaps all that's proposed for some setting, other than the one at `at`.
+// Whether the field overlaps the settled field of some setting, other than the one at `at`.
 spec fn Analysis.has_no_room_for(self, field: Field, at: Int) -> Bool {
   any by, other in @findings {
-    by != at
-      and not other.candidates.kept.is_empty()
-      and overlaps.crowds_out(field, other.candidates.kept)
+    by != at and other.verdict is :settled(settled) and field.overlaps(settled)
   }
 }
 

@@ -50,6 +50,22 @@ fn any_job(edit rng: random.Rng) -> Job {
   job
 }
 
+// Each value is read from any few bytes of one short file, so the settings compete for places. Most
+// of the bytes are high, which leaves no doubt about a sign, so that many settings are settled.
+fn crowded_job(edit rng: random.Rng) -> Job {
+  bytes =
+    List.filled_by(6 + rng.below(8), _ => model.pick(edit rng, [u8(0xa1), 0xb3, 0xc7, 0xdf, 0x1f]))
+  var values = List<List<Value?>>()
+  for _ in 0..3 + rng.below(3) {
+    size = 1 + rng.below(3)
+    var number: i128 = 0
+    for byte in bytes[rng.below(bytes.size - size + 1)..][..size] { number = number * 256 + byte }
+    values.push([numbers.parse_value("{number}")])
+  }
+
+  Job { files: [bytes], values, added_scales: [], lists_removed: true }
+}
+
 fn Job.scales(self) -> List<Scale> {
   simple_scales + @added_scales.filter(scale => not simple_scales.has(scale))
 }
@@ -95,7 +111,7 @@ fn expect_removals(job: Job, report: Printed, fitting: [List<Field>], left: [Lis
     total += gone.size
     expect_each_once(entry.removed.map(((_, field)) => field), gone.filter(_ => job.lists_removed))
     for (by, field) in entry.removed {
-      expect by != at and not left[by].is_empty()
+      expect by != at and report.entries[by].is_settled
       expect left[by].all(other => model.overlap(field, other))
     }
   }
@@ -145,10 +161,7 @@ fn expect_clash(line: Str, fitting: [List<Field>]) {
   }
 }
 
-test "the report lists what the model does, and settles only what has one fit" (seed: u32)
-    with scenarios {
-  var rng = random.new(seed)
-  job = any_job(edit rng)
+fn expect_same_as_model(job: Job) {
   fitting = job.fitting()
   coexisting = model.coexisting(fitting)
   left = coexisting else fitting
@@ -186,6 +199,17 @@ test "the report lists what the model does, and settles only what has one fit" (
       List.filled_by(left.size, at => left[at].is_empty() and not job.samples(at).is_empty())
     expect exit_code == if coexisting is none or misfits.has(true) { 1 } else { 0 }
   })
+}
+
+test "the report lists what the model does, and settles only what has one fit" (seed: u32)
+    with scenarios {
+  var rng = random.new(seed)
+  expect_same_as_model(any_job(edit rng))
+}
+
+test "so does a report on settings that compete for the same bytes" (seed: u32) with scenarios {
+  var rng = random.new(seed)
+  expect_same_as_model(crowded_job(edit rng))
 }
 
 test "doing what the report says next leaves no more than it promises" (seed: u32) with scenarios {
