@@ -14,8 +14,8 @@
 1. Every field that's proposed reproduces its known value in every example.
 2. When several interpretations fit, all of them are listed, and none is called certain.
 3. Adding an example never brings back an interpretation that an earlier example contradicted.
-4. An interpretation that fits is removed only if it can't coexist with the other settings, and
-   nothing that's listed overlaps a settled field.
+4. An interpretation that fits is removed only if it overlaps a settled field, and nothing that's
+   listed overlaps one.
 5. If the device takes the suggested value, the new example rules something out, whichever
    interpretation is the true one.
 6. My settings files are only read, and never changed.
@@ -23,11 +23,10 @@
 ## Other rules
 - Offsets count from the start of the file. Files may differ in size, but a field has to lie inside
   every file for which its value was noted.
-- A setting that nothing fits, or that has no noted value, takes no bytes from the others.
 - If removing overlaps would leave a setting with nothing, then nothing is removed or settled, and
   the report names the settings that clash.
-- Overlaps are judged between two settings at a time, so three settings that compete for two places
-  all stay listed, and no clash is reported.
+- Settings that aren't settled all stay listed, even if there's no room for them all, and no clash
+  is reported.
 - A settled field whose value never changed is marked as a possible coincidence.
 - Suggestions prefer a value between those noted, then the nearest outside them, then a first
   negative one, and last one with more decimal places. They start from the last file that has a

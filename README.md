@@ -55,8 +55,9 @@ Save that example, add its row to the notes, and run it again.
 | `--scale N` | Also tries this scale, such as `12.5` or `1/256`. It can be repeated. |
 | `--removed` | Also lists what was removed for overlapping another setting. |
 
-The exit code is 0 if the examples are consistent, whether or not all is settled. It's 1 if nothing
-fits some setting or two need the same bytes, 2 for unusable input, and 3 if output was lost.
+The exit code is 1 if nothing fits some setting, or there's a clash: all that fits a setting
+overlaps fields that would be settled. It's 2 for unusable input, and 3 if output was lost.
+Otherwise it's 0, whether or not all is settled.
 
 ## What it tries
 
@@ -73,7 +74,7 @@ The scales are 1, 2, 4, 5, 10, 60, 100, 1000, 0.5, 0.25, 0.2, 0.125, 0.05, and t
 from 0.1 to 0.000001. In the report, the scale `any` means each of them, and a range of offsets
 means that the field may start at each.
 
-An interpretation is removed if it overlaps a settled field, or all that another setting has left.
+An interpretation is removed if it overlaps a settled field.
 **Settled means that just one of these interpretations is left.** If the device uses something else,
 such as a float, single bits or an added constant, you'll see "nothing fits", or with few examples a
 fit by chance.
@@ -85,9 +86,10 @@ On four cores, 50 files of a megabyte with 200 settings take half a second.
 Proved, for any files and noted values:
 - **What's proposed is exactly what fits.** An interpretation is proposed just when its bytes, read
   as the table above says and times its scale, give the noted value in every example, unless it
-  overlaps all that another setting has left. So one that an example contradicted never comes back.
-- A setting is settled only if one interpretation is left, and the field is that one. Nothing that's
-  proposed overlaps a settled field, and after a clash nothing is settled or removed.
+  overlaps another setting's settled field. So one that an example contradicted never comes back.
+- Unless there's a clash, a setting is settled just when one interpretation is left, and the field
+  is that one. Nothing that's proposed overlaps a settled field, and after a clash nothing is
+  settled or removed.
 - A setting is left with no interpretation only if none fits.
 - If the settings can all be placed without overlapping, no field of such a layout is removed, and
   no clash is reported.
@@ -108,7 +110,7 @@ model that decodes every offset:
 - Reading the notes, their values and the options, and giving each row its file.
 - That the encodings and scales that are tried are those listed above.
 - That the report prints what was found, each interpretation once, with the right counts and exit
-  code, and that a setting with one interpretation left does get settled.
+  code.
 - What `--removed` lists, which settings a clash names, and which example left a setting with no fit.
 - That there's a suggestion whenever several interpretations are left, which one comes next, the
   file that it starts from, and its promise for a setting with more than 622 interpretations.

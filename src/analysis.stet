@@ -81,7 +81,7 @@ pub fn analyze(noted: Notes, files: [List<u8>], scales: [Scale]) -> Analysis {
   claim result.findings.size == noted.settings.size
   claim every at, finding in result.findings { finding.name == noted.settings[at].name }
 
-  // What's proposed is exactly what explains the values, apart from what there's no room for.
+  // What's proposed is exactly what explains the values, apart from what overlaps a settled field.
   claim every at, finding in result.findings {
     every field: Field {
       finding.proposes(field)
@@ -94,6 +94,13 @@ pub fn analyze(noted: Notes, files: [List<u8>], scales: [Scale]) -> Analysis {
   claim every at, finding in result.findings {
     finding.is_fair()
       and finding.candidates.kept.is_empty() != is_explained(noted.settings[at], files, scales)
+  }
+
+  // A setting that has one interpretation left is settled, unless there's a clash.
+  claim every finding in result.findings {
+    if result.clash is none and search.exact_count(finding.candidates.kept) == 1 {
+      finding.verdict is :settled(_)
+    }
   }
 
   // Nothing is settled after a clash, and nothing that's proposed overlaps a settled field.
@@ -136,7 +143,8 @@ pub fn analyze(noted: Notes, files: [List<u8>], scales: [Scale]) -> Analysis {
       finding.name == noted.settings[done].name
         and identical(finding.candidates, left[done])
         and finding.is_fair()
-        and (clash is none or finding.verdict is not :settled(_))
+        and left[done].settled
+          == (if finding.verdict is :settled(field) { some(field) } else { none })
     }
 
     setting = noted.settings[at]
@@ -147,7 +155,7 @@ pub fn analyze(noted: Notes, files: [List<u8>], scales: [Scale]) -> Analysis {
     } else if candidates.kept.is_empty() {
       earlier = search.find_dead_end(samples, scales)
       :no_fit(DeadEnd { file: names[earlier], earlier })
-    } else if clash is none and search.only_field(candidates.kept) is some(field) {
+    } else if candidates.settled is some(field) {
       :settled(field)
     } else {
       :open(Advice {

@@ -65,16 +65,16 @@ pub fn overlap(a: Field, b: Field) -> Bool {
   a.offset < b.offset + b.encoding.size and b.offset < a.offset + a.encoding.size
 }
 
-// Removes each field that overlaps all that another setting has left, until there's none to remove.
-// Returns none if that leaves a setting with nothing.
+// Removes each field that overlaps the only one that another setting has left, until there's none
+// to remove. Returns none if that leaves a setting with nothing.
 pub fn coexisting(fitting: [List<Field>]) -> List<List<Field>>? {
   var left = copy fitting
   loop {
     before = copy left
     for a in 0..left.size {
       for b in 0..left.size {
-        if a == b or fitting[a].is_empty() or fitting[b].is_empty() { continue }
-        left[a] = left[a].filter(field => left[b].any(other => not overlap(field, other)))
+        if a == b or fitting[a].is_empty() or left[b].size != 1 { continue }
+        left[a] = left[a].filter(field => not overlap(field, left[b][0]))
         if left[a].is_empty() { return none }
       }
     }

@@ -1,67 +1,18 @@
-// Removes the interpretations that can't coexist with the other settings.
+// Settles each setting that has one interpretation left, and removes those of the others that
+// overlap its field. That may settle more, and the result doesn't depend on their order.
 //
-// One is removed if it overlaps every interpretation that another setting has left. That covers a
-// settled field, and also one whose place is known though its sign or width isn't. Each removal may
-// lead to more, and the result doesn't depend on their order.
+// A setting that isn't settled takes nothing, even if all its interpretations share a byte. They
+// may all fit by chance, as they often do for one that's really stored as a single bit.
 part proofs/overlaps
 
 import ./encodings
 import ./offsets { Offsets }
 import ./search { Family, Field, are_filled, lists }
 
-// The latest start and the earliest end among a setting's interpretations. If the start is before
-// the end, every interpretation includes the bytes between them.
-pub data Footprint { last_start: Int, first_end: Int }
-
-pub fn footprint(families: [Family]) -> Footprint {
-  require not families.is_empty(), families.all(family => not family.offsets.is_empty())
-
-  // A field crosses the footprint exactly when it overlaps every interpretation.
-  claim every from: Int, to: Int {
-    result.is_crossed_by(from, to) == overlaps_all(from, to, families)
-  }
-
-  var last_start = 0, first_end = Int.max_value()
-  for done, family in families {
-    invariant done > 0 or last_start == 0 and first_end == Int.max_value()
-    invariant done == 0 or every from: Int, to: Int {
-      (from < first_end and last_start < to) == overlaps_all(from, to, families[..done])
-    }
-
-    spans = family.offsets.spans[..]
-    prove family.offsets.has(spans[0].from) and family.offsets.has(spans[spans.size - 1].to - 1)
-    last_start = max(last_start, spans[spans.size - 1].to - 1)
-    first_end = min(first_end, spans[0].from + family.encoding.size)
-  }
-
-  Footprint { last_start, first_end }
-}
-
-spec fn Footprint.is_crossed_by(self, from: Int, to: Int) -> Bool {
-  from < @first_end and @last_start < to
-}
-
-spec fn overlaps_all(from: Int, to: Int, families: [Family]) -> Bool {
-  every family in families {
-    every offset: Int {
-      if family.offsets.has(offset) { from < offset + family.encoding.size and offset < to }
-    }
-  }
-}
-
-// Whether the interpretations are too far apart for any field to overlap them all.
-fn Footprint.is_scattered(self) -> Bool {
-  claim if result {
-    every at: Int { not @is_crossed_by(at, at + encodings.max_size) }
-  }
-
-  @last_start - @first_end >= encodings.max_size - 1
-}
-
-// Interpretations that fit the examples, but leave no room for the setting at position `by`.
+// Interpretations that fit the examples, but overlap the field of the setting at position `by`.
 pub data Removal { by: Size, family: Family }
 
-pub data Candidates { kept: List<Family>, removed: List<Removal> = [] }
+pub data Candidates { kept: List<Family>, removed: List<Removal> = [], settled: Field? = none }
 
 // Every interpretation of this setting overlaps one of those others, so no layout has them all.
 pub data Clash { setting: Size, others: List<Size> }
@@ -77,14 +28,26 @@ pub spec fn is_layout(layout: [Field], fits: [List<Family>]) -> Bool {
   }
 }
 
-// Whether each setting has kept some of its fits, if it had any, and nothing else.
+// Whether each setting has kept just those of its fits that no other has taken, and some if it had
+// any. A settled one has just its field.
 pub spec fn are_narrowed(settings: [Candidates], fits: [List<Family>]) -> Bool {
   settings.size == fits.size and every at in 0..fits.size {
     are_filled(settings[at].kept)
       and settings[at].kept.is_empty() == fits[at].is_empty()
       and every field: Field {
-        if lists(settings[at].kept, field) { lists(fits[at], field) }
+        lists(settings[at].kept, field)
+            == (lists(fits[at], field) and not is_taken(field, at, settings))
+          and if settings[at].settled is some(only) {
+            lists(settings[at].kept, field) == (field == only)
+          }
       }
+  }
+}
+
+// Whether the field overlaps the settled field of some setting, other than the one at `at`.
+spec fn is_taken(field: Field, at: Int, settings: [Candidates]) -> Bool {
+  any by, other in settings {
+    by != at and other.settled is some(settled) and field.overlaps(settled)
   }
 }
 
@@ -95,134 +58,95 @@ pub spec fn keeps(settings: [Candidates], layout: [Field]) -> Bool {
   }
 }
 
-// Whether the field overlaps every one of these interpretations.
-pub spec fn crowds_out(field: Field, families: [Family]) -> Bool {
-  every other: Field {
-    if lists(families, other) { field.overlaps(other) }
-  }
-}
-
-// Whether each fit has been kept, unless it crowds out another setting.
-pub spec fn are_losses_needed(settings: [Candidates], fits: [List<Family>]) -> Bool {
-  settings.size == fits.size and every at in 0..fits.size {
-    every field: Field {
-      if lists(fits[at], field) and not lists(settings[at].kept, field) {
-        any by in 0..fits.size {
-          by != at and not settings[by].kept.is_empty() and crowds_out(field, settings[by].kept)
-        }
-      }
-    }
-  }
-}
-
-// Whether nothing that the other settings have kept crowds out the one at position `by`.
-pub spec fn has_room(settings: [Candidates], by: Int) -> Bool {
-  require 0 <= by < settings.size
-
-  settings[by].kept.is_empty() or every at in 0..settings.size {
-    every field: Field {
-      if at != by and lists(settings[at].kept, field) { not crowds_out(field, settings[by].kept) }
-    }
-  }
-}
-
 // `fits` has each setting's interpretations. A setting that has none is left out of the layout.
 pub fn remove_overlaps(fits: [List<Family>]) -> List<Candidates> fails Clash {
   proved require every families in fits { are_filled(families) }
-  claim if succeeds {
-    are_narrowed(result, fits) and are_losses_needed(result, fits)
-  }
+  claim if succeeds { are_narrowed(result, fits) }
 
   // Nothing is lost that any layout could use, and a clash means that there's no layout.
   claim every layout: List<Field> {
     if is_layout(layout, fits) { succeeds and keeps(result, layout) }
   }
 
-  // There's nothing more to remove.
+  // There's nothing more to settle.
   claim if succeeds {
-    every by in 0..result.size { has_room(result, by) }
+    every setting in result {
+      setting.settled is not none or search.exact_count(setting.kept) != 1
+    }
   }
 
   var settings = fits.map(families => Candidates { kept: families })
-  var pending = Set.of(List.filled_by(fits.size, at => at).filter(at => not fits[at].is_empty()))
-  while not pending.is_empty() {
-    invariant is_sound(settings, fits) and are_listed(pending, fits)
-    invariant every at in 0..fits.size { pending.has(at) or has_room(settings, at) }
+  loop {
+    invariant is_sound(settings, fits)
 
-    round = replace(edit pending, Set())
-    for by in round {
-      invariant is_sound(settings, fits) and are_listed(pending, fits)
-      invariant every at in 0..fits.size {
-        pending.has(at) or _rest.has(at) or has_room(settings, at)
-      }
+    (by, field) = next_to_settle(settings) else return settings
+    spec before = settings
+    proof no_layout_is_crowded(settings, fits, by, field)
+    settle(by, field, edit settings)
+    proof stays_sound(before, settings, fits, by, field)
+  }
+}
 
-      spec before = settings
-      proof no_layout_is_crowded(settings, fits, by)
-      make_room_for(by, edit settings, edit pending)
-      proof stays_sound(before, settings, fits, by)
-      proof room_is_kept(before, settings, by)
+// Returns the position of an unsettled setting that has one interpretation left, and that one.
+fn next_to_settle(settings: [Candidates]) -> (Size, Field)? {
+  proved require every setting in settings { are_filled(setting.kept) }
+  claim if result is some((by, field)) { can_settle(settings, by, field) }
+  claim if result is none {
+    every setting in settings {
+      setting.settled is not none or search.exact_count(setting.kept) != 1
     }
   }
 
-  settings
+  for at, setting in settings {
+    if setting.settled is none and search.only_field(setting.kept) is some(field) {
+      return (at, field)
+    }
+  }
+
+  none
 }
 
-// Has the other settings make room for the one at position `by`, and adds those that lose an
-// interpretation to `changed`.
-fn make_room_for(by: Size, edit settings: List<Candidates>, edit changed: Set<Int>) {
-  proved require by < settings.size and not settings[by].kept.is_empty()
+// Gives the setting at position `by` this field, and has the others make room for it.
+fn settle(by: Size, field: Field, edit settings: List<Candidates>) {
+  proved require by < settings.size
   proved require every setting in settings { are_filled(setting.kept) }
   claim if fails {
-    any at in 0..(old settings).size { is_crowded(old settings, at, by) }
+    any at in 0..(old settings).size { at != by and is_crowded((old settings)[at].kept, field) }
   }
 
-  claim if succeeds { made_room(old settings, settings, by, settings.size) }
-  claim if succeeds { marks_changes(old settings, settings, old changed, changed) }
+  claim if succeeds { made_room(old settings, settings, by, field, settings.size) }
 
-  needed = footprint(settings[by].kept)
-  prove every field: Field {
-    needed.is_crossed(field) == crowds_out(field, settings[by].kept)
-  } by {
-    crowding_by_offsets(field, settings[by].kept)
-  }
-
-  if needed.is_scattered() { return }
   for at in 0..settings.size {
-    invariant made_room(old settings, settings, by, at)
+    invariant made_room(old settings, settings, by, field, at)
     invariant every later in at..settings.size { identical(settings[later], (old settings)[later]) }
-    invariant marks_changes(old settings, settings, old changed, changed)
 
-    if at == by or not settings[at].make_room(needed, by) { continue }
-    if settings[at].kept.is_empty() {
-      fail Clash { setting: at, others: settings[at].crowded_by() }
+    if at == by {
+      settings[at].settled = field
+    } else if not settings[at].kept.is_empty() {
+      settings[at].make_room(field, by)
+      if settings[at].kept.is_empty() {
+        fail Clash { setting: at, others: settings[at].crowded_by() }
+      }
     }
-
-    changed.add(at)
   }
 }
 
-// Removes what overlaps all of another setting's interpretations, and returns whether there was
-// any.
-fn Candidates.make_room(edit self, needed: Footprint, by: Size) -> Bool {
+// Removes what overlaps `taken`, which is the field of the setting at position `by`.
+fn Candidates.make_room(edit self, taken: Field, by: Size) {
   proved require are_filled(@kept)
-  claim are_filled(@kept)
+  claim are_filled(@kept) and @settled == old @settled
   claim every field: Field {
-    lists(@kept, field) == (lists(old @kept, field) and not needed.is_crossed(field))
+    lists(@kept, field) == (lists(old @kept, field) and not field.overlaps(taken))
   }
 
-  claim if (old @kept).is_empty() { not result and @kept.is_empty() }
-  claim result or are_alike(@kept, old @kept)
-
-  before = @removed.size
   for done, edit family in @kept {
     invariant every at in 0..done {
       not @kept[at].scales.is_empty() and every field: Field {
-        @kept[at].has(field) == ((old @kept)[at].has(field) and not needed.is_crossed(field))
-          and (@removed.size > before or @kept[at].has(field) == (old @kept)[at].has(field))
+        @kept[at].has(field) == ((old @kept)[at].has(field) and not field.overlaps(taken))
       }
     }
 
-    offsets = extract_crossing(edit family.offsets, family.encoding.size, needed)
+    offsets = extract_overlapping(edit family.offsets, family.encoding.size, taken)
     if not offsets.is_empty() {
       @removed.push(Removal {
         by,
@@ -232,21 +156,11 @@ fn Candidates.make_room(edit self, needed: Footprint, by: Size) -> Bool {
   }
 
   @kept.retain(family => not family.offsets.is_empty())
-  proof search.lists_something(old @kept)
-  @removed.size > before
 }
 
-// Removes and returns the offsets at which a field of this size would cross the footprint.
-fn extract_crossing(edit offsets: Offsets, size: encodings.Width, needed: Footprint) -> Offsets {
-  claim every at: Int {
-    offsets.has(at) == ((old offsets).has(at) and not needed.is_crossed_by(at, at + size))
-  }
-
-  claim every at: Int {
-    result.has(at) == ((old offsets).has(at) and needed.is_crossed_by(at, at + size))
-  }
-
-  offsets.extract(needed.last_start - size + 1, needed.first_end)
+// Removes and returns the offsets at which a field of this size would overlap `taken`.
+fn extract_overlapping(edit offsets: Offsets, size: encodings.Width, taken: Field) -> Offsets {
+  offsets.extract(taken.offset - size + 1, taken.offset + taken.encoding.size)
 }
 
 // Returns the positions of the settings that interpretations were removed for.

@@ -23,8 +23,8 @@ test "a settled field takes its bytes from the others" {
   expect offsets_left([200, 0xaa, 9, 200], [200, 0xaac8]) == [[3], [0]]
 }
 
-test "so does a field whose sign is still open" {
-  expect offsets_left([200, 0x1a, 9, 200], [200, 0x1ac8]) == [[3], [0, 0]]
+test "a field whose sign is still open takes nothing" {
+  expect offsets_left([200, 0x1a, 9, 200], [200, 0x1ac8]) == [[0, 3], [0, 0]]
 }
 
 test "one removal leads to the next" {

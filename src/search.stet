@@ -111,6 +111,7 @@ fn Family.list_fields(self) -> List<Field> {
 // Returns the one interpretation, or none if there are more or fewer.
 pub fn only_field(families: [Family]) -> Field? {
   claim if result is not none { exact_count(families) == 1 }
+  claim if are_filled(families) and exact_count(families) == 1 { result is not none }
   claim if result is some(only) {
     every field: Field { lists(families, field) == (field == only) }
   }
