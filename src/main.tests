@@ -99,6 +99,14 @@ test "a clash names every setting that's in the way" with scenarios {
   })
 }
 
+test "a clash also names a setting that pushed another into the way" with scenarios {
+  with_crowded_level(9, () => {
+    write_file("d/notes.csv", "file,left,level,right\na,{0xa1c8},200,{0xb2c8}")
+    expect run_command("d").stdout.lines()[0]
+      == "No layout: wherever right fits, it overlaps level, once room is made for left."
+  })
+}
+
 test "--removed lists each removal under just the setting that it overlaps" with scenarios {
   with_crowded_level(200, () => {
     expect run_command("d --removed").stdout == """
