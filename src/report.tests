@@ -149,16 +149,24 @@ fn Job.excuse(self, setting: Size) -> List<Text> {
 // The settings that a clash names are enough to explain it, and each has a part in it.
 fn expect_clash(line: Str, fitting: [List<Field>]) {
   named = printed.numbers_in(line)
-  (crowded, others) = (named[0], named[1..])
+  expect model.coexisting(named.map(at => fitting[at])) is none
+
+  (crowded, others) = (named[0], printed.numbers_in(line.cut_text(", once room").0)[1..])
   expect line.starts_with("No layout: ") and not fitting[crowded].is_empty()
-  expect not others.has(crowded) and Set.of(others).size == others.size
+  expect Set.of(named).size == named.size
   for field in fitting[crowded] {
     expect others.any(other => fitting[other].any(each => model.overlap(field, each)))
   }
 
-  for other in others {
-    expect fitting[crowded].any(field => fitting[other].any(each => model.overlap(field, each)))
+  for other in others { expect compete(fitting[crowded], fitting[other]) }
+
+  for behind in named[1 + others.size..] {
+    expect named[1..].any(other => other != behind and compete(fitting[behind], fitting[other]))
   }
+}
+
+fn compete(a: [Field], b: [Field]) -> Bool {
+  a.any(field => b.any(other => model.overlap(field, other)))
 }
 
 fn expect_same_as_model(job: Job) {
