@@ -14,8 +14,9 @@ pub data Removal { by: Size, family: Family }
 
 pub data Candidates { kept: List<Family>, removed: List<Removal> = [], settled: Field? = none }
 
-// Every interpretation of this setting overlaps one of those others, so no layout has them all.
-pub data Clash { setting: Size, others: List<Size> }
+// Every interpretation of this setting overlaps one of those others, once they've made room for the
+// settings `behind` them. So no layout has them all.
+pub data Clash { setting: Size, others: List<Size>, behind: List<Size> }
 
 // Whether this picks one of each setting's fits, with no two overlapping. What it has for a setting
 // with no fits is ignored.
@@ -124,11 +125,21 @@ fn settle(by: Size, field: Field, edit settings: List<Candidates>) {
       settings[at].settled = field
     } else if not settings[at].kept.is_empty() {
       settings[at].make_room(field, by)
-      if settings[at].kept.is_empty() {
-        fail Clash { setting: at, others: settings[at].crowded_by() }
-      }
+      if settings[at].kept.is_empty() { fail explain_clash(settings, at) }
     }
   }
+}
+
+// Finds the settings that left nothing for the one at position `at`, directly or through others.
+fn explain_clash(settings: [Candidates], at: Size) -> Clash {
+  others = settings[at].crowded_by()
+  var involved = copy others, done = 0
+  while done < involved.size {
+    for by in settings[involved[done]].crowded_by() { involved.push_unique(by) }
+    done += 1
+  }
+
+  Clash { setting: at, others, behind: involved[others.size..].sorted() }
 }
 
 // Removes what overlaps `taken`, which is the field of the setting at position `by`.

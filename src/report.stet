@@ -30,7 +30,10 @@ fn names_at(findings: [Finding], positions: [Size]) -> Text {
 
 fn write_clash<E>(analysis: Analysis, clash: Clash, print: fn(Str) fails E) {
   name = name_of(analysis.findings[clash.setting])
-  print("No layout: wherever {name} fits, it overlaps {names_at(analysis.findings, clash.others)}.")
+  others = names_at(analysis.findings, clash.others)
+  behind = names_at(analysis.findings, clash.behind)
+  cause = if behind.is_empty() { "" } else { ", once room is made for {behind}" }
+  print("No layout: wherever {name} fits, it overlaps {others}{cause}.")
   print("Check their values. If two columns show the same stored number, delete one.")
   print("Until then nothing is settled, and nothing is removed for overlapping.")
 }
