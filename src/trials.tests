@@ -25,6 +25,11 @@ test "two places that have always agreed are parted by a value that's known to b
     == "200 leaves 1, 203 leaves 1, 199 leaves 1"
 }
 
+test "a device that counts in minutes is offered a whole minute" {
+  expect suggested([sample([5, 0xee, 60], "300")])
+    == "305 leaves 2, 295 leaves 2, 360 leaves 3, -5 leaves 1"
+}
+
 test "a setting that has always been 0 only has to change" {
   expect suggested([sample(List.filled(1000, u8(0)), "0")]).starts_with("1 leaves {most_left}")
 }
