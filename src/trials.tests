@@ -79,6 +79,28 @@ test "whichever interpretation is true, a suggestion keeps its promise" (seed: u
   }
 }
 
+test "an interpretation that can store a telling value can store one that's suggested" (seed: u32) {
+  var rng = random.new(seed)
+  used = 1 + rng.below(3)
+  device = model.any_device(edit rng, used)
+  samples = device.samples(0, used)
+  latest = samples[used - 1]
+  families = search.find_fits(samples, simple_scales)
+  fields = search.list_fields(families)
+  trials = suggest(families, samples)
+
+  for truth in fields {
+    if trials.any(trial => patch_for(truth, trial.value) is not none) { continue }
+
+    // Then the device has no value that's sure to rule anything out.
+    for _ in 0..20 {
+      var bytes = copy latest.bytes
+      value = model.store_any(edit rng, truth, edit bytes)
+      expect most_survivors(fields, latest.bytes, value) == fields.size
+    }
+  }
+}
+
 // Removing overlaps can leave any of the fits, and a pair is the hardest to tell apart.
 test "any two interpretations can be told apart" (seed: u32) {
   var rng = random.new(seed)
