@@ -30,6 +30,7 @@
 - A settled field whose value never changed is marked as a possible coincidence.
 - Suggestions prefer a value between those noted, then the nearest outside them, then a first
   negative one, and last one with more decimal places. They start from the last file that has a
-  value for the setting.
+  value for the setting. If an interpretation can store none of those, there's one more that it can,
+  provided that one is sure to rule something out.
 - A value has at most 20 digits before the point and 9 after. A scale, as a fraction in its lowest
   terms, has terms of at most a billion. Anything more is refused, and never rounded.

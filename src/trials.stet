@@ -6,7 +6,7 @@
 // fit.
 part proofs/trials
 
-import ./encodings { Pattern }
+import ./encodings { Encoding, Pattern }
 import ./numbers { Billionths, Scale, Value }
 import ./search { Family, Field, Sample }
 
@@ -49,8 +49,9 @@ spec fn leaves_at_most(most: Int, fields: [Field], file: [u8], value: Value) -> 
 // only one scale. So no trial can leave more than this many.
 const most_left: Int = encodings.all.sum(encoding => encoding.size + encodings.max_size - 1)
 
-// Returns the best value of each reach, starting with the one that the device is likeliest to take.
-// The trials start from the last sample, which all the families have to fit.
+// Returns the best value of each reach, and more for the interpretations that can store none of
+// those, starting with the one that the device is likeliest to take. The trials start from the last
+// sample, which all the families have to fit.
 pub fn suggest(families: [Family], samples: [Sample]) -> List<Trial> {
   require not samples.is_empty()
   claim every trial in result { trial.leaves < search.exact_count(families) }
@@ -72,26 +73,58 @@ pub fn suggest(families: [Family], samples: [Sample]) -> List<Trial> {
   count = search.count(families)
   fields = if count <= most_left { search.list_fields(families) } else { List<Field>() }
 
+  forms = forms_of(families)
+  values = values_to_try(forms, seen)
+    .filter(value => value != latest.value)
+    .sorted_by(value => seen.strangeness(value))
+
   var best = Map<Reach, Trial>()
-  for value in values_to_try(families, seen).sorted_by(each => seen.strangeness(each)) {
-    invariant every _, trial in best {
-      trial.leaves < count
-        and (count > most_left or leaves_at_most(trial.leaves, fields, latest.bytes, trial.value))
-    }
+  for value in values {
+    invariant every _, trial in best { trial.is_honest(count, fields, latest.bytes) }
 
     reach = seen.reach(value)
     rival = best.get(reach)
-    if value == latest.value
-        or rival is some(trial) and seen.strangeness(trial.value) < seen.strangeness(value) {
-      continue
-    }
-
-    if not families.any(family => can_hold(family, value)) { continue }
-    leaves = if count > most_left { most_left } else { most_survivors(fields, latest.bytes, value) }
+    if rival is some(trial) and seen.strangeness(trial.value) < seen.strangeness(value) { continue }
+    if not forms.any(form => form.can_hold(value)) { continue }
+    leaves = leaves_after(value, count, fields, latest.bytes)
     if leaves < (rival?.leaves else count) { best[reach] = Trial { value, reach, leaves } }
   }
 
-  best.values()
+  // A refusal can't be noted, so a device that refused every value would get the same advice again.
+  var trials = best.values()
+  var unserved = forms.filter(form => not trials.any(trial => form.can_hold(trial.value)))
+  for value in values {
+    invariant every trial in trials { trial.is_honest(count, fields, latest.bytes) }
+
+    if not unserved.any(form => form.can_hold(value)) { continue }
+    leaves = leaves_after(value, count, fields, latest.bytes)
+    if leaves >= count { continue }
+    trials.push(Trial { value, reach: seen.reach(value), leaves })
+    unserved.retain(form => not form.can_hold(value))
+  }
+
+  trials.sorted_by(trial => seen.strangeness(trial.value))
+}
+
+spec fn Trial.is_honest(self, count: Int, fields: [Field], file: [u8]) -> Bool {
+  @leaves < count and (count > most_left or leaves_at_most(@leaves, fields, file, @value))
+}
+
+// Returns how many of `count` interpretations the value may leave. `fields` lists them, unless
+// there are too many to judge one by one.
+fn leaves_after(value: Value, count: Int, fields: [Field], file: [u8]) -> Int {
+  if count > most_left { most_left } else { most_survivors(fields, file, value) }
+}
+
+// A way of storing a value, wherever it is in the file.
+data Form { encoding: Encoding, scale: Scale }
+
+fn forms_of(families: [Family]) -> List<Form> {
+  families.flat_map(family => family.scales.map(scale => Form { encoding: family.encoding, scale }))
+}
+
+fn Form.can_hold(self, value: Value) -> Bool {
+  search.bytes_for(value, @encoding, @scale) is not none
 }
 
 // What the noted values say about the setting, in billionths. `step` divides them all, and `unit`
@@ -140,29 +173,23 @@ fn Seen.strangeness(self, value: Value) -> (Int, Bool, i128, Bool, Bool) {
 
 // Returns values near those that were noted, and near those at which encodings part ways: the ends
 // of each one's range, and the first carry into another digit or byte.
-fn values_to_try(families: [Family], seen: Seen) -> List<Value> {
+fn values_to_try(forms: [Form], seen: Seen) -> List<Value> {
   var values = Set<Value>()
-  for family in families {
-    for scale in family.scales {
-      landmarks: List<i128> = [0, 9, 99, 255, family.encoding.lowest(), family.encoding.highest()]
-      centers = [seen.low, (seen.low + seen.high) / 2, seen.high]
-        + landmarks.map(stored => scale.roughly_shown(stored))
-      for center in centers {
-        for step in [seen.step, seen.unit, max(seen.unit / 10, 1), scale.smallest_step()] {
-          rounded = center.floor_div(step) * step
-          for near in [rounded + step, rounded, rounded - step] {
-            if Billionths.of(near) is some(billionths) { values.add(Value { billionths }) }
-          }
+  for Form { encoding, scale } in forms {
+    landmarks: List<i128> = [0, 9, 99, 255, encoding.lowest(), encoding.highest()]
+    centers = [seen.low, (seen.low + seen.high) / 2, seen.high]
+      + landmarks.map(stored => scale.roughly_shown(stored))
+    for center in centers {
+      for step in [seen.step, seen.unit, max(seen.unit / 10, 1), scale.smallest_step()] {
+        rounded = center.floor_div(step) * step
+        for near in [rounded + step, rounded, rounded - step] {
+          if Billionths.of(near) is some(billionths) { values.add(Value { billionths }) }
         }
       }
     }
   }
 
   values.keys()
-}
-
-fn can_hold(family: Family, value: Value) -> Bool {
-  family.scales.any(scale => search.bytes_for(value, family.encoding, scale) is not none)
 }
 
 // The bytes from `from` to `to` that an interpretation would have, if the setting had some value.
