@@ -194,6 +194,20 @@ test "the next setting is the likeliest to be taken, and then the most telling" 
   })
 }
 
+test "the last line promises nothing of a device that keeps a second copy" with scenarios {
+  with_notes("file,x\na,200\nb,202", () => {
+    write_file("d/a", [200, 200])
+    write_file("d/b", [202, 202])
+    promise = "If the device takes that value and no other byte changes, at most 1 of the 2 "
+    expect run_command("d").stdout.contains("to 200, and save a new example.\n{promise}")
+
+    // The device takes the value, and both are still left.
+    write_file("d/notes.csv", "file,x\na,200\nb,202\nc,200")
+    write_file("d/c", [200, 200])
+    expect run_command("d").stdout.contains("x: not settled, 2 interpretations fit")
+  })
+}
+
 fn expect_refusal(arguments: Str, message: Str) {
   expect run_command(arguments) == CommandResult { exit_code: 2, stderr: "fieldfind: {message}\n" }
 }
