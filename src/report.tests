@@ -235,10 +235,13 @@ test "doing what the report says next leaves no more than it promises" (seed: u3
     setting = words[6].to_int() else panic("that's a setting")
     value = numbers.parse_value(words[8]) else panic("that's a value")
     [at_most, count] = printed.numbers_in(before.other_lines[at + 1]) else panic("it has a promise")
+    expect before.other_lines[at + 1]
+      == "If the device takes that value and no other byte changes, at most {at_most} of the {count.with_commas()} interpretations will be left."
+
     listed = before.entries[setting].listed[..]
     expect start == job.noted_in(setting).last() and at_most < count and count == listed.size
 
-    // The device turns out to use one of the interpretations that can hold the value.
+    // The device meets just those two conditions.
     holders =
       listed.filter(field => search.bytes_for(value, field.encoding, field.scale) is not none)
     truth = model.pick(edit rng, holders)
