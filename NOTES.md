@@ -16,8 +16,8 @@
 3. Adding an example never brings back an interpretation that an earlier example contradicted.
 4. An interpretation that fits is removed only if it overlaps a settled field, and nothing that's
    listed overlaps one.
-5. If the device takes the suggested value, the new example rules something out, whichever
-   interpretation is the true one.
+5. If the device takes the suggested value and no other byte changes, the new example rules
+   something out, whichever interpretation is the true one.
 6. My settings files are only read, and never changed.
 
 ## Other rules

@@ -45,7 +45,7 @@ prints
       To tell them apart, try 1280, or else -5.
 
     Next: start from friday.bin, change only volume, to 128, and save a new example.
-    If the device takes that value, at most 1 of the 2 interpretations will be left.
+    If the device takes that value and no other byte changes, at most 1 of the 2 interpretations will be left.
 
 Save that example, add its row to the notes, and run it again.
 

@@ -39,7 +39,7 @@ test "one example leaves alternatives" with scenarios {
     mode: no value was noted
 
     Next: start from a, change only level, to 201, and save a new example.
-    If the device takes that value, at most 1 of the 2 interpretations will be left.
+    If the device takes that value and no other byte changes, at most 1 of the 2 interpretations will be left.
     """)
 }
 

@@ -115,7 +115,7 @@ fn write_next<E>(finding: Finding, advice: Advice, print: fn(Str) fails E) {
     "\nNext: start from {file}, change only {name_of(finding)}, to {best.value}, and save a new example."
   )
   print(
-    "If the device takes that value, at most {best.leaves} of the {count} interpretations will be left."
+    "If the device takes that value and no other byte changes, at most {best.leaves} of the {count.with_commas()} interpretations will be left."
   )
 }
 
