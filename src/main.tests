@@ -67,6 +67,14 @@ test "a setting that nothing fits doesn't hide the others" with scenarios {
     """)
 }
 
+test "a value that's stored in a way that isn't tried isn't said to be absent" with scenarios {
+  with_notes("file,heat\na,21.5", () => {
+    write_file("d/a", each(copy "T=21.5;".bytes, [0x41, 0xac, 0, 0]))  // It's text, or a float.
+    expect run_command("d").stdout
+      .ends_with("  No encoding and scale that was tried gives its value in a.\n")
+  })
+}
+
 test "settings that need the same byte aren't settled" with scenarios {
   expect_report("file,level,double\na,200,400\nb,131,262", 1, """
     No layout: wherever double fits, it overlaps level.
