@@ -63,7 +63,7 @@ test "a setting that nothing fits doesn't hide the others" with scenarios {
       b rules out all that fit the 1 example before it.
 
     gain: nothing fits
-      Its value isn't anywhere in b.
+      No encoding and scale that was tried gives its value in b.
     """)
 }
 

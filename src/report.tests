@@ -138,7 +138,7 @@ fn Job.excuse(self, setting: Size) -> List<Text> {
   while not model.fits(samples[..=earlier], @scales()).is_empty() { earlier += 1 }
   file = "f{@noted_in(setting)[earlier]}"
   reason = match earlier {
-    0 => "Its value isn't anywhere in {file}."
+    0 => "No encoding and scale that was tried gives its value in {file}."
     1 => "{file} rules out all that fit the 1 example before it."
     else => "{file} rules out all that fit the {earlier} examples before it."
   }
