@@ -68,8 +68,9 @@ test "a setting that nothing fits doesn't hide the others" with scenarios {
 }
 
 test "a value that's stored in a way that isn't tried isn't said to be absent" with scenarios {
-  with_notes("file,heat\na,21.5", () => {
-    write_file("d/a", each(copy "T=21.5;".bytes, [0x41, 0xac, 0, 0]))  // It's text, or a float.
+  with_notes("file,heat\na,21.3", () => {
+    // It's text, or a float.
+    write_file("d/a", each(copy "T=21.3;".bytes, [0x41, 0xaa, 0x66, 0x66]))
     expect run_command("d").stdout
       .ends_with("  No encoding and scale that was tried gives its value in a.\n")
   })

@@ -64,7 +64,7 @@ fn write_finding<E>(finding: Finding, print: fn(Str) fails E) {
       file = printf.replace_control_chars(dead_end.file)
       print("\n{name}: nothing fits")
       if dead_end.earlier == 0 {
-        print("  Its value isn't anywhere in {file}.")
+        print("  No encoding and scale that was tried gives its value in {file}.")
       } else {
         print(
           "  {file} rules out all that fit the {dead_end.earlier.with_noun("example", "examples")} before it."
