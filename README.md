@@ -90,7 +90,8 @@ Proved, for any files and noted values:
 - Unless there's a clash, a setting is settled just when one interpretation is left, and the field
   is that one. Nothing that's proposed overlaps a settled field, and after a clash nothing is
   settled or removed.
-- A setting is left with no interpretation only if none fits.
+- A setting is left with no interpretation only if none fits, and counts as not noted just when
+  all its cells are blank.
 - If the settings can all be placed without overlapping, no field of such a layout is removed, and
   no clash is reported.
 - For a setting with up to 622 interpretations, a suggested value leaves no more of them than it

@@ -25,7 +25,7 @@ pub data Analysis { findings: List<Finding>, clash: Clash? }
 spec fn explains(field: Field, setting: Setting, files: [List<u8>], scales: [Scale]) -> Bool {
   encodings.all.has(field.encoding)
     and scales.has(field.scale)
-    and (any noted in setting.values { noted is not none })
+    and not is_blank(setting)
     and every at, noted in setting.values {
       if noted is some(value) {
         at < files.size
@@ -56,6 +56,10 @@ spec fn is_possible(
 
 spec fn is_explained(setting: Setting, files: [List<u8>], scales: [Scale]) -> Bool {
   any field: Field { explains(field, setting, files, scales) }
+}
+
+spec fn is_blank(setting: Setting) -> Bool {
+  every noted in setting.values { noted is none }
 }
 
 spec fn Finding.proposes(self, field: Field) -> Bool { lists(@candidates.kept, field) }
@@ -94,6 +98,11 @@ pub fn analyze(noted: Notes, files: [List<u8>], scales: [Scale]) -> Analysis {
   claim every at, finding in result.findings {
     finding.is_fair()
       and finding.candidates.kept.is_empty() != is_explained(noted.settings[at], files, scales)
+  }
+
+  // A value that nothing fits is never passed off as one that wasn't noted, or the reverse.
+  claim every at, finding in result.findings {
+    (finding.verdict is :not_noted) == is_blank(noted.settings[at])
   }
 
   // A setting that has one interpretation left is settled, unless there's a clash.
@@ -143,6 +152,7 @@ pub fn analyze(noted: Notes, files: [List<u8>], scales: [Scale]) -> Analysis {
       finding.name == noted.settings[done].name
         and identical(finding.candidates, left[done])
         and finding.is_fair()
+        and (finding.verdict is :not_noted) == is_blank(noted.settings[done])
         and left[done].settled
           == (if finding.verdict is :settled(field) { some(field) } else { none })
     }

@@ -22,7 +22,12 @@ pub fn Offsets.below(end: Size) -> Offsets {
   if end == 0 { Offsets {} } else { Offsets { spans: [Span { from: 0, to: end }] } }
 }
 
-pub fn Offsets.is_empty(self) -> Bool { @spans.is_empty() }
+pub fn Offsets.is_empty(self) -> Bool {
+  claim result == every offset: Int { not @has(offset) }
+
+  prove @spans.is_empty() or @has(@spans[0].from)
+  @spans.is_empty()
+}
 
 pub fn Offsets.count(self) -> Int { @spans.sum(span => span.to - span.from) }
 
