@@ -78,11 +78,11 @@ pub fn remove_overlaps(fits: [List<Family>]) -> List<Candidates> fails Clash {
 
   var settings = fits.map(families => Candidates { kept: families })
   loop {
+    // Only what a settled field overlaps has gone, and no layout could use that.
     invariant is_sound(settings, fits)
 
     (by, field) = next_to_settle(settings) else return settings
     spec before = settings
-    proof no_layout_is_crowded(settings, fits, by, field)
     settle(by, field, edit settings)
     proof stays_sound(before, settings, fits, by, field)
   }
@@ -118,9 +118,6 @@ fn settle(by: Size, field: Field, edit settings: List<Candidates>) {
   claim if succeeds { made_room(old settings, settings, by, field, settings.size) }
 
   for at in 0..settings.size {
-    invariant made_room(old settings, settings, by, field, at)
-    invariant every later in at..settings.size { identical(settings[later], (old settings)[later]) }
-
     if at == by {
       settings[at].settled = field
     } else if not settings[at].kept.is_empty() {

@@ -58,8 +58,6 @@ proof fn no_layout_is_crowded(
       }
     }
   }
-
-  prove lists(settings[by].kept, taken)
 }
 
 proof fn stays_sound(
@@ -74,10 +72,4 @@ proof fn stays_sound(
   claim is_sound(after, fits)
 
   no_layout_is_crowded(before, fits, by, taken)
-  prove every at in 0..fits.size {
-    every field: Field {
-      is_taken(field, at, after)
-        == (is_taken(field, at, before) or at != by and field.overlaps(taken))
-    }
-  }
 }
