@@ -5,10 +5,22 @@
   contradicted never does. But one that fits every example, and was removed only because another
   setting needed its bytes, is listed again if a new example shows that the other setting wasn't
   there after all. Keeping it out would hide a true answer because of a coincidence.
+- **Should a clash unsettle the settings that have no part in it?** Today it does, and all that was
+  removed for overlapping is listed again until the notes are mended. The alternative is to set
+  aside the settings that clash, and print the layout of the rest.
+- **Should it warn when unsettled settings can't all have room?** The spec only compares candidates
+  with settled fields, so two settings of unknown sign on one byte, or three in two places, are all
+  listed, with exit code 0. A warning would show a wrong note sooner.
+- **Which decimal encodings are meant?** BCD and padded digits are tried. Text with a point or a plus
+  sign, such as "21.5" or "+21", isn't read as a whole, and nor is BCD with a sign.
+- **Should the notes be able to say that the device refused a value?** They can't, so a one-byte field
+  beside a byte that's always 0 is never settled, and the same advice is repeated. That also happens
+  with a setting that the device stores twice.
 - **Do screens round?** The spec says that a field reproduces its value, so the match is exact. A
   screen that shows 21.5625 as 21.6 has no fit.
 - **Are there fields smaller than a byte?** The spec speaks of offsets and byte orders, so a field is
-  whole bytes, and two settings never share one.
+  whole bytes, and two settings never share one. A setting that's really a bit may be settled by
+  chance, and then takes those bytes from their true owner.
 
 ## Rules that always hold
 1. Every field that's proposed reproduces its known value in every example.
@@ -24,9 +36,7 @@
 - Offsets count from the start of the file. Files may differ in size, but a field has to lie inside
   every file for which its value was noted.
 - If removing overlaps would leave a setting with nothing, then nothing is removed or settled, and
-  the report names the settings that clash.
-- Settings that aren't settled all stay listed, even if there's no room for them all, and no clash
-  is reported.
+  the report names the settings that clash, and any that pushed them together.
 - A settled field whose value never changed is marked as a possible coincidence.
 - Suggestions prefer a value between those noted, then the nearest outside them, then a first
   negative one, and last one with more decimal places. They start from the last file that has a

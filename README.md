@@ -47,7 +47,8 @@ prints
     Next: start from friday.bin, change only volume, to 128, and save a new example.
     If the device takes that value and no other byte changes, at most 1 of the 2 interpretations will be left.
 
-Save that example, add its row to the notes, and run it again.
+Save that example, add its row to the notes, and run it again. If the device refuses the value, try
+the next one in that setting's list.
 
 | Option | What it does |
 |-|-|
@@ -56,8 +57,8 @@ Save that example, add its row to the notes, and run it again.
 | `--removed` | Also lists what was removed for overlapping another setting. |
 
 The exit code is 1 if nothing fits some setting, or there's a clash: all that fits a setting
-overlaps fields that would be settled. It's 2 for unusable input, and 3 if output was lost.
-Otherwise it's 0, whether or not all is settled.
+overlaps fields that would be settled. It's 2 for unusable input, 3 if output was lost, and 141 if
+a pipe was closed. Otherwise it's 0, whether or not all is settled.
 
 ## What it tries
 
@@ -76,10 +77,12 @@ means that the field may start at each.
 
 An interpretation is removed if it overlaps a settled field.
 **Settled means that just one of these interpretations is left.** If the device uses something else,
-such as a float, single bits or an added constant, you'll see "nothing fits", or with few examples a
-fit by chance.
+such as a float, single bits, text with a decimal point or an added constant, you'll see "nothing
+fits", or with few examples a fit by chance.
 
-On four cores, 50 files of a megabyte with 200 settings take half a second.
+On four cores, 50 files of a megabyte with 200 settings take half a second if the values' bytes are
+rare in them. With 200 on/off settings, in files full of small numbers, it's about a minute, or 3
+seconds for files of 64 KB. It's ten times that if nothing fits any of them.
 
 ## What's proved, and what's tested
 
@@ -87,9 +90,9 @@ Proved, for any files and noted values:
 - **What's proposed is exactly what fits.** An interpretation is proposed just when its bytes, read
   as the table above says and times its scale, give the noted value in every example, unless it
   overlaps another setting's settled field. So one that an example contradicted never comes back.
-- Unless there's a clash, a setting is settled just when one interpretation is left, and the field
-  is that one. Nothing that's proposed overlaps a settled field, and after a clash nothing is
-  settled or removed.
+- A setting is settled only if one interpretation is left, and the field is that one. Unless there's
+  a clash, it's settled whenever its count is down to one. Nothing that's proposed overlaps a settled
+  field, and after a clash nothing is settled or removed.
 - A setting is left with no interpretation only if none fits, and counts as not noted just when
   all its cells are blank.
 - If the settings can all be placed without overlapping, no field of such a layout is removed, and
@@ -115,5 +118,7 @@ model that decodes every offset:
 - What `--removed` lists, which settings a clash names, and which example left a setting with no fit.
 - That there's a suggestion whenever several interpretations are left, which one comes next, the
   file that it starts from, and its promise for a setting with more than 622 interpretations.
-  Whether the device will take the value is a guess.
-- The speed, on files that Python packs, which is a second reference for the encodings.
+- That each interpretation can store one of the suggestions, if it has any value that's sure to rule
+  something out. Whether the device will take the value is a guess.
+- The largest input, on files that Python packs, which is a second reference for the encodings. Its
+  time is printed, and not checked.
