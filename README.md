@@ -82,7 +82,7 @@ fits", or with few examples a fit by chance.
 
 On four cores, 50 files of a megabyte with 200 settings take half a second if the values' bytes are
 rare in them. With 200 on/off settings, in files full of small numbers, it's about a minute, or 3
-seconds for files of 64 KB. It's ten times that if nothing fits any of them.
+seconds for files of 64 KB. Those take 30 seconds if none of the settings has a fit.
 
 ## What's proved, and what's tested
 
