@@ -13,9 +13,6 @@
   listed, with exit code 0. A warning would show a wrong note sooner.
 - **Which decimal encodings are meant?** BCD and padded digits are tried. Text with a point or a plus
   sign, such as "21.5" or "+21", isn't read as a whole, and nor is BCD with a sign.
-- **Should the notes be able to say that the device refused a value?** They can't, so a one-byte field
-  beside a byte that's always 0 is never settled, and the same advice is repeated. That also happens
-  with a setting that the device stores twice.
 - **Do screens round?** The spec says that a field reproduces its value, so the match is exact. A
   screen that shows 21.5625 as 21.6 has no fit.
 - **Are there fields smaller than a byte?** The spec speaks of offsets and byte orders, so a field is
@@ -31,6 +28,12 @@
 5. If the device takes the suggested value and no other byte changes, the new example rules
    something out, whichever interpretation is the true one.
 6. My settings files are only read, and never changed.
+7. For a usable setting, all the listed interpretations write the same file, for every choice, from
+   every example that notes it.
+8. A setting with a menu gets a suggestion just when some choice is sure to rule something out, and
+   it's always such a choice.
+
+They hold for positions in a menu, and for words, as they do for scales and numbers.
 
 ## Other rules
 - Offsets count from the start of the file. Files may differ in size, but a field has to lie inside
@@ -38,9 +41,17 @@
 - If removing overlaps would leave a setting with nothing, then nothing is removed or settled, and
   the report names the settings that clash, and any that pushed them together.
 - A settled field whose value never changed is marked as a possible coincidence.
-- Suggestions prefer a value between those noted, then the nearest outside them, then a first
-  negative one, and last one with more decimal places. They start from the last file that has a
-  value for the setting. If an interpretation can store none of those, there's one more that it can,
-  provided that one is sure to rule something out.
+- Without a menu, suggestions prefer a value between those noted, then the nearest outside them, then
+  a first negative one, and last one with more decimal places. They start from the last file that has
+  a value for the setting. If an interpretation can store none of those, there's one more that it
+  can, provided that one is sure to rule something out.
 - A value has at most 20 digits before the point and 9 after. A scale, as a fraction in its lowest
   terms, has terms of at most a billion. Anything more is refused, and never rounded.
+- A menu's numbers are compared and printed by value, so `1|1.0` has a choice twice, and `2.50` is
+  suggested as 2.5. Between bars, anything that can't be read as a value makes all the choices words.
+  Words are compared as they're written, capitals included, and so are the names of settings.
+- A choice is sure to rule something out if, whichever listed interpretation writes it, some listed
+  one no longer fits the file. What a new example might remove for overlapping isn't counted.
+- A usable setting isn't settled, and removes nothing. Only a setting that would itself be usable can
+  stop it from being so, by changing the same byte. One that has no menu never does.
+- A setting that has one interpretation, and is unsettled only because of a clash, gets no advice.
