@@ -24,7 +24,8 @@ pub data Analysis { findings: List<Finding>, clash: Clash? }
 // in every file for which one was noted. There has to be such a file.
 spec fn explains(field: Field, setting: Setting, files: [List<u8>], scales: [Scale]) -> Bool {
   encodings.all.has(field.encoding)
-    and scales.has(field.scale)
+    and field.mapping is :scaled(scale)
+    and scales.has(scale)
     and not is_blank(setting)
     and every at, noted in setting.values {
       if noted is some(value) {
@@ -33,7 +34,7 @@ spec fn explains(field: Field, setting: Setting, files: [List<u8>], scales: [Sca
             Sample { bytes: files[at], value },
             field.offset,
             field.encoding,
-            field.scale,
+            field.mapping,
           )
       }
     }

@@ -2,6 +2,7 @@
 // numbers out of bytes, where the program writes bytes and looks for them.
 import random
 import ./encodings { Encoding }
+import ./mappings { Mapping, Reading }
 import ./numbers { Scale, Value }
 import ./search { Field, Sample }
 
@@ -42,8 +43,15 @@ pub fn decode(encoding: Encoding, stored: [u8]) -> i128? {
 pub fn reproduces(field: Field, sample: Sample) -> Bool {
   bytes = sample.bytes.slice(field.offset, field.offset + field.encoding.size) else return false
   stored = decode(field.encoding, bytes) else return false
-  stored * field.scale.numerator * 1_000_000_000
-    == sample.value.billionths * field.scale.denominator
+  stands_for(stored, field.mapping, sample.value)
+}
+
+fn stands_for(stored: i128, mapping: Mapping, reading: Reading) -> Bool {
+  match mapping {
+    :scaled(scale) => reading.number is some(number)
+      and stored * scale.numerator * 1_000_000_000 == number.billionths * scale.denominator
+    :counted(origin) => reading.position is some(position) and stored - origin == position
+  }
 }
 
 // Tries every encoding and scale at every offset.
@@ -52,7 +60,7 @@ pub fn fits(samples: [Sample], scales: [Scale]) -> Set<Field> {
   for offset in 0..samples[0].bytes.size {
     for encoding in encodings.all {
       for scale in scales {
-        field = Field { offset, encoding, scale }
+        field = Field { offset, encoding, mapping: :scaled(scale) }
         if samples.all(sample => reproduces(field, sample)) { fields.add(field) }
       }
     }
@@ -103,12 +111,13 @@ pub fn any_field(
   encoding = pick(edit rng, encodings.all.filter(each => each.size <= max_size))
   scale = if rng.below(2) == 0 { numbers.simple_scales[0] } else { pick(edit rng, scales) }
 
-  Field { offset, encoding, scale }
+  Field { offset, encoding, mapping: :scaled(scale) }
 }
 
 // Stores some integer in the field, and returns what the screen then shows.
 pub fn store_any(edit rng: random.Rng, field: Field, edit bytes: [u8]) -> Value {
   encoding = field.encoding
+  :scaled(scale) = field.mapping else panic("the field has to have a scale")
   choices: List<i128> = [
     0,
     0,
@@ -126,7 +135,7 @@ pub fn store_any(edit rng: random.Rng, field: Field, edit bytes: [u8]) -> Value 
   loop {
     stored = pick(edit rng, choices)
     pattern = encoding.encode(stored) else continue
-    exact = stored * field.scale.numerator * 1_000_000_000 / field.scale.denominator
+    exact = stored * scale.numerator * 1_000_000_000 / scale.denominator
     billionths = numbers.Billionths.of(exact) else continue
     bytes[field.offset..field.offset + encoding.size].copy_from(pattern[..encoding.size])
     return Value { billionths }
@@ -158,5 +167,8 @@ pub fn any_device(
 }
 
 pub fn Device.samples(self, setting: Size, used: Size) -> List<Sample> {
-  List.filled_by(used, file => Sample { bytes: @files[file], value: @values[setting][file] })
+  List.filled_by(used, file => Sample {
+    bytes: @files[file],
+    value: Reading { number: @values[setting][file] },
+  })
 }

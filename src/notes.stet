@@ -1,10 +1,11 @@
 // Reads the technician's notes: a CSV table with a row for each saved file, and a column for each
 // setting.
 import csv
-import ./numbers { Value }
+import ./mappings { Reading }
+import ./numbers
 
 // There's a value for each file, which is none if it wasn't noted.
-pub data Setting { name: Text, values: List<Value?> }
+pub data Setting { name: Text, values: List<Reading?> }
 
 pub data Notes { files: List<Text>, settings: List<Setting> }
 
@@ -54,7 +55,7 @@ fn read_table(text: Str) -> Notes {
         fail BadNotes.bad_value(reader.line, setting.name, cell)
       }
 
-      setting.values.push(value)
+      setting.values.push(value.map(number => Reading { number }))
     }
   }
 

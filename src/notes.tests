@@ -3,8 +3,9 @@ test "spaces, blank cells and what a spreadsheet adds are all accepted" {
     parse("\u{feff}File, volume ,\"gain, left\"\r\n a.bin , 3 ,\r\n,,\r\n\r\nb c.bin,4,-0.5\r\n")
   expect notes.files == ["a.bin", "b c.bin"]
   expect notes.settings.map(setting => setting.name) == ["volume", "gain, left"]
-  expect notes.settings[0].values == [numbers.parse_value("3"), numbers.parse_value("4")]
-  expect notes.settings[1].values == [none, numbers.parse_value("-0.5")]
+  expect notes.settings[0].values.map(value => value?.number)
+    == [numbers.parse_value("3"), numbers.parse_value("4")]
+  expect notes.settings[1].values.map(value => value?.number) == [none, numbers.parse_value("-0.5")]
 }
 
 test "notes that can't be used are refused" {

@@ -149,7 +149,7 @@ fn Candidates.make_room(edit self, taken: Field, by: Size) {
 
   for done, edit family in @kept {
     invariant every at in 0..done {
-      not @kept[at].scales.is_empty() and every field: Field {
+      not @kept[at].mappings.is_empty() and every field: Field {
         @kept[at].has(field) == ((old @kept)[at].has(field) and not field.overlaps(taken))
       }
     }
@@ -158,7 +158,7 @@ fn Candidates.make_room(edit self, taken: Field, by: Size) {
     if not offsets.is_empty() {
       @removed.push(Removal {
         by,
-        family: Family { encoding: family.encoding, scales: family.scales, offsets },
+        family: Family { encoding: family.encoding, mappings: family.mappings, offsets },
       })
     }
   }

@@ -1,4 +1,5 @@
 import random
+import ./mappings { Reading }
 import ./model
 import ./numbers { Value, simple_scales }
 import ./search { Field, Sample, list_fields }
@@ -7,7 +8,7 @@ import ./search { Field, Sample, list_fields }
 fn fits_in(bytes: [u8], values: [Int]) -> List<List<Family>> {
   values.map(
     n => search.find_fits(
-      [Sample { bytes, value: Value { billionths: numbers.one * n } }],
+      [Sample { bytes, value: Reading { number: Value { billionths: numbers.one * n } } }],
       simple_scales[..1],
     )
   )

@@ -89,7 +89,11 @@ fn fields_in(cells: [Str], any_scale: [Scale]) -> List<Field>? {
     kind = try Kind.all.first_where(each => each.title == title.trim())
     for offset in from..=to {
       for scale in scales {
-        fields.push(Field { offset, encoding: Encoding { kind, size, order }, scale })
+        fields.push(Field {
+          offset,
+          encoding: Encoding { kind, size, order },
+          mapping: :scaled(scale),
+        })
       }
     }
   }

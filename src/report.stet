@@ -46,7 +46,7 @@ fn write_layout<E>(findings: [Finding], print: fn(Str) fails E) {
       + if finding.has_changed { "" } else { " (never changed, so it may fit by chance)" }
     encoding = field.encoding
     rows.push(
-      (field.offset, row(hex(field.offset), encoding, encoding.kind.title, "{field.scale}", name))
+      (field.offset, row(hex(field.offset), encoding, encoding.kind.title, "{field.mapping}", name))
     )
   }
 
@@ -121,7 +121,8 @@ fn write_next<E>(finding: Finding, advice: Advice, print: fn(Str) fails E) {
 
 // Interpretations share a row if they differ only in their kind, or lie at consecutive offsets.
 fn write_families<E>(families: [Family], print: fn(Str) fails E) {
-  scales = families.map(family => if family.scales.size > 1 { "any" } else { "{family.scales[0]}" })
+  scales =
+    families.map(family => if family.mappings.size > 1 { "any" } else { "{family.mappings[0]}" })
   var places = List<(Span, Size)>()
   for at, family in families {
     for span in family.offsets.spans { places.push((span, at)) }
@@ -137,7 +138,7 @@ fn write_families<E>(families: [Family], print: fn(Str) fails E) {
       span,
       families[at].encoding.size,
       families[at].encoding.order,
-      families[at].scales[0],
+      families[at].mappings[0],
     )
   ) {
     (span, first) = same[0]

@@ -2,6 +2,7 @@
 import random
 import server/scenarios { run_command, write_file }
 import ./main
+import ./mappings { Reading }
 import ./model
 import ./numbers { Scale, Value, simple_scales }
 import ./printed { Entry, Printed }
@@ -76,10 +77,8 @@ fn Job.noted_in(self, setting: Size) -> List<Int> {
 }
 
 fn Job.samples(self, setting: Size) -> List<Sample> {
-  @noted_in(setting).map(file => Sample {
-    bytes: @files[file],
-    value: @values[setting][file] else panic("it's noted"),
-  })
+  @noted_in(setting)
+    .map(file => Sample { bytes: @files[file], value: Reading { number: @values[setting][file] } })
 }
 
 // Saves the files and the notes, and returns the command's exit code and its report.
@@ -233,7 +232,8 @@ test "doing what the report says next leaves no more than it promises" (seed: u3
     words = before.other_lines[at].words().map(word => word.trim_suffix(","))
     start = words[3][1..].to_int() else panic("that's a file")
     setting = words[6].to_int() else panic("that's a setting")
-    value = numbers.parse_value(words[8]) else panic("that's a value")
+    number = numbers.parse_value(words[8]) else panic("that's a value")
+    value = Reading { number }
     [at_most, count] = printed.numbers_in(before.other_lines[at + 1]) else panic("it has a promise")
     expect before.other_lines[at + 1]
       == "If the device takes that value and no other byte changes, at most {at_most} of the {count.with_commas()} interpretations will be left."
@@ -243,14 +243,14 @@ test "doing what the report says next leaves no more than it promises" (seed: u3
 
     // The device meets just those two conditions.
     holders =
-      listed.filter(field => search.bytes_for(value, field.encoding, field.scale) is not none)
+      listed.filter(field => search.bytes_for(value, field.encoding, field.mapping) is not none)
     truth = model.pick(edit rng, holders)
-    pattern = search.bytes_for(value, truth.encoding, truth.scale) else panic("it's a holder")
+    pattern = search.bytes_for(value, truth.encoding, truth.mapping) else panic("it's a holder")
     var bytes = copy job.files[start]
     bytes[truth.offset..][..truth.encoding.size].copy_from(pattern[..truth.encoding.size])
     job.files.push(bytes)
     for other, edit column in job.values {
-      column.push(if other == setting { value } else { none })
+      column.push(if other == setting { number } else { none })
     }
 
     (_, after) = job.run()

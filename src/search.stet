@@ -1,44 +1,48 @@
 // Finds every interpretation that reproduces one setting's known values.
 import ./encodings { Encoding }
-import ./numbers { Scale, Value }
+import ./mappings { Mapping, Reading }
+import ./numbers { Scale }
 import ./offsets { Offsets }
 
 // A saved file, and the value that the setting had in it.
-pub data Sample { bytes: [u8], value: Value }
+pub data Sample { bytes: [u8], value: Reading }
+
+fn Sample.is_zero(self) -> Bool { @value.number?.billionths == 0 }
 
 // One interpretation of a setting.
-pub data Field { offset: Size, encoding: Encoding, scale: Scale }
+pub data Field { offset: Size, encoding: Encoding, mapping: Mapping }
 
 pub spec fn Field.overlaps(self, other: Field) -> Bool {
   @offset < other.offset + other.encoding.size and other.offset < @offset + @encoding.size
 }
 
-// Whether the file has a number at this offset that, times the scale, is the value on the screen.
-pub spec fn reproduces(sample: Sample, offset: Int, encoding: Encoding, scale: Scale) -> Bool {
+// Whether the file has a number at this offset that stands for the value on the screen.
+pub spec fn reproduces(sample: Sample, offset: Int, encoding: Encoding, mapping: Mapping) -> Bool {
   0 <= offset
     and offset + encoding.size <= sample.bytes.size
-    and means(sample.bytes[offset..offset + encoding.size], encoding, scale, sample.value)
+    and means(sample.bytes[offset..offset + encoding.size], encoding, mapping, sample.value)
 }
 
-spec fn means(bytes: [u8], encoding: Encoding, scale: Scale, value: Value) -> Bool {
+spec fn means(bytes: [u8], encoding: Encoding, mapping: Mapping, value: Reading) -> Bool {
   any stored: i128 {
-    encoding.stores(bytes, stored) and scale.shows(stored, value)
+    encoding.stores(bytes, stored) and mapping.shows(stored, value)
   }
 }
 
 // Whether this is one of the interpretations that are tried, and no sample contradicts it.
 pub spec fn Field.fits(self, samples: [Sample], scales: [Scale]) -> Bool {
   encodings.all.has(@encoding)
-    and scales.has(@scale)
-    and every sample in samples { reproduces(sample, @offset, @encoding, @scale) }
+    and @mapping is :scaled(scale)
+    and scales.has(scale)
+    and every sample in samples { reproduces(sample, @offset, @encoding, @mapping) }
 }
 
-// The interpretations that have this encoding, any of these scales and any of these offsets.
-// There's more than one scale only if the setting has always been 0.
-pub data Family { encoding: Encoding, scales: List<Scale>, offsets: Offsets }
+// The interpretations that have this encoding, any of these mappings and any of these offsets.
+// There's more than one mapping only if the setting has always been 0.
+pub data Family { encoding: Encoding, mappings: List<Mapping>, offsets: Offsets }
 
 pub spec fn Family.has(self, field: Field) -> Bool {
-  field.encoding == @encoding and @scales.has(field.scale) and @offsets.has(field.offset)
+  field.encoding == @encoding and @mappings.has(field.mapping) and @offsets.has(field.offset)
 }
 
 pub spec fn lists(families: [Family], field: Field) -> Bool {
@@ -48,7 +52,7 @@ pub spec fn lists(families: [Family], field: Field) -> Bool {
 // Whether every family has an interpretation.
 pub spec fn are_filled(families: [Family]) -> Bool {
   every family in families {
-    not family.scales.is_empty() and not family.offsets.is_empty()
+    not family.mappings.is_empty() and not family.offsets.is_empty()
   }
 }
 
@@ -58,11 +62,11 @@ pub proof fn lists_something(families: [Family]) {
 
   if families.first() is some(family) {
     offset = family.offsets.spans[0].from
-    prove lists(families, Field { offset, encoding: family.encoding, scale: family.scales[0] })
+    prove lists(families, Field { offset, encoding: family.encoding, mapping: family.mappings[0] })
   }
 }
 
-pub fn Family.count(self) -> Int { @scales.size * @offsets.count() }
+pub fn Family.count(self) -> Int { @mappings.size * @offsets.count() }
 
 pub fn count(families: [Family]) -> Int {
   claim result == exact_count(families)
@@ -74,7 +78,7 @@ pub fn count(families: [Family]) -> Int {
 pub spec fn exact_count(families: [Family]) -> Int { families.sum(family => family.exact_count()) }
 
 spec fn Family.exact_count(self) -> Int {
-  @scales.size * @offsets.spans.sum(span => span.to - span.from)
+  @mappings.size * @offsets.spans.sum(span => span.to - span.from)
 }
 
 pub fn list_fields(families: [Family]) -> List<Field> {
@@ -99,9 +103,9 @@ fn Family.list_fields(self) -> List<Field> {
           == (before.has(field) or @has(field) and span.from <= field.offset < offset)
       }
 
-      invariant fields.size == before.size + @scales.size * (offset - span.from)
+      invariant fields.size == before.size + @mappings.size * (offset - span.from)
 
-      fields.append(@scales.map(scale => Field { offset, encoding: @encoding, scale }))
+      fields.append(@mappings.map(mapping => Field { offset, encoding: @encoding, mapping }))
     }
   }
 
@@ -117,10 +121,10 @@ pub fn only_field(families: [Family]) -> Field? {
   }
 
   [family] = families else return none
-  [scale] = family.scales else return none
+  [mapping] = family.mappings else return none
   [span] = family.offsets.spans else return none
   if span.to - span.from > 1 { return none }
-  Field { offset: span.from, encoding: family.encoding, scale }
+  Field { offset: span.from, encoding: family.encoding, mapping }
 }
 
 pub fn find_fits(samples: [Sample], scales: [Scale]) -> List<Family> {
@@ -129,12 +133,12 @@ pub fn find_fits(samples: [Sample], scales: [Scale]) -> List<Family> {
   claim are_filled(result)
 
   // Zeros match blank space, so they narrow the search least.
-  ordered = samples.sorted_by(sample => sample.value.billionths == 0)
+  ordered = samples.sorted_by(sample => sample.is_zero())
 
   var families = List<Family>()
-  if ordered[0].value.billionths == 0 {
+  if ordered[0].is_zero() {
     // Then they all are, and 0 is stored in the same way at every scale.
-    prove every sample in ordered { sample.value.billionths == 0 }
+    prove every sample in ordered { sample.is_zero() }
     add_fits(edit families, ordered, scales)
   } else {
     for at in 0..scales.size { add_fits(edit families, ordered, scales[at..=at]) }
@@ -146,25 +150,27 @@ pub fn find_fits(samples: [Sample], scales: [Scale]) -> List<Family> {
 // Adds the fits that have one of these scales, though it only searches with the first.
 fn add_fits(edit families: List<Family>, samples: [Sample], scales: [Scale]) {
   require not samples.is_empty(), not scales.is_empty()
-  proved require scales.size == 1 or every sample in samples { sample.value.billionths == 0 }
+  proved require scales.size == 1 or every sample in samples { sample.is_zero() }
   claim every field: Field {
     lists(families, field) == (lists(old families, field) or field.fits(samples, scales))
   }
 
   claim if are_filled(old families) { are_filled(families) }
 
+  mappings = scales.map(scale => Mapping.scaled(scale))
+
   // The scale makes no difference to which offsets fit.
   prove every field: Field {
     every sample in samples {
-      if scales.has(field.scale) {
-        reproduces(sample, field.offset, field.encoding, field.scale)
-          == reproduces(sample, field.offset, field.encoding, scales[0])
+      if field.mapping is :scaled(scale) and scales.has(scale) {
+        reproduces(sample, field.offset, field.encoding, field.mapping)
+          == reproduces(sample, field.offset, field.encoding, mappings[0])
       }
     }
   }
 
   // Most scales fail on some value, which is quicker to see than to search the files.
-  if samples.any(sample => scales[0].stored_for(sample.value) is none) { return }
+  if samples.any(sample => mappings[0].stored_for(sample.value) is none) { return }
 
   for done, encoding in encodings.all {
     invariant every field: Field {
@@ -173,8 +179,8 @@ fn add_fits(edit families: List<Family>, samples: [Sample], scales: [Scale]) {
           or encodings.all[..done].has(field.encoding) and field.fits(samples, scales))
     }
 
-    offsets = find_offsets(samples, encoding, scales[0])
-    if not offsets.is_empty() { families.push(Family { encoding, scales, offsets }) }
+    offsets = find_offsets(samples, encoding, mappings[0])
+    if not offsets.is_empty() { families.push(Family { encoding, mappings, offsets }) }
   }
 }
 
@@ -194,10 +200,10 @@ pub fn find_dead_end(samples: [Sample], scales: [Scale]) -> Size {
 }
 
 // Returns the offsets at which this encoding and scale give every sample's value.
-fn find_offsets(samples: [Sample], encoding: Encoding, scale: Scale) -> Offsets {
+fn find_offsets(samples: [Sample], encoding: Encoding, mapping: Mapping) -> Offsets {
   require not samples.is_empty()
   claim every offset: Int {
-    result.has(offset) == every sample in samples { reproduces(sample, offset, encoding, scale) }
+    result.has(offset) == every sample in samples { reproduces(sample, offset, encoding, mapping) }
   }
 
   var offsets = Offsets.below(samples[0].bytes.size)
@@ -205,10 +211,10 @@ fn find_offsets(samples: [Sample], encoding: Encoding, scale: Scale) -> Offsets 
     invariant every offset: Int {
       offsets.has(offset)
         == (0 <= offset < samples[0].bytes.size
-          and every earlier in samples[..done] { reproduces(earlier, offset, encoding, scale) })
+          and every earlier in samples[..done] { reproduces(earlier, offset, encoding, mapping) })
     }
 
-    pattern = bytes_for(sample.value, encoding, scale) else return Offsets.empty()
+    pattern = bytes_for(sample.value, encoding, mapping) else return Offsets.empty()
     offsets = keep_matches(offsets, sample.bytes, pattern[..encoding.size])
     if offsets.is_empty() { break }
   }
@@ -217,13 +223,13 @@ fn find_offsets(samples: [Sample], encoding: Encoding, scale: Scale) -> Offsets 
 }
 
 // Returns the bytes that are stored when the screen shows `value`, or none if it can't be shown.
-pub fn bytes_for(value: Value, encoding: Encoding, scale: Scale) -> encodings.Pattern? {
+pub fn bytes_for(value: Reading, encoding: Encoding, mapping: Mapping) -> encodings.Pattern? {
   claim every bytes: List<u8> {
-    means(bytes, encoding, scale, value)
+    means(bytes, encoding, mapping, value)
       == (result is some(pattern) and pattern[..encoding.size] == bytes)
   }
 
-  encoding.encode(try scale.stored_for(value))
+  encoding.encode(try mapping.stored_for(value))
 }
 
 // Bytes that fill unused space, or pad a short number.

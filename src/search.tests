@@ -1,14 +1,15 @@
 import random
 import ./model
-import ./numbers { simple_scales }
+import ./numbers { Value, simple_scales }
 
 fn sample(bytes: [u8], shown: Str) -> Sample {
-  Sample { bytes, value: numbers.parse_value(shown) else panic("that's a number") }
+  number = numbers.parse_value(shown) else panic("that's a number")
+  Sample { bytes, value: Reading { number } }
 }
 
 fn described(samples: [Sample]) -> List<Text> {
   list_fields(find_fits(samples, simple_scales)).map(
-    field => "{field.offset} {field.encoding.kind.name} {field.encoding.size} {field.encoding.order.name} {field.scale}"
+    field => "{field.offset} {field.encoding.kind.name} {field.encoding.size} {field.encoding.order.name} {field.mapping}"
   )
 }
 
@@ -61,7 +62,11 @@ test "the fits are exactly the model's, and each example only takes some away" (
   // The last example may be wrong.
   if rng.below(2) == 0 { files[3] = model.any_bytes(edit rng, rng.below(12)) }
 
-  samples = List.filled_by(files.size, i => Sample { bytes: files[i], value: values[i] })
+  samples = List.filled_by(files.size, i => Sample {
+    bytes: files[i],
+    value: Reading { number: values[i] },
+  })
+
   var before = model.fits(samples[..1], simple_scales)
   for used in 1..=samples.size {
     families = find_fits(samples[..used], simple_scales)

@@ -7,7 +7,8 @@
 part proofs/trials
 
 import ./encodings { Encoding, Pattern }
-import ./numbers { Billionths, Scale, Value }
+import ./mappings { Mapping, Reading }
+import ./numbers { Billionths, Value }
 import ./search { Family, Field, Sample }
 
 // How a value compares with those that were noted. The device may refuse any value, so there's a
@@ -24,18 +25,18 @@ pub table Reach | risk: Int {
 pub data Trial { value: Value, reach: Reach, leaves: Int }
 
 // Whether `saved` is the file once the device has stored this value in the field, and done no more.
-spec fn is_change(file: [u8], saved: [u8], field: Field, value: Value) -> Bool {
+spec fn is_change(file: [u8], saved: [u8], field: Field, value: Reading) -> Bool {
   saved.size == file.size and gives(saved, field, value) and every at in 0..file.size {
     saved[at] == file[at] or field.offset <= at < field.offset + field.encoding.size
   }
 }
 
-spec fn gives(bytes: [u8], field: Field, value: Value) -> Bool {
-  search.reproduces(Sample { bytes, value }, field.offset, field.encoding, field.scale)
+spec fn gives(bytes: [u8], field: Field, value: Reading) -> Bool {
+  search.reproduces(Sample { bytes, value }, field.offset, field.encoding, field.mapping)
 }
 
 // Whether this value leaves at most so many of the fields, whichever of them is the true one.
-spec fn leaves_at_most(most: Int, fields: [Field], file: [u8], value: Value) -> Bool {
+spec fn leaves_at_most(most: Int, fields: [Field], file: [u8], value: Reading) -> Bool {
   every truth in fields {
     every saved: List<u8> {
       if is_change(file, saved, truth, value) {
@@ -63,7 +64,7 @@ pub fn suggest(families: [Family], samples: [Sample]) -> List<Trial> {
         trial.leaves,
         search.list_fields(families),
         samples[samples.size - 1].bytes,
-        trial.value,
+        Reading { number: trial.value },
       )
     }
   }
@@ -75,7 +76,7 @@ pub fn suggest(families: [Family], samples: [Sample]) -> List<Trial> {
 
   forms = forms_of(families)
   values = values_to_try(forms, seen)
-    .filter(value => value != latest.value)
+    .filter(value => value != latest.value.number)
     .sorted_by(value => seen.strangeness(value))
 
   var best = Map<Reach, Trial>()
@@ -107,24 +108,32 @@ pub fn suggest(families: [Family], samples: [Sample]) -> List<Trial> {
 }
 
 spec fn Trial.is_honest(self, count: Int, fields: [Field], file: [u8]) -> Bool {
-  @leaves < count and (count > most_left or leaves_at_most(@leaves, fields, file, @value))
+  @leaves < count
+    and (count > most_left or leaves_at_most(@leaves, fields, file, Reading { number: @value }))
 }
 
 // Returns how many of `count` interpretations the value may leave. `fields` lists them, unless
 // there are too many to judge one by one.
 fn leaves_after(value: Value, count: Int, fields: [Field], file: [u8]) -> Int {
-  if count > most_left { most_left } else { most_survivors(fields, file, value) }
+  if count > most_left {
+    most_left
+  } else {
+    most_survivors(fields, file, Reading { number: value })
+  }
 }
 
 // A way of storing a value, wherever it is in the file.
-data Form { encoding: Encoding, scale: Scale }
+data Form { encoding: Encoding, mapping: Mapping }
 
 fn forms_of(families: [Family]) -> List<Form> {
-  families.flat_map(family => family.scales.map(scale => Form { encoding: family.encoding, scale }))
+  families.flat_map(family => family.mappings.map(mapping => Form {
+    encoding: family.encoding,
+    mapping,
+  }))
 }
 
 fn Form.can_hold(self, value: Value) -> Bool {
-  search.bytes_for(value, @encoding, @scale) is not none
+  search.bytes_for(Reading { number: value }, @encoding, @mapping) is not none
 }
 
 // What the noted values say about the setting, in billionths. `step` divides them all, and `unit`
@@ -132,10 +141,11 @@ fn Form.can_hold(self, value: Value) -> Bool {
 data Seen { low: i128, high: i128, step: i128, unit: i128 }
 
 fn summarize(samples: [Sample]) -> Seen {
-  first = samples[0].value.billionths
+  values = samples.map(sample => sample.value.number else panic("only a menu has words"))
+  first = values[0].billionths
   var seen = Seen { low: first, high: first, step: 0, unit: numbers.one }
-  for sample in samples {
-    noted = sample.value.billionths
+  for value in values {
+    noted = value.billionths
     seen.low = min(seen.low, noted)
     seen.high = max(seen.high, noted)
     seen.step = numbers.gcd(seen.step, noted)
@@ -175,7 +185,8 @@ fn Seen.strangeness(self, value: Value) -> (Int, Bool, i128, Bool, Bool) {
 // of each one's range, and the first carry into another digit or byte.
 fn values_to_try(forms: [Form], seen: Seen) -> List<Value> {
   var values = Set<Value>()
-  for Form { encoding, scale } in forms {
+  for Form { encoding, mapping } in forms {
+    :scaled(scale) = mapping else panic("only a menu has positions")
     landmarks: List<i128> = [0, 9, 99, 255, encoding.lowest(), encoding.highest()]
     centers = [seen.low, (seen.low + seen.high) / 2, seen.high]
       + landmarks.map(stored => scale.roughly_shown(stored))
@@ -196,7 +207,7 @@ fn values_to_try(forms: [Form], seen: Seen) -> List<Value> {
 data Patch { from: Size, to: Size, bytes: Pattern }
 
 // Returns how many of the fields fit at worst, once one of them has been given a new value.
-fn most_survivors(fields: [Field], file: [u8], value: Value) -> Int {
+fn most_survivors(fields: [Field], file: [u8], value: Reading) -> Int {
   claim leaves_at_most(result, fields, file, value)
 
   patches = fields.filter_map(field => patch_for(field, value))
@@ -216,8 +227,8 @@ fn most_survivors(fields: [Field], file: [u8], value: Value) -> Int {
   most
 }
 
-fn patch_for(field: Field, value: Value) -> Patch? {
-  bytes = try search.bytes_for(value, field.encoding, field.scale)
+fn patch_for(field: Field, value: Reading) -> Patch? {
+  bytes = try search.bytes_for(value, field.encoding, field.mapping)
   Patch { from: field.offset, to: field.offset + field.encoding.size, bytes }
 }
 

@@ -1,9 +1,10 @@
 import random
 import ./model
-import ./numbers { simple_scales }
+import ./numbers { Scale, simple_scales }
 
 fn sample(bytes: [u8], shown: Str) -> Sample {
-  Sample { bytes, value: numbers.parse_value(shown) else panic("that's a number") }
+  number = numbers.parse_value(shown) else panic("that's a number")
+  Sample { bytes, value: Reading { number } }
 }
 
 fn suggested(samples: [Sample]) -> Text {
@@ -62,18 +63,18 @@ test "whichever interpretation is true, a suggestion keeps its promise" (seed: u
   expect trials.is_empty() == (fields.size == 1)
 
   for trial in trials {
+    value = Reading { number: trial.value }
     expect trial.leaves < fields.size
     holders =
-      fields.filter(field => search.bytes_for(trial.value, field.encoding, field.scale) is not none)
+      fields.filter(field => search.bytes_for(value, field.encoding, field.mapping) is not none)
     expect not holders.is_empty()
     for _ in 0..min(holders.size, 8) {
       truth = model.pick(edit rng, holders)
       size = truth.encoding.size
-      pattern =
-        search.bytes_for(trial.value, truth.encoding, truth.scale) else panic("it's a holder")
+      pattern = search.bytes_for(value, truth.encoding, truth.mapping) else panic("it's a holder")
       var bytes = copy samples[used - 1].bytes
       bytes[truth.offset..truth.offset + size].copy_from(pattern[..size])
-      saved = Sample { bytes, value: trial.value }
+      saved = Sample { bytes, value }
       expect 1 <= fields.count(field => model.reproduces(field, saved)) <= trial.leaves
     }
   }
@@ -90,12 +91,14 @@ test "an interpretation that can store a telling value can store one that's sugg
   trials = suggest(families, samples)
 
   for truth in fields {
-    if trials.any(trial => patch_for(truth, trial.value) is not none) { continue }
+    if trials.any(trial => patch_for(truth, Reading { number: trial.value }) is not none) {
+      continue
+    }
 
     // Then the device has no value that's sure to rule anything out.
     for _ in 0..20 {
       var bytes = copy latest.bytes
-      value = model.store_any(edit rng, truth, edit bytes)
+      value = Reading { number: model.store_any(edit rng, truth, edit bytes) }
       expect most_survivors(fields, latest.bytes, value) == fields.size
     }
   }
@@ -114,7 +117,7 @@ test "any two interpretations can be told apart" (seed: u32) {
       offset = model.pick(edit rng, family.offsets.spans).from
       Family {
         encoding: family.encoding,
-        scales: [model.pick(edit rng, family.scales)],
+        mappings: [model.pick(edit rng, family.mappings)],
         offsets: family.offsets.extract(offset, offset + 1),
       }
     })

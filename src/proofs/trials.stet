@@ -13,7 +13,7 @@ spec fn shows_through(expected: Patch, file: [u8], written: Patch) -> Bool {
   }
 }
 
-proof fn survivors_are_found(fields: [Field], file: [u8], value: Value, most: Int) {
+proof fn survivors_are_found(fields: [Field], file: [u8], value: Reading, most: Int) {
   require every field in fields { patch_for(field, value) returns _ }
   require every written in fields.filter_map(field => patch_for(field, value)) {
     fields
@@ -36,7 +36,7 @@ proof fn survivors_are_found(fields: [Field], file: [u8], value: Value, most: In
 }
 
 // A field that fits the saved file has a patch, and that patch is found.
-proof fn survivors_of_one(fields: [Field], file: [u8], saved: [u8], truth: Field, value: Value) {
+proof fn survivors_of_one(fields: [Field], file: [u8], saved: [u8], truth: Field, value: Reading) {
   require every field in fields { patch_for(field, value) returns _ }
   require patch_for(truth, value) returns _
   require is_change(file, saved, truth, value)
