@@ -1,0 +1,95 @@
+// What a setting's menu allows.
+import ./mappings { Reading }
+import ./numbers { Value }
+
+const max_choices = 100_000
+
+// The choices are in the screen's order. There's a word for each, or none if they're numbers.
+pub type Menu { pub readonly choices: List<Reading>, words: List<Text> = [] }
+  where 2 <= choices.size <= max_choices
+
+pub type BadMenu = malformed | not_rising | misses_end | empty_choice | bad_size | repeats(Text)
+
+pub BadMenu is Shown {
+  fn text(self) -> Text {
+    match self {
+      :malformed => "must be a range such as 5 to 35 by 0.5, or choices such as off|eco|boost"
+      :not_rising => "must rise from its first number to its second, by a step above 0"
+      :misses_end => "must end exactly on its second number"
+      :empty_choice => "has an empty choice"
+      :bad_size => "must have 2 to {max_choices.with_commas()} choices"
+      :repeats(choice) => "has \"{choice}\" twice"
+    }
+  }
+}
+
+// Reads a range such as "5 to 35 by 0.5", or choices such as "off|eco|boost".
+pub fn parse(text: Str) -> Menu fails BadMenu {
+  if text.contains("|") {
+    return parse_list(text.split('|').map(choice => choice.trim()))
+  }
+
+  match text.words().list() {
+    [first, "to", last] => parse_range(first, last, "1")
+    [first, "to", last, "by", step] => parse_range(first, last, step)
+    else => fail BadMenu.malformed
+  }
+}
+
+fn parse_range(first: Str, last: Str, step: Str) -> Menu {
+  (low, high, rise) = (billionths_in(first), billionths_in(last), billionths_in(step))
+  if rise <= 0 or high < low { fail BadMenu.not_rising }
+  if (high - low) % rise != 0 { fail BadMenu.misses_end }
+  size = (high - low) / rise + 1
+  check_size(size)
+  of_numbers(List.filled_by(Int(size), at => Value { billionths: low + rise * at }))
+}
+
+fn billionths_in(text: Str) -> i128 {
+  (numbers.parse_value(text) else fail BadMenu.malformed).billionths
+}
+
+fn parse_list(texts: [Str]) -> Menu {
+  if texts.any(text => text.is_empty()) { fail BadMenu.empty_choice }
+  check_size(texts.size)
+  values = texts.filter_map(text => numbers.parse_value(text))
+  menu = if values.size == texts.size { of_numbers(values) } else { of_words(texts) }
+
+  // A number has one label, however it was written.
+  var labels = Set<Text>()
+  for choice in menu.choices {
+    label = menu.label(choice)
+    if labels.has(label) { fail BadMenu.repeats(label) }
+    labels.add(label)
+  }
+
+  menu
+}
+
+fn check_size(size: i128) {
+  if not (2 <= size <= max_choices) { fail BadMenu.bad_size }
+}
+
+fn of_numbers(values: [Value]) -> Menu {
+  Menu { choices: List.filled_by(values.size, at => Reading { number: values[at], position: at }) }
+}
+
+fn of_words(words: [Str]) -> Menu {
+  Menu {
+    choices: List.filled_by(words.size, at => Reading { position: at }),
+    words: words.map(word => "{word}"),
+  }
+}
+
+// Returns the choice that a cell of the notes names, or none if it's outside the menu.
+pub fn Menu.find(self, cell: Str) -> Reading? {
+  if not @words.is_empty() { return @choices[try @words.find_where(word => word == cell)] }
+  number = try numbers.parse_value(cell)
+  @choices.first_where(choice => choice.number == number)
+}
+
+// Returns what the report calls one of this menu's choices.
+pub fn Menu.label(self, choice: Reading) -> Text {
+  if choice.number is some(number) { return "{number}" }
+  @words[choice.position else panic("every choice has a position")]
+}
