@@ -1,4 +1,5 @@
 // The ways in which a stored integer can stand for what a screen shows.
+import ./encodings { Encoding }
 import ./numbers { Scale, Value }
 
 // What a screen showed. A word has no number, and only a choice from a menu has a position.
@@ -9,6 +10,9 @@ pub type Origin = Int where 0 <= it <= 1
 
 // The device stores either the number over a scale, or the choice's position.
 pub type Mapping = scaled(Scale) | counted(Origin)
+
+// A way of storing a value, wherever it is in the file.
+pub data Form { encoding: Encoding, mapping: Mapping }
 
 // Whether the screen shows just this when the integer is stored.
 pub spec fn Mapping.shows(self, stored: i128, reading: Reading) -> Bool {

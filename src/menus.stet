@@ -1,6 +1,7 @@
-// What a setting's menu allows.
-import ./mappings { Reading }
-import ./numbers { Value }
+// What a setting's menu allows, and the ways in which a device could store all of that.
+import ./encodings
+import ./mappings { Form, Mapping, Reading }
+import ./numbers { Scale, Value }
 
 const max_choices = 100_000
 
@@ -92,4 +93,40 @@ pub fn Menu.find(self, cell: Str) -> Reading? {
 pub fn Menu.label(self, choice: Reading) -> Text {
   if choice.number is some(number) { return "{number}" }
   @words[choice.position else panic("every choice has a position")]
+}
+
+// Returns the forms that are tried for a setting with this menu, in the report's order.
+pub fn Menu.forms(self, scales: [Scale]) -> List<Form> {
+  scalings = scales.map(scale => Mapping.scaled(scale))
+  countings = [Mapping.counted(0), :counted(1)].filter(
+    counting => not scalings.any(scaling => @agrees(counting, scaling))
+  )
+
+  var forms = List<Form>()
+  for mapping in scalings + countings { forms.append(@forms_with(mapping)) }
+  forms
+}
+
+fn Menu.agrees(self, a: Mapping, b: Mapping) -> Bool {
+  @choices.all(choice => a.stored_for(choice) == b.stored_for(choice))
+}
+
+// Returns the forms that have this mapping, and can store every choice.
+fn Menu.forms_with(self, mapping: Mapping) -> List<Form> {
+  (low, high) = @stored_range(mapping) else return []
+  encodings.all
+    .filter(encoding => encoding.lowest() <= low and high <= encoding.highest())
+    .map(encoding => Form { encoding, mapping })
+}
+
+// Returns the lowest and highest integers that are stored, or none if some choice has no integer.
+fn Menu.stored_range(self, mapping: Mapping) -> (i128, i128)? {
+  var low = try mapping.stored_for(@choices[0]), high = low
+  for choice in @choices {
+    stored = try mapping.stored_for(choice)
+    low = min(low, stored)
+    high = max(high, stored)
+  }
+
+  (low, high)
 }

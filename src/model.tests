@@ -2,7 +2,7 @@
 // numbers out of bytes, where the program writes bytes and looks for them.
 import random
 import ./encodings { Encoding }
-import ./mappings { Mapping, Reading }
+import ./mappings { Form, Mapping, Reading }
 import ./numbers { Scale, Value }
 import ./search { Field, Sample }
 
@@ -69,6 +69,60 @@ pub fn fits(samples: [Sample], scales: [Scale]) -> Set<Field> {
   fields
 }
 
+// Returns the integer that stands for a choice, if any does.
+fn integer_for(choice: Reading, mapping: Mapping) -> i128? {
+  guess: i128 = match mapping {
+    :scaled(scale) =>
+      (try choice.number).billionths * scale.denominator / scale.numerator / 1_000_000_000
+    :counted(origin) => origin + try choice.position
+  }
+
+  if stands_for(guess, mapping, choice) { guess } else { none }
+}
+
+// The encoder proposes the bytes, which have to read back.
+fn bytes_of(choice: Reading, encoding: Encoding, mapping: Mapping) -> List<u8>? {
+  stored = try integer_for(choice, mapping)
+  pattern = try encoding.encode(stored)
+  if decode(encoding, pattern[..encoding.size]) != stored { panic("the encoder is wrong") }
+  copy pattern[..encoding.size]
+}
+
+// Returns what's tried for a setting whose menu has these choices.
+fn menu_forms(choices: [Reading], scales: [Scale]) -> List<Form> {
+  var tried = scales.map(scale => Mapping.scaled(scale))
+  positions = List.filled_by(choices.size, at => at)
+  for origin in 0..=1 {
+    is_a_scale =
+      scales.any(scale => positions.all(at => stands_for(origin + at, :scaled(scale), choices[at])))
+    if not is_a_scale { tried.push(:counted(origin)) }
+  }
+
+  tried
+    .flat_map(mapping => encodings.all.map(encoding => Form { encoding, mapping }))
+    .filter(
+      form => choices.all(choice => bytes_of(choice, form.encoding, form.mapping) is not none)
+    )
+}
+
+pub fn menu_fits(samples: [Sample], choices: [Reading], scales: [Scale]) -> Set<Field> {
+  var fields = Set<Field>()
+  for Form { encoding, mapping } in menu_forms(choices, scales) {
+    for offset in 0..samples[0].bytes.size {
+      field = Field { offset, encoding, mapping }
+      if samples.all(sample => reproduces(field, sample)) { fields.add(field) }
+    }
+  }
+
+  fields
+}
+
+// Returns the file once the field has been given this choice.
+pub fn written(file: [u8], field: Field, choice: Reading) -> List<u8> {
+  bytes = bytes_of(choice, field.encoding, field.mapping) else panic("it can store every choice")
+  concat([file[..field.offset], bytes, file[field.offset + bytes.size..]])
+}
+
 pub fn overlap(a: Field, b: Field) -> Bool {
   a.offset < b.offset + b.encoding.size and b.offset < a.offset + a.encoding.size
 }
@@ -112,6 +166,42 @@ pub fn any_field(
   scale = if rng.below(2) == 0 { numbers.simple_scales[0] } else { pick(edit rng, scales) }
 
   Field { offset, encoding, mapping: :scaled(scale) }
+}
+
+// Returns the text of a short menu. Many reach a value at which encodings part ways.
+pub fn any_menu(edit rng: random.Rng) -> Text {
+  if rng.below(3) == 0 {
+    choices = ["0", "1", "2", "3", "5", "10", "16", "-1", "0.5", "100", "128", "256", "auto"]
+    var picked = List<Str>()
+    size = 2 + rng.below(3)
+    while picked.size < size { picked.push_unique(choices[rng.below(choices.size)]) }
+    return picked.join("|")
+  }
+
+  texts: List<Text> = [
+    "off|on",
+    "off|eco|boost",
+    "1200|2400|9600",
+    "0 to 1",
+    "0 to 11",
+    "1 to 12",
+    "-2 to 2",
+    "0 to 9 by 3",
+    "5 to 7 by 0.5",
+    "0 to 300 by 60",
+  ]
+  pick(edit rng, texts)
+}
+
+pub fn any_menu_field(
+  edit rng: random.Rng,
+  offset: Size,
+  max_size: Int,
+  choices: [Reading],
+  scales: [Scale] = numbers.simple_scales,
+) -> Field {
+  form = pick(edit rng, menu_forms(choices, scales).filter(each => each.encoding.size <= max_size))
+  Field { offset, encoding: form.encoding, mapping: form.mapping }
 }
 
 // Stores some integer in the field, and returns what the screen then shows.

@@ -1,6 +1,7 @@
 // Finds every interpretation that reproduces one setting's known values.
 import ./encodings { Encoding }
-import ./mappings { Mapping, Reading }
+import ./mappings { Form, Mapping, Reading }
+import ./menus { Menu }
 import ./numbers { Scale }
 import ./offsets { Offsets }
 
@@ -38,7 +39,7 @@ pub spec fn Field.fits(self, samples: [Sample], scales: [Scale]) -> Bool {
 }
 
 // The interpretations that have this encoding, any of these mappings and any of these offsets.
-// There's more than one mapping only if the setting has always been 0.
+// There's more than one mapping only if the setting has no menu, and has always been 0.
 pub data Family { encoding: Encoding, mappings: List<Mapping>, offsets: Offsets }
 
 pub spec fn Family.has(self, field: Field) -> Bool {
@@ -127,13 +128,15 @@ pub fn only_field(families: [Family]) -> Field? {
   Field { offset: span.from, encoding: family.encoding, mapping }
 }
 
-pub fn find_fits(samples: [Sample], scales: [Scale]) -> List<Family> {
+pub fn find_fits(samples: [Sample], scales: [Scale], menu: Menu? = none) -> List<Family> {
   require not samples.is_empty(), not scales.is_empty()
   claim every field: Field { lists(result, field) == field.fits(samples, scales) }
   claim are_filled(result)
 
   // Zeros match blank space, so they narrow the search least.
   ordered = samples.sorted_by(sample => sample.is_zero())
+
+  if menu is some(allowed) { return find_forms(ordered, allowed.forms(scales)) }
 
   var families = List<Family>()
   if ordered[0].is_zero() {
@@ -142,6 +145,21 @@ pub fn find_fits(samples: [Sample], scales: [Scale]) -> List<Family> {
     add_fits(edit families, ordered, scales)
   } else {
     for at in 0..scales.size { add_fits(edit families, ordered, scales[at..=at]) }
+  }
+
+  families
+}
+
+// Returns the fits that have one of these forms, with a family for each.
+fn find_forms(samples: [Sample], forms: [Form]) -> List<Family> {
+  require not samples.is_empty()
+
+  var families = List<Family>()
+  for Form { encoding, mapping } in forms {
+    offsets = find_offsets(samples, encoding, mapping)
+    if not offsets.is_empty() {
+      families.push(Family { encoding, mappings: [mapping], offsets })
+    }
   }
 
   families
@@ -193,10 +211,10 @@ pub proof fn nothing_comes_back(fewer: [Sample], more: [Sample], scales: [Scale]
 }
 
 // Given samples that nothing fits, returns the position of the one that rules out the last fit.
-pub fn find_dead_end(samples: [Sample], scales: [Scale]) -> Size {
+pub fn find_dead_end(samples: [Sample], scales: [Scale], menu: Menu? = none) -> Size {
   // A binary search will do, since a later sample never brings a fit back.
   positions = List.filled_by(samples.size - 1, at => at)
-  positions.partition_point(at => not find_fits(samples[..=at], scales).is_empty())
+  positions.partition_point(at => not find_fits(samples[..=at], scales, menu).is_empty())
 }
 
 // Returns the offsets at which this encoding and scale give every sample's value.

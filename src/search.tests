@@ -7,8 +7,8 @@ fn sample(bytes: [u8], shown: Str) -> Sample {
   Sample { bytes, value: Reading { number } }
 }
 
-fn described(samples: [Sample]) -> List<Text> {
-  list_fields(find_fits(samples, simple_scales)).map(
+fn described(samples: [Sample], menu: Menu? = none) -> List<Text> {
+  list_fields(find_fits(samples, simple_scales, menu)).map(
     field => "{field.offset} {field.encoding.kind.name} {field.encoding.size} {field.encoding.order.name} {field.mapping}"
   )
 }
@@ -75,6 +75,49 @@ test "the fits are exactly the model's, and each example only takes some away" (
     expect count(families) == found.size
     expect before.has_all(found)
     expect used == 4 or found.has(truth)
+    before = found
+  }
+}
+
+// Describes the fits of a setting that has this menu, and showed `cell` for a file of one byte.
+fn fits_with_menu(text: Str, cell: Str, byte: u8) -> Text {
+  menu = menus.parse(text)
+  value = menu.find(cell) else panic("that's a choice")
+  described([Sample { bytes: [byte], value }], menu).join(", ")
+}
+
+test fits_with_menu {
+  "0 to 200", "43", 43         => "0 unsigned 1 fixed 1"
+  "-5 to 50", "43", 43         => "0 signed 1 fixed 1"
+  "0 to 256", "43", 43         => ""
+  "1|300|43", "43", 43         => ""
+  "43|43.5|44", "43", 43       => ""
+  "1 to 200", "43", 43         => "0 unsigned 1 fixed 1"
+  "1 to 256", "44", 43         => "0 unsigned 1 fixed from 0"
+  "0 to 3810 by 15", "630", 43 => "0 unsigned 1 fixed from 1"
+  "0 to 3825 by 15", "630", 43 => ""
+  "1|2|auto", "2", 1           => "0 unsigned 1 fixed from 0, 0 signed 1 fixed from 0, 0 bcd 1 fixed from 0"
+}
+
+test "with a menu too, the fits are the model's, and an example only takes some away" (seed: u32) {
+  var rng = random.new(seed)
+  menu = menus.parse(model.any_menu(edit rng))
+  scales = numbers.scales_with([Scale { numerator: 1 + rng.below(3), denominator: 1 }])
+  truth = model.any_menu_field(edit rng, rng.below(3), encodings.max_size, menu.choices, scales)
+  values = List.filled_by(3, _ => model.pick(edit rng, menu.choices))
+  files = values.map(value => {
+    bytes = model.any_bytes(edit rng, truth.offset + truth.encoding.size + rng.below(3))
+    model.written(bytes, truth, value)
+  })
+
+  samples = List.filled_by(files.size, at => Sample { bytes: files[at], value: values[at] })
+  var before = Set<Field>()
+  for used in 1..=samples.size {
+    families = find_fits(samples[..used], scales, menu)
+    found = Set.of(list_fields(families))
+    expect found == model.menu_fits(samples[..used], menu.choices, scales)
+    expect count(families) == found.size and found.has(truth)
+    expect used == 1 or before.has_all(found)
     before = found
   }
 }

@@ -6,8 +6,8 @@
 // fit.
 part proofs/trials
 
-import ./encodings { Encoding, Pattern }
-import ./mappings { Mapping, Reading }
+import ./encodings { Pattern }
+import ./mappings { Form, Reading }
 import ./numbers { Billionths, Value }
 import ./search { Family, Field, Sample }
 
@@ -86,22 +86,22 @@ pub fn suggest(families: [Family], samples: [Sample]) -> List<Trial> {
     reach = seen.reach(value)
     rival = best.get(reach)
     if rival is some(trial) and seen.strangeness(trial.value) < seen.strangeness(value) { continue }
-    if not forms.any(form => form.can_hold(value)) { continue }
+    if not forms.any(form => can_hold(form, value)) { continue }
     leaves = leaves_after(value, count, fields, latest.bytes)
     if leaves < (rival?.leaves else count) { best[reach] = Trial { value, reach, leaves } }
   }
 
   // A refusal can't be noted, so a device that refused every value would get the same advice again.
   var trials = best.values()
-  var unserved = forms.filter(form => not trials.any(trial => form.can_hold(trial.value)))
+  var unserved = forms.filter(form => not trials.any(trial => can_hold(form, trial.value)))
   for value in values {
     invariant every trial in trials { trial.is_honest(count, fields, latest.bytes) }
 
-    if not unserved.any(form => form.can_hold(value)) { continue }
+    if not unserved.any(form => can_hold(form, value)) { continue }
     leaves = leaves_after(value, count, fields, latest.bytes)
     if leaves >= count { continue }
     trials.push(Trial { value, reach: seen.reach(value), leaves })
-    unserved.retain(form => not form.can_hold(value))
+    unserved.retain(form => not can_hold(form, value))
   }
 
   trials.sorted_by(trial => seen.strangeness(trial.value))
@@ -122,9 +122,6 @@ fn leaves_after(value: Value, count: Int, fields: [Field], file: [u8]) -> Int {
   }
 }
 
-// A way of storing a value, wherever it is in the file.
-data Form { encoding: Encoding, mapping: Mapping }
-
 fn forms_of(families: [Family]) -> List<Form> {
   families.flat_map(family => family.mappings.map(mapping => Form {
     encoding: family.encoding,
@@ -132,8 +129,8 @@ fn forms_of(families: [Family]) -> List<Form> {
   }))
 }
 
-fn Form.can_hold(self, value: Value) -> Bool {
-  search.bytes_for(Reading { number: value }, @encoding, @mapping) is not none
+fn can_hold(form: Form, value: Value) -> Bool {
+  search.bytes_for(Reading { number: value }, form.encoding, form.mapping) is not none
 }
 
 // What the noted values say about the setting, in billionths. `step` divides them all, and `unit`
