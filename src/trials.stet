@@ -4,11 +4,10 @@
 // A value is judged by supposing that each interpretation in turn is the true one, writing the
 // value into the latest file as the device then would, and counting the interpretations that still
 // fit.
-part proofs/trials
-
-import ./encodings { Pattern }
+import ./encodings
 import ./mappings { Form, Reading }
 import ./numbers { Billionths, Value }
+import ./patches { leaves_at_most, most_survivors }
 import ./search { Family, Field, Sample }
 
 // How a value compares with those that were noted. The device may refuse any value, so there's a
@@ -23,28 +22,6 @@ pub table Reach | risk: Int {
 
 // If the device takes this value, at most `leaves` interpretations still fit, and that isn't all.
 pub data Trial { value: Value, reach: Reach, leaves: Int }
-
-// Whether `saved` is the file once the device has stored this value in the field, and done no more.
-spec fn is_change(file: [u8], saved: [u8], field: Field, value: Reading) -> Bool {
-  saved.size == file.size and gives(saved, field, value) and every at in 0..file.size {
-    saved[at] == file[at] or field.offset <= at < field.offset + field.encoding.size
-  }
-}
-
-spec fn gives(bytes: [u8], field: Field, value: Reading) -> Bool {
-  search.reproduces(Sample { bytes, value }, field.offset, field.encoding, field.mapping)
-}
-
-// Whether this value leaves at most so many of the fields, whichever of them is the true one.
-spec fn leaves_at_most(most: Int, fields: [Field], file: [u8], value: Reading) -> Bool {
-  every truth in fields {
-    every saved: List<u8> {
-      if is_change(file, saved, truth, value) {
-        fields.count(field => gives(saved, field, value)) <= most
-      }
-    }
-  }
-}
 
 // An interpretation can only follow a change if it overlaps the bytes that changed, and then with
 // only one scale. So no trial can leave more than this many.
@@ -198,45 +175,4 @@ fn values_to_try(forms: [Form], seen: Seen) -> List<Value> {
   }
 
   values.keys()
-}
-
-// The bytes from `from` to `to` that an interpretation would have, if the setting had some value.
-data Patch { from: Size, to: Size, bytes: Pattern }
-
-// Returns how many of the fields fit at worst, once one of them has been given a new value.
-fn most_survivors(fields: [Field], file: [u8], value: Reading) -> Int {
-  claim leaves_at_most(result, fields, file, value)
-
-  patches = fields.filter_map(field => patch_for(field, value))
-  var most = 0
-  for done, written in patches {
-    invariant every earlier in patches[..done] {
-      patches.count(expected => shows_through(expected, file, earlier)) <= most
-    }
-
-    most = max(most, patches.count(expected => is_found(expected, file, written)))
-  }
-
-  prove leaves_at_most(most, fields, file, value) by {
-    survivors_are_found(fields, file, value, most)
-  }
-
-  most
-}
-
-fn patch_for(field: Field, value: Reading) -> Patch? {
-  bytes = try search.bytes_for(value, field.encoding, field.mapping)
-  Patch { from: field.offset, to: field.offset + field.encoding.size, bytes }
-}
-
-// Whether the file has the expected bytes, once the others have been written over it.
-fn is_found(expected: Patch, file: [u8], written: Patch) -> Bool {
-  claim if shows_through(expected, file, written) { result }
-
-  for at in expected.from..expected.to {
-    byte = if written.from <= at < written.to { written.bytes[at - written.from] } else { file[at] }
-    if byte != expected.bytes[at - expected.from] { return false }
-  }
-
-  true
 }

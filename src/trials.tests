@@ -91,7 +91,7 @@ test "an interpretation that can store a telling value can store one that's sugg
   trials = suggest(families, samples)
 
   for truth in fields {
-    if trials.any(trial => patch_for(truth, Reading { number: trial.value }) is not none) {
+    if trials.any(trial => patches.patch_for(truth, Reading { number: trial.value }) is not none) {
       continue
     }
 

@@ -1,5 +1,5 @@
 // Shows that counting patches misses no field that would survive a trial.
-part of trials
+part of patches
 
 // What `is_found` tests, for any patches at all.
 spec fn shows_through(expected: Patch, file: [u8], written: Patch) -> Bool {

@@ -1,0 +1,70 @@
+// What a file would hold once an interpretation had been given a new value, and which
+// interpretations would still fit it.
+part proofs/patches
+
+import ./encodings { Pattern }
+import ./mappings { Reading }
+import ./search { Field, Sample }
+
+// Whether `saved` is the file once the device has stored this value in the field, and done no more.
+spec fn is_change(file: [u8], saved: [u8], field: Field, value: Reading) -> Bool {
+  saved.size == file.size and gives(saved, field, value) and every at in 0..file.size {
+    saved[at] == file[at] or field.offset <= at < field.offset + field.encoding.size
+  }
+}
+
+spec fn gives(bytes: [u8], field: Field, value: Reading) -> Bool {
+  search.reproduces(Sample { bytes, value }, field.offset, field.encoding, field.mapping)
+}
+
+// Whether this value leaves at most so many of the fields, whichever of them is the true one.
+pub spec fn leaves_at_most(most: Int, fields: [Field], file: [u8], value: Reading) -> Bool {
+  every truth in fields {
+    every saved: List<u8> {
+      if is_change(file, saved, truth, value) {
+        fields.count(field => gives(saved, field, value)) <= most
+      }
+    }
+  }
+}
+
+// The bytes from `from` to `to` that an interpretation would have, if the setting had some value.
+pub data Patch { from: Size, to: Size, bytes: Pattern }
+
+// Returns how many of the fields fit at worst, once one of them has been given a new value.
+pub fn most_survivors(fields: [Field], file: [u8], value: Reading) -> Int {
+  claim leaves_at_most(result, fields, file, value)
+
+  patches = fields.filter_map(field => patch_for(field, value))
+  var most = 0
+  for done, written in patches {
+    invariant every earlier in patches[..done] {
+      patches.count(expected => shows_through(expected, file, earlier)) <= most
+    }
+
+    most = max(most, patches.count(expected => is_found(expected, file, written)))
+  }
+
+  prove leaves_at_most(most, fields, file, value) by {
+    survivors_are_found(fields, file, value, most)
+  }
+
+  most
+}
+
+pub fn patch_for(field: Field, value: Reading) -> Patch? {
+  bytes = try search.bytes_for(value, field.encoding, field.mapping)
+  Patch { from: field.offset, to: field.offset + field.encoding.size, bytes }
+}
+
+// Whether the file has the expected bytes, once the others have been written over it.
+fn is_found(expected: Patch, file: [u8], written: Patch) -> Bool {
+  claim if shows_through(expected, file, written) { result }
+
+  for at in expected.from..expected.to {
+    byte = if written.from <= at < written.to { written.bytes[at - written.from] } else { file[at] }
+    if byte != expected.bytes[at - expected.from] { return false }
+  }
+
+  true
+}
