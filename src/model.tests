@@ -123,6 +123,23 @@ pub fn written(file: [u8], field: Field, choice: Reading) -> List<u8> {
   concat([file[..field.offset], bytes, file[field.offset + bytes.size..]])
 }
 
+// Returns how many of the fields still fit at worst, once one of them has been given this choice.
+pub fn worst_case(fields: [Field], file: [u8], choice: Reading) -> Int {
+  var most = 0
+  for bytes in Set.of(fields.map(truth => written(file, truth, choice))) {
+    most = max(most, fields.count(field => reproduces(field, Sample { bytes, value: choice })))
+  }
+
+  most
+}
+
+// Returns the position of the choice that should be suggested, and how many fields it may leave.
+pub fn best_choice(fields: [Field], file: [u8], choices: [Reading]) -> (Int, Int)? {
+  leaves = choices.map(choice => worst_case(fields, file, choice))
+  fewest = try leaves.min()
+  if fewest < fields.size { (try leaves.find(fewest), fewest) } else { none }
+}
+
 pub fn overlap(a: Field, b: Field) -> Bool {
   a.offset < b.offset + b.encoding.size and b.offset < a.offset + a.encoding.size
 }

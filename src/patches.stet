@@ -68,3 +68,13 @@ fn is_found(expected: Patch, file: [u8], written: Patch) -> Bool {
 
   true
 }
+
+// Returns what each field would write for a choice that they can all store.
+pub fn patches_for(fields: [Field], choice: Reading) -> List<Patch> {
+  fields.map(field => patch_for(field, choice) else panic("what's tried can store every choice"))
+}
+
+// Returns how many of the patches are found, once the one at position `truth` has been written.
+pub fn survivors(patches: [Patch], file: [u8], truth: Size) -> Int {
+  patches.count(expected => is_found(expected, file, patches[truth]))
+}

@@ -25,7 +25,7 @@ pub data Trial { value: Value, reach: Reach, leaves: Int }
 
 // An interpretation can only follow a change if it overlaps the bytes that changed, and then with
 // only one scale. So no trial can leave more than this many.
-const most_left: Int = encodings.all.sum(encoding => encoding.size + encodings.max_size - 1)
+pub const most_left: Int = encodings.all.sum(encoding => encoding.size + encodings.max_size - 1)
 
 // Returns the best value of each reach, and more for the interpretations that can store none of
 // those, starting with the one that the device is likeliest to take. The trials start from the last
