@@ -3,24 +3,34 @@ import ./model
 import ./numbers { simple_scales }
 
 // The setting has this menu, and showed `cell` when the file was saved.
-fn suggested(text: Str, cell: Str, bytes: [u8]) -> Text {
+fn judged(text: Str, cell: Str, bytes: [u8]) -> Text {
   menu = menus.parse(text)
   latest = Sample { bytes, value: menu.find(cell) else panic("that's a choice") }
-  best = suggest(search.find_fits([latest], simple_scales, menu), latest, menu) else return "none"
-  "{menu.label(best.choice)} leaves {best.leaves}"
+  match judge(search.find_fits([latest], simple_scales, menu), latest, menu) {
+    :telling(best) => "{menu.label(best.choice)} leaves {best.leaves}"
+    :differing(choice) => "differ on {menu.label(choice)}"
+    :alike(changed) => "all change {changed}"
+  }
 }
 
 test "the suggestion leaves fewest, and is the earliest that does" {
-  expect suggested("0 to 30", "7", [7, 0x7e, 7]) == "10 leaves 2"
-  expect suggested("7|30|10|3", "7", [7, 0x7e, 7]) == "30 leaves 2"
+  expect judged("0 to 30", "7", [7, 0x7e, 7]) == "10 leaves 2"
+  expect judged("7|30|10|3", "7", [7, 0x7e, 7]) == "30 leaves 2"
 }
 
 test "a choice isn't suggested if it rules nothing out under one interpretation" {
   // If there are two bytes, the first alone still gives -5.
-  expect suggested("-5 to 5", "3", [3, 0]) == "none"
+  expect judged("-5 to 5", "3", [3, 0]) == "differ on -5"
+  expect judged("4|3|-2|-1", "3", [3, 0]) == "differ on -2"
 }
 
-test "the suggestion is the model's" (seed: u32) {
+test "a byte that no choice changes isn't counted, though it's in the field" {
+  expect judged("0 to 23", "17", [0x7e, 0x17, 0]) == "all change [1]"
+  expect judged("{0x1a2b} to {0x1a2f}", "{0x1a2b}", [0x1a, 0x2b]) == "all change [1]"
+  expect judged("0 to 9999", "{0x1a2b}", [0x1a, 0x2b]) == "all change [0, 1]"
+}
+
+test "the outlook is the model's" (seed: u32) {
   var rng = random.new(seed)
   menu = menus.parse(model.any_menu(edit rng))
   truth = model.any_menu_field(edit rng, rng.below(2), 1 + rng.below(3), menu.choices)
@@ -30,9 +40,21 @@ test "the suggestion is the model's" (seed: u32) {
   latest = Sample { bytes, value }
   families = search.find_fits([latest], simple_scales, menu)
 
-  expected = model.best_choice(search.list_fields(families), bytes, menu.choices)
-  expect suggest(families, latest, menu)
-    == expected.map(((at, leaves)) => Suggestion { choice: menu.choices[at], leaves })
+  // Removing overlaps can leave any of the fits, and a few are the hardest to tell apart.
+  few = Set.of(List.filled_by(2, _ => rng.below(families.size))).map(at => families[at])
+  for kept in [families, few] {
+    expect judge(kept, latest, menu) == expected_outlook(search.list_fields(kept), bytes, menu)
+  }
+}
+
+fn expected_outlook(fields: [Field], file: [u8], menu: Menu) -> Outlook {
+  if model.best_choice(fields, file, menu.choices) is some((at, leaves)) {
+    return :telling(Suggestion { choice: menu.choices[at], leaves })
+  }
+
+  differing = menu.choices.filter(choice => model.files_written(fields, file, choice).size > 1)
+  if differing.first() is some(choice) { return :differing(choice) }
+  :alike(model.changed(fields, file, menu.choices))
 }
 
 // The README says that suggestions are the best, and are proved, up to this many interpretations.

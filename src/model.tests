@@ -140,6 +140,17 @@ pub fn best_choice(fields: [Field], file: [u8], choices: [Reading]) -> (Int, Int
   if fewest < fields.size { (try leaves.find(fewest), fewest) } else { none }
 }
 
+// Returns the different files that the fields would write for this choice.
+pub fn files_written(fields: [Field], file: [u8], choice: Reading) -> Set<List<u8>> {
+  Set.of(fields.map(field => written(file, field, choice)))
+}
+
+// Returns the offsets at which some field would change the file, for some choice.
+pub fn changed(fields: [Field], file: [u8], choices: [Reading]) -> List<Size> {
+  files = choices.flat_map(choice => files_written(fields, file, choice).keys())
+  List.filled_by(file.size, at => Size(at)).filter(at => files.any(saved => saved[at] != file[at]))
+}
+
 pub fn overlap(a: Field, b: Field) -> Bool {
   a.offset < b.offset + b.encoding.size and b.offset < a.offset + a.encoding.size
 }

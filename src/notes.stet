@@ -2,10 +2,12 @@
 // setting.
 import csv
 import ./mappings { Reading }
+import ./menus { Menu }
 import ./numbers
 
-// There's a value for each file, which is none if it wasn't noted.
-pub data Setting { name: Text, values: List<Reading?> }
+// There's a value for each file, which is none if it wasn't noted. If there's a menu, each value
+// is one of its choices.
+pub data Setting { name: Text, values: List<Reading?>, menu: Menu? }
 
 pub data Notes { files: List<Text>, settings: List<Setting> }
 
@@ -15,6 +17,8 @@ pub type BadNotes =
   | no_examples
   | no_file_name(line: Int)
   | bad_value(line: Int, setting: Text, cell: Text)
+  | outside_menu(line: Int, setting: Text, cell: Text)
+  | no_column(setting: Text)
 
 pub BadNotes is Shown {
   fn text(self) -> Text {
@@ -25,15 +29,18 @@ pub BadNotes is Shown {
       :no_examples => "there are no examples"
       :no_file_name(line) => "line {line}: the file's name is missing"
       :bad_value(line, setting, cell) => "line {line}: {setting} is \"{cell}\", but must be a number such as -12.5, with at most 20 digits before the point and 9 after"
+      :outside_menu(line, setting, cell) =>
+        "line {line}: {setting} is \"{cell}\", which isn't in its menu"
+      :no_column(setting) => "there's no column for {setting}, which has a menu"
     }
   }
 }
 
-pub fn parse(text: Str) -> Notes fails BadNotes {
-  read_table(text) catch csv.ParseError(problem) { fail BadNotes.not_csv(problem) }
+pub fn parse(text: Str, menus_by_name: Map<Text, Menu> = Map()) -> Notes fails BadNotes {
+  read_table(text, menus_by_name) catch csv.ParseError(problem) { fail BadNotes.not_csv(problem) }
 }
 
-fn read_table(text: Str) -> Notes {
+fn read_table(text: Str, menus_by_name: Map<Text, Menu>) -> Notes {
   var reader = csv.named_reader(text, ',')
   reader.rename_columns(name => name.trim())
 
@@ -43,22 +50,32 @@ fn read_table(text: Str) -> Notes {
     fail BadNotes.bad_header
   }
 
-  var notes = Notes { files: [], settings: names[1..].map(name => Setting { name, values: [] }) }
+  for name, _ in menus_by_name {
+    if not names[1..].has(name) { fail BadNotes.no_column(name) }
+  }
+
+  settings = names[1..].map(name => Setting { name, values: [], menu: menus_by_name.get(name) })
+  var notes = Notes { files: [], settings }
   while reader.next() {
     if reader.row.all(cell => cell.is_blank()) { continue }
     if reader.row[0].is_blank() { fail BadNotes.no_file_name(reader.line) }
     notes.files.push(reader.row[0].trim())
     for at, edit setting in notes.settings {
-      cell = reader.row[at + 1].trim()
-      value = numbers.parse_value(cell)
-      if value is none and not cell.is_empty() {
-        fail BadNotes.bad_value(reader.line, setting.name, cell)
-      }
-
-      setting.values.push(value.map(number => Reading { number }))
+      setting.values.push(setting.read_cell(reader.row[at + 1].trim(), reader.line))
     }
   }
 
   if notes.files.is_empty() { fail BadNotes.no_examples }
   notes
+}
+
+// Returns none for a blank cell.
+fn Setting.read_cell(self, cell: Str, line: Int) -> Reading? {
+  if cell.is_empty() { return none }
+  if @menu is some(menu) {
+    return menu.find(cell) else fail BadNotes.outside_menu(line, @name, cell)
+  }
+
+  number = numbers.parse_value(cell) else fail BadNotes.bad_value(line, @name, cell)
+  Reading { number }
 }

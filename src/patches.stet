@@ -69,12 +69,21 @@ fn is_found(expected: Patch, file: [u8], written: Patch) -> Bool {
   true
 }
 
+pub fn patch_for_choice(field: Field, choice: Reading) -> Patch {
+  patch_for(field, choice) else panic("what's tried can store every choice")
+}
+
 // Returns what each field would write for a choice that they can all store.
 pub fn patches_for(fields: [Field], choice: Reading) -> List<Patch> {
-  fields.map(field => patch_for(field, choice) else panic("what's tried can store every choice"))
+  fields.map(field => patch_for_choice(field, choice))
 }
 
 // Returns how many of the patches are found, once the one at position `truth` has been written.
 pub fn survivors(patches: [Patch], file: [u8], truth: Size) -> Int {
   patches.count(expected => is_found(expected, file, patches[truth]))
+}
+
+// Whether writing either patch gives the same file.
+pub fn have_same_effect(a: Patch, b: Patch, file: [u8]) -> Bool {
+  is_found(a, file, b) and is_found(b, file, a)
 }
