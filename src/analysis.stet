@@ -1,19 +1,29 @@
 // Works out what the examples say about each setting.
 import parallel
+import ./choices { Outlook }
 import ./encodings
+import ./menus { Menu }
 import ./notes { Notes, Setting }
 import ./numbers { Scale }
 import ./overlaps { Candidates, Clash }
 import ./search { Family, Field, Sample, lists }
 import ./trials { Trial }
 
-pub type Verdict = not_noted | no_fit(DeadEnd) | settled(Field) | open(Advice)
+pub type Verdict =
+  | not_noted
+  | no_fit(DeadEnd)
+  | settled(Field)
+  | open(Advice)
+  | open_with_menu(MenuAdvice)
 
 // The first example that left no interpretation, and how many before it had a value.
 pub data DeadEnd { file: Text, earlier: Size }
 
 // Values to try, best first, starting from the settings that were saved in `file`.
 pub data Advice { file: Text, trials: List<Trial> }
+
+// What the menu's choices would show, starting from the settings that were saved in `file`.
+pub data MenuAdvice { file: Text, menu: read Menu, outlook: Outlook }
 
 pub data Finding { name: Text, candidates: Candidates, verdict: Verdict, has_changed: Bool }
 
@@ -70,7 +80,7 @@ spec fn Finding.is_fair(self) -> Bool {
   match @verdict {
     :not_noted | :no_fit(_) => @candidates.kept.is_empty()
     :settled(only) => every field: Field { @proposes(field) == (field == only) }
-    :open(_) => not @candidates.kept.is_empty()
+    :open(_) | :open_with_menu(_) => not @candidates.kept.is_empty()
   }
 }
 
@@ -164,10 +174,13 @@ pub fn analyze(noted: Notes, files: [List<u8>], scales: [Scale]) -> Analysis {
     verdict: Verdict = if samples.is_empty() {
       :not_noted
     } else if candidates.kept.is_empty() {
-      earlier = search.find_dead_end(samples, scales)
+      earlier = search.find_dead_end(samples, scales, setting.menu)
       :no_fit(DeadEnd { file: names[earlier], earlier })
     } else if candidates.settled is some(field) {
       :settled(field)
+    } else if setting.menu is some(menu) {
+      outlook = choices.judge(candidates.kept, samples[samples.size - 1], menu)
+      :open_with_menu(MenuAdvice { file: names[names.size - 1], menu, outlook })
     } else {
       :open(Advice {
         file: names[names.size - 1],
@@ -194,7 +207,7 @@ fn fits_of(setting: Setting, files: [List<u8>], scales: [Scale]) -> List<Family>
   claim are_fits(result, setting, files, scales) by { search.lists_something(result) }
 
   samples = samples_of(setting, files)
-  if samples.is_empty() { [] } else { search.find_fits(samples, scales) }
+  if samples.is_empty() { [] } else { search.find_fits(samples, scales, setting.menu) }
 }
 
 // Leaves out the files for which the setting's value wasn't noted.
@@ -227,20 +240,42 @@ fn names_with_values(setting: Setting, names: [Text]) -> List<Str> {
   kept
 }
 
-// Returns the setting to try next, by position, and its advice: of those with a value that the
-// device is likeliest to take, the one for which that value rules out the most.
-pub fn Analysis.next_to_try(self) -> (Size, Advice)? {
-  var choices = List<(Size, Advice)>()
-  for at, finding in @findings {
-    if finding.verdict is :open(advice) and not advice.trials.is_empty() {
-      choices.push((at, advice))
+// A value for the setting at this position, starting from `file`, that leaves at most so many
+// interpretations.
+pub data NextStep { setting: Size, file: Text, value: Text, leaves: Int }
+
+// A choice from a menu comes first, since the device is known to take it.
+pub fn Analysis.next_to_try(self) -> NextStep? { @next_choice() else @next_guess() }
+
+// Returns the suggestion from a menu that rules out the most.
+fn Analysis.next_choice(self) -> NextStep? {
+  var steps = List<NextStep>()
+  for setting, finding in @findings {
+    if finding.verdict is :open_with_menu(advice) and advice.outlook is :telling(best) {
+      value = advice.menu.label(best.choice)
+      steps.push(NextStep { setting, file: advice.file, value, leaves: best.leaves })
     }
   }
 
-  choices.min_by(((at, advice)) => {
-    best = advice.trials[0]
-    (best.reach.risk, best.leaves - search.count(@findings[at].candidates.kept))
-  })
+  steps.min_by(step => -@ruled_out_by(step))
+}
+
+// Of the other suggestions that the device is likeliest to take, returns the one that rules out the
+// most.
+fn Analysis.next_guess(self) -> NextStep? {
+  var steps = List<(Int, NextStep)>()
+  for setting, finding in @findings {
+    if finding.verdict is :open(advice) and advice.trials.first() is some(best) {
+      step = NextStep { setting, file: advice.file, value: "{best.value}", leaves: best.leaves }
+      steps.push((best.reach.risk, step))
+    }
+  }
+
+  (try steps.min_by(((risk, step)) => (risk, -@ruled_out_by(step)))).1
+}
+
+fn Analysis.ruled_out_by(self, step: NextStep) -> Int {
+  search.count(@findings[step.setting].candidates.kept) - step.leaves
 }
 
 // Whether some layout might explain all the values that were noted.

@@ -3,6 +3,8 @@ import cli
 import io
 import system
 import ./analysis
+import ./menu_table
+import ./menus { Menu }
 import ./notes
 import ./numbers
 import ./report
@@ -14,20 +16,33 @@ import ./report
 //     file,volume,temperature
 //     monday.bin,12,21.5
 //     tuesday.bin,30,-4
+//
+// The file for --menus says what some of the settings allow:
+//
+//     setting,menu
+//     temperature,-10 to 35 by 0.5
+//     mode,off|eco|boost
 data Options {
   folder: cli.File,
   notes: cli.File?,             // read the notes from this file, and not FOLDER/notes.csv
+  menus: cli.File?,             // read what each setting's menu allows from this file
   scales: List<numbers.Scale>,  // also try this scale, such as 12.5 or 1/3
   removed: Bool,                // also list what was removed for overlapping another setting
 }
 
 Options is cli.Cli {
-  folder as "FOLDER", notes as "--notes FILE", scales as "--scale N"
+  folder as "FOLDER", notes as "--notes FILE", menus as "--menus FILE", scales as "--scale N"
 }
 
 type Failure = bad_input(Text) | lost_output(Text)
 
-fn read_notes(options: Options) -> notes.Notes {
+fn read_menus(options: Options) -> Map<Text, Menu> {
+  file = options.menus else return Map()
+  text = io.read_text(file.path()) catch e { fail Failure.bad_input("{e}") }
+  menu_table.parse(text) catch e { fail Failure.bad_input("in the menus, {e}") }
+}
+
+fn read_notes(options: Options, menus_by_name: Map<Text, Menu>) -> notes.Notes {
   path: Path = if options.notes is some(file) {
     file.path()
   } else {
@@ -35,7 +50,7 @@ fn read_notes(options: Options) -> notes.Notes {
   }
 
   text = io.read_text(path) catch e { fail Failure.bad_input("{e}") }
-  notes.parse(text) catch e { fail Failure.bad_input("in the notes, {e}") }
+  notes.parse(text, menus_by_name) catch e { fail Failure.bad_input("in the notes, {e}") }
 }
 
 fn read_example(folder: Path, name: Str) -> List<u8> {
@@ -48,7 +63,7 @@ fn read_example(folder: Path, name: Str) -> List<u8> {
 
 // Returns whether the examples are consistent.
 fn run(options: Options) -> Bool {
-  noted = read_notes(options)
+  noted = read_notes(options, read_menus(options))
   files = noted.files.map(name => read_example(options.folder.path(), name))
   found = analysis.analyze(noted, files, numbers.scales_with(options.scales))
   io.with_stdout(add => report.write(found, options.removed, line => add("{line}\n"))) catch e {

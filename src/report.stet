@@ -1,8 +1,9 @@
 // Words an analysis for the technician. The report is passed on a line at a time, since a setting
 // that has always been 0 can fit in a great many places.
 import printf
-import ./analysis { Advice, Analysis, Finding }
+import ./analysis { Analysis, Finding, MenuAdvice, NextStep }
 import ./encodings { Encoding }
+import ./mappings { Reading }
 import ./offsets { Span }
 import ./overlaps { Clash }
 import ./search { Family }
@@ -17,8 +18,8 @@ pub fn write<E>(analysis: Analysis, lists_removed: Bool, print: fn(Str) fails E)
   for finding in analysis.findings { write_finding(finding, print) }
   write_removed(analysis.findings, lists_removed, print)
 
-  if analysis.next_to_try() is some((at, advice)) {
-    write_next(analysis.findings[at], advice, print)
+  if analysis.next_to_try() is some(step) {
+    write_next(analysis.findings[step.setting], step, print)
   }
 }
 
@@ -72,17 +73,38 @@ fn write_finding<E>(finding: Finding, print: fn(Str) fails E) {
       }
     }
     :open(advice) => {
-      count = search.count(finding.candidates.kept)
-      print(
-        "\n{name}: not settled, {count.with_noun("interpretation fits", "interpretations fit")}"
-      )
-      write_families(finding.candidates.kept, print)
+      write_alternatives(finding, print)
       if not advice.trials.is_empty() {
         values = advice.trials.map(trial => "{trial.value}").join(", or else ")
         print("  To tell them apart, try {values}.")
       }
     }
+    :open_with_menu(advice) => {
+      write_alternatives(finding, print)
+      write_outlook(advice, print)
+    }
   }
+}
+
+fn write_alternatives<E>(finding: Finding, print: fn(Str) fails E) {
+  count = search.count(finding.candidates.kept)
+  fits = count.with_noun("interpretation fits", "interpretations fit")
+  print("\n{name_of(finding)}: not settled, {fits}")
+  write_families(finding.candidates.kept, print)
+}
+
+fn write_outlook<E>(advice: MenuAdvice, print: fn(Str) fails E) {
+  match advice.outlook {
+    :telling(best) => print("  To tell them apart, try {label_of(advice, best.choice)}.")
+    :differing(choice) => print(
+      "  No choice is sure to tell them apart, but they differ on {label_of(advice, choice)}."
+    )
+    :alike(_) => {}
+  }
+}
+
+fn label_of(advice: MenuAdvice, choice: Reading) -> Text {
+  printf.replace_control_chars(advice.menu.label(choice))
 }
 
 fn write_removed<E>(findings: [Finding], in_full: Bool, print: fn(Str) fails E) {
@@ -107,15 +129,15 @@ fn write_removed<E>(findings: [Finding], in_full: Bool, print: fn(Str) fails E) 
   }
 }
 
-fn write_next<E>(finding: Finding, advice: Advice, print: fn(Str) fails E) {
-  best = advice.trials[0]
+fn write_next<E>(finding: Finding, step: NextStep, print: fn(Str) fails E) {
   count = search.count(finding.candidates.kept)
-  file = printf.replace_control_chars(advice.file)
+  file = printf.replace_control_chars(step.file)
+  value = printf.replace_control_chars(step.value)
   print(
-    "\nNext: start from {file}, change only {name_of(finding)}, to {best.value}, and save a new example."
+    "\nNext: start from {file}, change only {name_of(finding)}, to {value}, and save a new example."
   )
   print(
-    "If the device takes that value and no other byte changes, at most {best.leaves} of the {count.with_commas()} interpretations will be left."
+    "If the device takes that value and no other byte changes, at most {step.leaves} of the {count.with_commas()} interpretations will be left."
   )
 }
 

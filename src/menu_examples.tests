@@ -1,0 +1,146 @@
+// Runs the real main with --menus, on examples that were worked out by hand.
+import server/scenarios { CommandResult, run_command, write_file }
+import ./main
+
+// The files are named a, b and c, and the menus are given without their header.
+data Job { files: List<List<u8>>, notes: Str, menus: Str, options: Str = "" }
+
+// No setting fits this byte.
+const gap: u8 = 0x7e
+
+fn Job.run(self) -> CommandResult {
+  var outcome = CommandResult {}
+  scenarios.run(main.main, autostart: false, () => {
+    for at, bytes in @files { write_file("d/{["a", "b", "c"][at]}", bytes) }
+    write_file("d/notes.csv", @notes)
+    write_file("menus.csv", "setting,menu\n{@menus}\n")
+    outcome = run_command("d --menus menus.csv {@options}".trim())
+  })
+
+  outcome
+}
+
+fn Job.expect_report(self, exit_code: u8, printed: Str) {
+  expect @run() == CommandResult { exit_code, stdout: "{printed}\n" }
+}
+
+test "a position is settled, and removes what overlaps it" with scenarios {
+  job = Job {
+    files: [[gap, 10, 0, gap], [gap, 27, 0, gap], [gap, 27, 2, gap]],
+    notes: "file,delay,trim\na,150,\nb,405,0\nc,,2",
+    menus: "delay,0 to 3600 by 15\ntrim,-5 to 5",
+  }
+
+  job.expect_report(0, """
+    Layout: 2 of 2 settings settled
+      offset         size  byte order     scale     encoding           setting
+      0x0001         1     -              from 0    unsigned           delay
+      0x0002         1     -              1         signed             trim
+
+    Removed 2 interpretations that would overlap another setting (see --removed).
+    """)
+}
+
+test "interpretations may differ though no choice is sure to tell them apart" with scenarios {
+  job = Job {
+    files: [[gap, 3, 0, gap], [gap, 4, 0, gap]],
+    notes: "file,trim\na,3\nb,4",
+    menus: "trim,-5 to 5",
+  }
+
+  job.expect_report(0, """
+    Layout: 0 of 1 setting settled
+
+    trim: not settled, 2 interpretations fit
+      offset         size  byte order     scale     encoding
+      0x0001         1     -              1         signed
+      0x0001         2     little-endian  1         signed
+      No choice is sure to tell them apart, but they differ on -5.
+    """)
+}
+
+test "a choice from a menu is tried before a guess" with scenarios {
+  job = Job {
+    files: [[gap, 42, gap, 3, gap, 3, gap], [gap, 43, gap, 7, gap, 7, gap]],
+    notes: "file,contrast,volume\na,42,3\nb,43,7",
+    menus: "volume,0 to 30",
+  }
+
+  job.expect_report(0, """
+    Layout: 0 of 2 settings settled
+
+    contrast: not settled, 2 interpretations fit
+      offset         size  byte order     scale     encoding
+      0x0001         1     -              1         unsigned, signed
+      To tell them apart, try 128, or else -1.
+
+    volume: not settled, 6 interpretations fit
+      offset         size  byte order     scale     encoding
+      0x0003         1     -              1         unsigned, signed, BCD
+      0x0005         1     -              1         unsigned, signed, BCD
+      To tell them apart, try 10.
+
+    Next: start from b, change only volume, to 10, and save a new example.
+    If the device takes that value and no other byte changes, at most 2 of the 6 interpretations will be left.
+    """)
+}
+
+test "the next choice is the one that rules out most, and the leftmost on a tie" with scenarios {
+  job = Job {
+    files: [[201, 201, 202, 202, 202, 203, 203, 203, 204, 204, 204, 204]],
+    notes: "file,twice,left,right,no_menu\na,201,202,203,204",
+    menus: "right,200 to 210\nleft,200 to 210\ntwice,200 to 210",
+  }
+
+  expect job.run().stdout.contains("Next: start from a, change only left, to 200,")
+}
+
+test "scales are named singly, and before the positions" with scenarios {
+  job = Job { files: [[0]], notes: "file,x\na,0", menus: "x,0|254" }
+  expect job.run().stdout.lines().filter(line => line.starts_with("  0x")) == [
+    "  0x0000         1     -              1         unsigned",
+    "  0x0000         1     -              2         unsigned, signed",
+    "  0x0000         1     -              from 0    unsigned, signed, BCD",
+  ]
+}
+
+test "a counting is skipped if it agrees with a scale that was added" with scenarios {
+  job = Job { files: [[10]], notes: "file,x\na,150", menus: "x,0 to 3600 by 15" }
+  counted = job.run().stdout
+  expect counted.starts_with("Layout: 1 of 1") and counted.contains("from 0")
+  expect Job { ..job, options: "--scale 15" }.run().stdout == counted.replace("from 0", "15    ")
+}
+
+test "a word can't send control codes to the terminal" with scenarios {
+  printed =
+    Job { files: [[0, gap, 0]], notes: "file,x\na,off", menus: "x,off|\u{1b}[2J" }.run().stdout
+  expect printed.count("\u{fffd}[2J") == 2 and not printed.contains("\u{1b}")
+}
+
+fn expect_refusal(notes: Str, menus: Str, message: Str) {
+  expect Job { files: [[1]], notes, menus }.run()
+    == CommandResult { exit_code: 2, stderr: "fieldfind: {message}\n" }
+}
+
+test "a refusal names the setting" with scenarios {
+  expect_refusal(
+    "file,setpoint\na,21.3",
+    "setpoint,5 to 35 by 0.5",
+    "in the notes, line 2: setpoint is \"21.3\", which isn't in its menu",
+  )
+  expect_refusal(
+    "file,delay\na,15",
+    "delay,0 to 100 by 15",
+    "in the menus, line 2: the menu for delay must end exactly on its second number",
+  )
+  expect_refusal(
+    "file,fan\na,1",
+    "fan,1|2\nfan,1|2",
+    "in the menus, line 3: fan already has a menu",
+  )
+  expect_refusal(
+    "file,fan\na,1",
+    "fun,1|2",
+    "in the notes, there's no column for fun, which has a menu",
+  )
+}
