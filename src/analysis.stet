@@ -240,6 +240,33 @@ fn names_with_values(setting: Setting, names: [Text]) -> List<Str> {
   kept
 }
 
+// Whether any of the interpretations of the setting at this position will do for changing it.
+pub fn Analysis.is_usable(self, at: Size) -> Bool {
+  @clash is none
+    and @findings[at].changed_offsets() is not none
+    and @sharing_bytes_with(at).is_empty()
+}
+
+// Returns the positions of the other settings that change a byte which the one at `at` does. Only
+// those whose interpretations all write the same files are compared.
+pub fn Analysis.sharing_bytes_with(self, at: Size) -> List<Size> {
+  own = @findings[at].changed_offsets() else return []
+  var others = List<Size>()
+  for other, finding in @findings {
+    theirs = finding.changed_offsets() else continue
+    if other != at and theirs.any(offset => own.has(offset)) { others.push(other) }
+  }
+
+  others
+}
+
+// Returns the bytes that the setting's choices change, if its interpretations write the same files.
+fn Finding.changed_offsets(self) -> [Size]? {
+  :open_with_menu(advice) = @verdict else return none
+  :alike(changed) = advice.outlook else return none
+  changed
+}
+
 // A value for the setting at this position, starting from `file`, that leaves at most so many
 // interpretations.
 pub data NextStep { setting: Size, file: Text, value: Text, leaves: Int }

@@ -85,6 +85,138 @@ test "a choice from a menu is tried before a guess" with scenarios {
     """)
 }
 
+test "a setting is usable if no choice could show a difference" with scenarios {
+  job = Job {
+    files: [[gap, 12, gap, 23, 0, gap, 3, gap], [gap, 30, gap, 5, 0, gap, 25, gap]],
+    notes: "file,volume,hour,trim\na,12,17,0.3\nb,30,5,2.5",
+    menus: "volume,0 to 30\nhour,0 to 23\ntrim,-5 to 5 by 0.1",
+  }
+
+  job.expect_report(0, """
+    Layout: 1 of 3 settings settled, 2 more usable
+      offset         size  byte order     scale     encoding           setting
+      0x0006         1     -              0.1       signed             trim
+
+    volume: not settled, 2 interpretations fit
+      offset         size  byte order     scale     encoding
+      0x0001         1     -              1         unsigned, signed
+      Usable: they all write the same file for every choice.
+
+    hour: not settled, 3 interpretations fit
+      offset         size  byte order     scale     encoding
+      0x0003         1     -              1         BCD
+      0x0003         2     little-endian  1         BCD
+      0x0003         2     big-endian     0.01      BCD
+      Usable: they all write the same file for every choice.
+    """)
+}
+
+test "numbers and words may be stored by their positions" with scenarios {
+  job = Job {
+    files: [
+      [gap, 2, gap, 1, gap, 1, gap, 15],
+      [gap, 0, gap, 3, gap, 3, gap, 11],
+      [gap, 1, gap, 2, gap, 3, gap, 11],
+    ],
+    notes: "file,baud,mode,channel\na,9600,off,16\nb,1200.0,boost,12\nc,2400,,12",
+    menus: "baud,1200|2400|9600\nmode,off | eco | boost\nchannel,1 to 16",
+  }
+
+  job.expect_report(0, """
+    Layout: 0 of 3 settings settled, 2 more usable
+
+    baud: not settled, 3 interpretations fit
+      offset         size  byte order     scale     encoding
+      0x0001         1     -              from 0    unsigned, signed, BCD
+      Usable: they all write the same file for every choice.
+
+    mode: not settled, 6 interpretations fit
+      offset         size  byte order     scale     encoding
+      0x0003         1     -              from 1    unsigned, signed, BCD
+      0x0005         1     -              from 1    unsigned, signed, BCD
+      To tell them apart, try off.
+
+    channel: not settled, 2 interpretations fit
+      offset         size  byte order     scale     encoding
+      0x0007         1     -              from 0    unsigned, signed
+      Usable: they all write the same file for every choice.
+
+    Next: start from b, change only mode, to off, and save a new example.
+    If the device takes that value and no other byte changes, at most 3 of the 6 interpretations will be left.
+    """)
+}
+
+test "settings that change the same byte aren't usable" with scenarios {
+  job = Job {
+    files: [[gap, 0, gap, 77], [gap, 1, gap, 77]],
+    notes: "file,beep,light,address,fan\na,off,0,77,low\nb,on,1,77,high",
+    menus: "beep,off|on\nlight,0 to 1\naddress,0 to 100\nfan,low|mid|high",
+  }
+
+  job.expect_report(1, """
+    Layout: 0 of 4 settings settled, 1 more usable
+
+    beep: not settled, 3 interpretations fit
+      offset         size  byte order     scale     encoding
+      0x0001         1     -              from 0    unsigned, signed, BCD
+      Not usable: it changes the same byte as light.
+
+    light: not settled, 3 interpretations fit
+      offset         size  byte order     scale     encoding
+      0x0001         1     -              1         unsigned, signed, BCD
+      Not usable: it changes the same byte as beep.
+
+    address: not settled, 2 interpretations fit
+      offset         size  byte order     scale     encoding
+      0x0003         1     -              1         unsigned, signed
+      Usable: they all write the same file for every choice (never changed, so it may fit by chance).
+
+    fan: nothing fits
+      b rules out all that fit the 1 example before it.
+    """)
+}
+
+test "only a setting that would be usable stops another, and all such are named" with scenarios {
+  job = Job {
+    files: [[3, 0], [4, 0]],
+    notes: "file,z,no_menu,y,differs,x\na,3,3,3,3,3\nb,4,4,4,4,4",
+    menus: "x,0 to 9\ny,0 to 9\nz,0 to 9\ndiffers,-5 to 5",
+  }
+
+  expect job.run().stdout.lines().filter(line => line.contains("sable")) == [
+    "  Not usable: it changes the same byte as y, x.",
+    "  Not usable: it changes the same byte as z, x.",
+    "  Not usable: it changes the same byte as z, y.",
+  ]
+  expect Job { ..job, menus: "x,0 to 9\ndiffers,-5 to 5" }.run().stdout
+    .starts_with("Layout: 0 of 5 settings settled, 1 more usable\n")
+}
+
+test "usable settings may overlap in a byte that neither changes" with scenarios {
+  job = Job {
+    files: [[3, 0, 7], [4, 0, 9]],
+    notes: "file,x,y\na,3,7\nb,4,9",
+    menus: "x,0 to 9\ny,0 to 9",
+  }
+
+  printed = job.run().stdout
+  expect printed.starts_with("Layout: 0 of 2 settings settled, 2 more usable\n")
+  expect not printed.contains("Removed")
+}
+
+test "after a clash, nothing is called usable or not, but there's still advice" with scenarios {
+  job = Job {
+    files: [[200, 43, 77, 201, 201]],
+    notes: "file,one,same,x,y,alone,twice\na,200,200,43,43,77,201",
+    menus: "one,0 to 255\nx,0 to 99\ny,0 to 99\nalone,0 to 99\ntwice,0 to 255",
+  }
+
+  outcome = job.run()
+  expect outcome.exit_code == 1 and outcome.stdout.starts_with("No layout: ")
+  expect not outcome.stdout.contains("sable") and outcome.stdout.count("tell them apart") == 1
+  expect outcome.stdout.contains("Next: start from a, change only twice, to 0,")
+}
+
 test "the next choice is the one that rules out most, and the leftmost on a tie" with scenarios {
   job = Job {
     files: [[201, 201, 202, 202, 202, 203, 203, 203, 204, 204, 204, 204]],

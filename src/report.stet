@@ -12,10 +12,10 @@ pub fn write<E>(analysis: Analysis, lists_removed: Bool, print: fn(Str) fails E)
   if analysis.clash is some(clash) {
     write_clash(analysis, clash, print)
   } else {
-    write_layout(analysis.findings, print)
+    write_layout(analysis, print)
   }
 
-  for finding in analysis.findings { write_finding(finding, print) }
+  for at in 0..analysis.findings.size { write_finding(analysis, at, print) }
   write_removed(analysis.findings, lists_removed, print)
 
   if analysis.next_to_try() is some(step) {
@@ -29,6 +29,10 @@ fn names_at(findings: [Finding], positions: [Size]) -> Text {
   positions.map(at => name_of(findings[at])).join(", ")
 }
 
+fn warning_for(finding: Finding) -> Str {
+  if finding.has_changed { "" } else { " (never changed, so it may fit by chance)" }
+}
+
 fn write_clash<E>(analysis: Analysis, clash: Clash, print: fn(Str) fails E) {
   name = name_of(analysis.findings[clash.setting])
   others = names_at(analysis.findings, clash.others)
@@ -39,24 +43,27 @@ fn write_clash<E>(analysis: Analysis, clash: Clash, print: fn(Str) fails E) {
   print("Until then nothing is settled, and nothing is removed for overlapping.")
 }
 
-fn write_layout<E>(findings: [Finding], print: fn(Str) fails E) {
-  var rows = List<(Size, Text)>()
-  for finding in findings {
+fn write_layout<E>(analysis: Analysis, print: fn(Str) fails E) {
+  var rows = List<(Size, Text)>(), usable = 0
+  for at, finding in analysis.findings {
+    if analysis.is_usable(at) { usable += 1 }
     :settled(field) = finding.verdict else continue
-    name = name_of(finding)
-      + if finding.has_changed { "" } else { " (never changed, so it may fit by chance)" }
+    name = name_of(finding) + warning_for(finding)
     encoding = field.encoding
     rows.push(
       (field.offset, row(hex(field.offset), encoding, encoding.kind.title, "{field.mapping}", name))
     )
   }
 
-  print("Layout: {rows.size} of {findings.size.with_noun("setting", "settings")} settled")
+  total = analysis.findings.size.with_noun("setting", "settings")
+  more = if usable == 0 { "" } else { ", {usable} more usable" }
+  print("Layout: {rows.size} of {total} settled{more}")
   if not rows.is_empty() { print(header("setting")) }
   for (_, text) in rows.sorted_by(each => each.0) { print(text) }
 }
 
-fn write_finding<E>(finding: Finding, print: fn(Str) fails E) {
+fn write_finding<E>(analysis: Analysis, at: Size, print: fn(Str) fails E) {
+  finding = analysis.findings[at]
   name = name_of(finding)
   match finding.verdict {
     :settled(_) => {}
@@ -81,7 +88,7 @@ fn write_finding<E>(finding: Finding, print: fn(Str) fails E) {
     }
     :open_with_menu(advice) => {
       write_alternatives(finding, print)
-      write_outlook(advice, print)
+      write_outlook(analysis, at, advice, print)
     }
   }
 }
@@ -93,13 +100,19 @@ fn write_alternatives<E>(finding: Finding, print: fn(Str) fails E) {
   write_families(finding.candidates.kept, print)
 }
 
-fn write_outlook<E>(advice: MenuAdvice, print: fn(Str) fails E) {
+fn write_outlook<E>(analysis: Analysis, at: Size, advice: MenuAdvice, print: fn(Str) fails E) {
   match advice.outlook {
     :telling(best) => print("  To tell them apart, try {label_of(advice, best.choice)}.")
     :differing(choice) => print(
       "  No choice is sure to tell them apart, but they differ on {label_of(advice, choice)}."
     )
-    :alike(_) => {}
+    :alike(_) => if analysis.is_usable(at) {
+      warning = warning_for(analysis.findings[at])
+      print("  Usable: they all write the same file for every choice{warning}.")
+    } else if analysis.clash is none {
+      others = names_at(analysis.findings, analysis.sharing_bytes_with(at))
+      print("  Not usable: it changes the same byte as {others}.")
+    }
   }
 }
 
