@@ -1,6 +1,7 @@
 // Reads a printed report back, for the tests to compare with the model. Its settings have to be
 // named by their positions.
 import ./encodings { Encoding, Kind, Order, Width }
+import ./mappings { Mapping }
 import ./numbers { Scale }
 import ./search { Field }
 
@@ -82,18 +83,19 @@ fn fields_in(cells: [Str], any_scale: [Scale]) -> List<Field>? {
   (from, to) = try offsets_in(cells[0])
   size = try Width.of(try cells[1].to_int())
   order = try Order.all.first_where(each => each.title == cells[2])
-  scales: List<Scale> = if cells[3] == "any" { any_scale } else { [try Scale.read(cells[3])] }
+  mappings: List<Mapping> = match cells[3] {
+    "any" => any_scale.map(scale => Mapping.scaled(scale))
+    "from 0" => [:counted(0)]
+    "from 1" => [:counted(1)]
+    else => [:scaled(try Scale.read(cells[3]))]
+  }
 
   var fields = List<Field>()
   for title in cells[4].split(',') {
     kind = try Kind.all.first_where(each => each.title == title.trim())
     for offset in from..=to {
-      for scale in scales {
-        fields.push(Field {
-          offset,
-          encoding: Encoding { kind, size, order },
-          mapping: :scaled(scale),
-        })
+      for mapping in mappings {
+        fields.push(Field { offset, encoding: Encoding { kind, size, order }, mapping })
       }
     }
   }
