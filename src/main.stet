@@ -42,7 +42,7 @@ fn read_menus(options: Options) -> Map<Text, Menu> {
   menu_table.parse(text) catch e { fail Failure.bad_input("in the menus, {e}") }
 }
 
-fn read_notes(options: Options, menus_by_name: Map<Text, Menu>) -> notes.Notes {
+fn read_notes(options: Options, take menus_by_name: Map<Text, Menu>) -> notes.Notes {
   path: Path = if options.notes is some(file) {
     file.path()
   } else {

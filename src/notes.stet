@@ -36,11 +36,11 @@ pub BadNotes is Shown {
   }
 }
 
-pub fn parse(text: Str, menus_by_name: Map<Text, Menu> = Map()) -> Notes fails BadNotes {
+pub fn parse(text: Str, take menus_by_name: Map<Text, Menu> = Map()) -> Notes fails BadNotes {
   read_table(text, menus_by_name) catch csv.ParseError(problem) { fail BadNotes.not_csv(problem) }
 }
 
-fn read_table(text: Str, menus_by_name: Map<Text, Menu>) -> Notes {
+fn read_table(text: Str, take menus_by_name: Map<Text, Menu>) -> Notes {
   var reader = csv.named_reader(text, ',')
   reader.rename_columns(name => name.trim())
 
@@ -54,7 +54,8 @@ fn read_table(text: Str, menus_by_name: Map<Text, Menu>) -> Notes {
     if not names[1..].has(name) { fail BadNotes.no_column(name) }
   }
 
-  settings = names[1..].map(name => Setting { name, values: [], menu: menus_by_name.get(name) })
+  settings =
+    names[1..].map(name => Setting { name, values: [], menu: menus_by_name.swap_remove(name) })
   var notes = Notes { files: [], settings }
   while reader.next() {
     if reader.row.all(cell => cell.is_blank()) { continue }
