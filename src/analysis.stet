@@ -1,7 +1,6 @@
 // Works out what the examples say about each setting.
 import parallel
 import ./choices { Outlook }
-import ./encodings
 import ./menus { Menu }
 import ./notes { Notes, Setting }
 import ./numbers { Scale }
@@ -33,9 +32,7 @@ pub data Analysis { findings: List<Finding>, clash: Clash? }
 // Whether this is one of the interpretations that are tried, and it reproduces the setting's value
 // in every file for which one was noted. There has to be such a file.
 spec fn explains(field: Field, setting: Setting, files: [List<u8>], scales: [Scale]) -> Bool {
-  encodings.all.has(field.encoding)
-    and field.mapping is :scaled(scale)
-    and scales.has(scale)
+  field.is_tried(scales, setting.menu)
     and not is_blank(setting)
     and every at, noted in setting.values {
       if noted is some(value) {

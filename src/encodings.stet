@@ -38,6 +38,10 @@ pub spec fn Encoding.stores(self, bytes: [u8], number: Int) -> Bool {
   }
 }
 
+pub spec fn Encoding.can_store(self, number: Int) -> Bool {
+  any bytes: List<u8> { @stores(bytes, number) }
+}
+
 spec fn twos_complement(bytes: [u8]) -> Int {
   big_endian(bytes) - if bytes.size > 0 and bytes[0] >= 0x80 { pow256(bytes.size) } else { 0 }
 }

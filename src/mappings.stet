@@ -22,6 +22,12 @@ pub spec fn Mapping.shows(self, stored: i128, reading: Reading) -> Bool {
   }
 }
 
+pub spec fn Form.can_store(self, reading: Reading) -> Bool {
+  any stored: i128 {
+    @mapping.shows(stored, reading) and @encoding.can_store(stored)
+  }
+}
+
 // Returns the integer that's stored when the screen shows this, or none if no integer gives it.
 pub fn Mapping.stored_for(self, reading: Reading) -> i128? {
   claim if result is some(stored) { @shows(stored, reading) }

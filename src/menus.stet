@@ -1,5 +1,5 @@
 // What a setting's menu allows, and the ways in which a device could store all of that.
-import ./encodings
+import ./encodings { Encoding }
 import ./mappings { Form, Mapping, Reading }
 import ./numbers { Scale, Value }
 
@@ -95,24 +95,66 @@ pub fn Menu.label(self, choice: Reading) -> Text {
   @words[choice.position else panic("every choice has a position")]
 }
 
+// Whether this form is tried for a setting with this menu.
+pub spec fn Menu.admits(self, form: Form, scales: [Scale]) -> Bool {
+  @calls_for(form.mapping, scales) and @suits(form)
+}
+
+spec fn Menu.calls_for(self, mapping: Mapping, scales: [Scale]) -> Bool {
+  match mapping {
+    :scaled(scale) => scales.has(scale)
+    :counted(_) => every scale in scales { not @is_stored_alike(mapping, :scaled(scale)) }
+  }
+}
+
+spec fn Menu.suits(self, form: Form) -> Bool {
+  encodings.all.has(form.encoding) and every choice in @choices { form.can_store(choice) }
+}
+
+spec fn Menu.is_stored_alike(self, a: Mapping, b: Mapping) -> Bool {
+  every choice in @choices {
+    every stored: i128 { a.shows(stored, choice) == b.shows(stored, choice) }
+  }
+}
+
 // Returns the forms that are tried for a setting with this menu, in the report's order.
 pub fn Menu.forms(self, scales: [Scale]) -> List<Form> {
+  claim every form: Form { result.has(form) == @admits(form, scales) }
+
+  @mappings(scales).flat_map(mapping => @forms_with(mapping))
+}
+
+fn Menu.mappings(self, scales: [Scale]) -> List<Mapping> {
+  claim every mapping: Mapping { result.has(mapping) == @calls_for(mapping, scales) }
+
   scalings = scales.map(scale => Mapping.scaled(scale))
   countings = [Mapping.counted(0), :counted(1)].filter(
     counting => not scalings.any(scaling => @agrees(counting, scaling))
   )
 
-  var forms = List<Form>()
-  for mapping in scalings + countings { forms.append(@forms_with(mapping)) }
-  forms
+  scalings + countings
 }
 
 fn Menu.agrees(self, a: Mapping, b: Mapping) -> Bool {
+  claim result == @is_stored_alike(a, b)
+
   @choices.all(choice => a.stored_for(choice) == b.stored_for(choice))
 }
 
 // Returns the forms that have this mapping, and can store every choice.
 fn Menu.forms_with(self, mapping: Mapping) -> List<Form> {
+  claim every form: Form {
+    result.has(form) == (form.mapping == mapping and @suits(form))
+  }
+
+  prove every encoding: Encoding {
+    every stored: i128 {
+      encoding.can_store(stored) == (encoding.lowest() <= stored <= encoding.highest())
+    }
+  } by {
+    encodings.stores_just_its_range(encoding, stored)
+  }
+
   (low, high) = @stored_range(mapping) else return []
   encodings.all
     .filter(encoding => encoding.lowest() <= low and high <= encoding.highest())
@@ -121,6 +163,15 @@ fn Menu.forms_with(self, mapping: Mapping) -> List<Form> {
 
 // Returns the lowest and highest integers that are stored, or none if some choice has no integer.
 fn Menu.stored_range(self, mapping: Mapping) -> (i128, i128)? {
+  claim (result is none) == any choice in @choices { mapping.stored_for(choice) is none }
+  claim if result is some((lowest, highest)) {
+    every choice in @choices {
+      mapping.stored_for(choice) is some(stored) and lowest <= stored <= highest
+    }
+      and any choice in @choices { mapping.stored_for(choice) == lowest }
+      and any choice in @choices { mapping.stored_for(choice) == highest }
+  }
+
   var low = try mapping.stored_for(@choices[0]), high = low
   for choice in @choices {
     stored = try mapping.stored_for(choice)

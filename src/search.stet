@@ -30,12 +30,22 @@ spec fn means(bytes: [u8], encoding: Encoding, mapping: Mapping, value: Reading)
   }
 }
 
+pub spec fn Field.is_tried(self, scales: [Scale], menu: Menu?) -> Bool {
+  match menu {
+    some(allowed) => allowed.admits(@form(), scales)
+    none => encodings.all.has(@encoding) and @mapping is :scaled(scale) and scales.has(scale)
+  }
+}
+
+spec fn Field.form(self) -> Form { Form { encoding: @encoding, mapping: @mapping } }
+
 // Whether this is one of the interpretations that are tried, and no sample contradicts it.
-pub spec fn Field.fits(self, samples: [Sample], scales: [Scale]) -> Bool {
-  encodings.all.has(@encoding)
-    and @mapping is :scaled(scale)
-    and scales.has(scale)
-    and every sample in samples { reproduces(sample, @offset, @encoding, @mapping) }
+pub spec fn Field.fits(self, samples: [Sample], scales: [Scale], menu: Menu?) -> Bool {
+  @is_tried(scales, menu) and @reproduces_all(samples)
+}
+
+spec fn Field.reproduces_all(self, samples: [Sample]) -> Bool {
+  every sample in samples { reproduces(sample, @offset, @encoding, @mapping) }
 }
 
 // The interpretations that have this encoding, any of these mappings and any of these offsets.
@@ -130,7 +140,7 @@ pub fn only_field(families: [Family]) -> Field? {
 
 pub fn find_fits(samples: [Sample], scales: [Scale], menu: Menu? = none) -> List<Family> {
   require not samples.is_empty(), not scales.is_empty()
-  claim every field: Field { lists(result, field) == field.fits(samples, scales) }
+  claim every field: Field { lists(result, field) == field.fits(samples, scales, menu) }
   claim are_filled(result)
 
   // Zeros match blank space, so they narrow the search least.
@@ -153,9 +163,18 @@ pub fn find_fits(samples: [Sample], scales: [Scale], menu: Menu? = none) -> List
 // Returns the fits that have one of these forms, with a family for each.
 fn find_forms(samples: [Sample], forms: [Form]) -> List<Family> {
   require not samples.is_empty()
+  claim every field: Field {
+    lists(result, field) == (forms.has(field.form()) and field.reproduces_all(samples))
+  }
+
+  claim are_filled(result)
 
   var families = List<Family>()
-  for Form { encoding, mapping } in forms {
+  for done, Form { encoding, mapping } in forms {
+    invariant every field: Field {
+      lists(families, field) == (forms[..done].has(field.form()) and field.reproduces_all(samples))
+    }
+
     offsets = find_offsets(samples, encoding, mapping)
     if not offsets.is_empty() {
       families.push(Family { encoding, mappings: [mapping], offsets })
@@ -170,7 +189,7 @@ fn add_fits(edit families: List<Family>, samples: [Sample], scales: [Scale]) {
   require not samples.is_empty(), not scales.is_empty()
   proved require scales.size == 1 or every sample in samples { sample.is_zero() }
   claim every field: Field {
-    lists(families, field) == (lists(old families, field) or field.fits(samples, scales))
+    lists(families, field) == (lists(old families, field) or field.fits(samples, scales, none))
   }
 
   claim if are_filled(old families) { are_filled(families) }
@@ -194,7 +213,7 @@ fn add_fits(edit families: List<Family>, samples: [Sample], scales: [Scale]) {
     invariant every field: Field {
       lists(families, field)
         == (lists(old families, field)
-          or encodings.all[..done].has(field.encoding) and field.fits(samples, scales))
+          or encodings.all[..done].has(field.encoding) and field.fits(samples, scales, none))
     }
 
     offsets = find_offsets(samples, encoding, mappings[0])
@@ -203,10 +222,16 @@ fn add_fits(edit families: List<Family>, samples: [Sample], scales: [Scale]) {
 }
 
 // However the examples are ordered, having more of them never adds an interpretation.
-pub proof fn nothing_comes_back(fewer: [Sample], more: [Sample], scales: [Scale], field: Field) {
+pub proof fn nothing_comes_back(
+  fewer: [Sample],
+  more: [Sample],
+  scales: [Scale],
+  menu: Menu?,
+  field: Field,
+) {
   require not fewer.is_empty(), not scales.is_empty(), every sample in fewer { more.has(sample) }
-  claim if find_fits(fewer, scales) returns before {
-    if lists(find_fits(more, scales), field) { lists(before, field) }
+  claim if find_fits(fewer, scales, menu) returns before {
+    if lists(find_fits(more, scales, menu), field) { lists(before, field) }
   }
 }
 
