@@ -1,8 +1,12 @@
 // Judges a setting's interpretations by writing each choice of its menu into the latest file.
+part proofs/choices
+
 import ./mappings { Reading }
 import ./menus { Menu }
-import ./patches { patches_for, survivors }
-import ./search { Family, Field, Sample }
+import ./patches {
+  Patch, are_inside, gives, is_change, leaves_at_most, patches_for, survivors, write_alike,
+}
+import ./search { Family, Field, Sample, lists }
 import ./trials
 
 // If the device takes this choice, at most `leaves` interpretations still fit, and that isn't all.
@@ -18,11 +22,75 @@ pub type Outlook =
 // at most one scale and one counting. So no change can leave more than this many.
 pub const most_left: Int = 2 * trials.most_left
 
-// The families have to fit the latest sample, and be able to store every choice.
+// Whether the file that's saved for this choice rules something out, whichever field is the true
+// one.
+pub spec fn is_sure(families: [Family], file: [u8], choice: Reading) -> Bool {
+  every truth: Field {
+    every saved: List<u8> {
+      if lists(families, truth) and is_change(file, saved, truth, choice) {
+        any field: Field { lists(families, field) and not gives(saved, field, choice) }
+      }
+    }
+  }
+}
+
+// Whether all the interpretations write the same file for every choice, starting from this one.
+pub spec fn are_interchangeable(families: [Family], file: [u8], menu: Menu) -> Bool {
+  every choice in menu.choices {
+    every a: Field {
+      every b: Field {
+        if lists(families, a) and lists(families, b) { patches.write_same_file(a, b, file, choice) }
+      }
+    }
+  }
+}
+
+pub spec fn all_fit(families: [Family], sample: Sample) -> Bool {
+  every field: Field {
+    if lists(families, field) { gives(sample.bytes, field, sample.value) }
+  }
+}
+
+// Whether a choice is suggested just when some choice is sure, and it's such a choice.
+pub spec fn Outlook.suggests_fairly(self, families: [Family], file: [u8], menu: Menu) -> Bool {
+  if self is :telling(best) {
+    menu.choices.has(best.choice) and is_sure(families, file, best.choice)
+  } else {
+    every choice in menu.choices { not is_sure(families, file, choice) }
+  }
+}
+
+// The families have to be able to store every choice.
 pub fn judge(families: [Family], latest: Sample, menu: Menu) -> Outlook {
-  if suggest(families, latest, menu) is some(suggestion) { return :telling(suggestion) }
+  proved require all_fit(families, latest)
+  claim if result is :alike(_) { are_interchangeable(families, latest.bytes, menu) }
+  claim if result is :differing(_) { not are_interchangeable(families, latest.bytes, menu) }
+
+  // With more interpretations than this, the suggestion rests on the reasoning at `most_left`.
+  claim if search.exact_count(families) <= most_left {
+    result.suggests_fairly(families, latest.bytes, menu)
+  }
+
+  claim if search.exact_count(families) <= most_left and result is :telling(best) {
+    best.is_best(search.list_fields(families), latest.bytes, menu.choices)
+  }
+
+  if search.count(families) > most_left {
+    choice = menu.choices.first_where(each => each != latest.value)
+      else panic("a menu has two different choices")
+    return :telling(Suggestion { choice, leaves: most_left })
+  }
 
   fields = search.list_fields(families)
+  prove every choice: Reading {
+    is_sure(families, latest.bytes, choice)
+      == leaves_at_most(fields.size - 1, fields, latest.bytes, choice)
+  } by {
+    sure_means_fewer(families, fields, latest.bytes, choice)
+  }
+
+  if best_choice(fields, latest.bytes, menu.choices) is some(best) { return :telling(best) }
+
   for choice in menu.choices {
     if not are_written_alike(fields, latest.bytes, choice) { return :differing(choice) }
   }
@@ -30,44 +98,81 @@ pub fn judge(families: [Family], latest: Sample, menu: Menu) -> Outlook {
   :alike(changed_offsets(fields[0], latest.bytes, menu.choices))
 }
 
-// Returns a choice that's sure to rule something out, if there is one.
-fn suggest(families: [Family], latest: Sample, menu: Menu) -> Suggestion? {
-  if search.count(families) > most_left {
-    choice = menu.choices.first_where(each => each != latest.value)
-      else panic("a menu has two different choices")
-    return Suggestion { choice, leaves: most_left }
-  }
+// Whether the promise is true, no choice could promise fewer, and no earlier one as few.
+spec fn Suggestion.is_best(self, fields: [Field], file: [u8], choices: [Reading]) -> Bool {
+  @leaves < fields.size
+    and leaves_at_most(@leaves, fields, file, @choice)
+    and may_all_leave(@leaves, fields, file, choices)
+    and any at, choice in choices {
+      choice == @choice and may_all_leave(@leaves + 1, fields, file, choices[..at])
+    }
+}
 
-  best_choice(search.list_fields(families), latest.bytes, menu.choices)
+// Whether each of the choices leaves at least so many of the fields, at worst.
+spec fn may_all_leave(count: Int, fields: [Field], file: [u8], choices: [Reading]) -> Bool {
+  every choice in choices { not leaves_at_most(count - 1, fields, file, choice) }
 }
 
 // Of the choices that are sure to rule something out, returns the earliest that leaves fewest.
 fn best_choice(fields: [Field], file: [u8], choices: [Reading]) -> Suggestion? {
-  var best: Suggestion? = none
+  require not fields.is_empty()
+  proved require are_inside(fields, file)
+  claim if result is some(best) {
+    best.is_best(fields, file, choices)
+  } else {
+    may_all_leave(fields.size, fields, file, choices)
+  }
 
-  // Trying every field as the true one takes quadratic time. But the few that were the worst case
-  // for earlier choices nearly always show that a later one is no better.
-  var suspects = List<Size>()
-  for choice in choices {
+  var best: Suggestion? = none, suspects = List<Size>()
+  for at, choice in choices {
+    invariant may_all_leave(best?.leaves else fields.size, fields, file, choices[..at])
+    invariant if best is some(so_far) { so_far.is_best(fields, file, choices[..at]) }
+
     to_beat = best?.leaves else fields.size
     written = patches_for(fields, choice)
-    if suspects.any(truth => survivors(written, file, truth) >= to_beat) { continue }
-
-    var leaves = 0, worst: Size = 0
-    for truth in 0..fields.size {
-      left = survivors(written, file, truth)
-      if left > leaves { (leaves, worst) = (left, truth) }
+    proof patches.counts_are_exact(written, fields, file, choice)
+    if worst_case_below(to_beat, written, file, edit suspects) is some(leaves) {
+      best = Suggestion { choice, leaves }
     }
-
-    suspects.push_unique(worst)
-    if leaves < to_beat { best = Suggestion { choice, leaves } }
   }
 
   best
 }
 
+// Returns how many patches are found at worst once one is written, if that's below the limit.
+//
+// Writing each in turn takes quadratic time. But the few that were the worst case for earlier
+// choices nearly always reach the limit, so `suspects` keeps their positions, to be tried first.
+fn worst_case_below(limit: Int, written: [Patch], file: [u8], edit suspects: List<Size>) -> Int? {
+  require not written.is_empty()
+  claim any patch in written {
+    patches.count_showing(written, file, patch) >= (result else limit)
+  }
+
+  claim if result is some(most) {
+    most < limit and every patch in written { patches.count_showing(written, file, patch) <= most }
+  }
+
+  if suspects.any(truth => survivors(written, file, truth) >= limit) { return none }
+
+  counts = List.filled_by(written.size, truth => survivors(written, file, truth))
+  worst = counts.find_max_by(count => count) else panic("there's a count for each patch")
+  suspects.push_unique(worst)
+  if counts[worst] < limit { counts[worst] } else { none }
+}
+
 fn are_written_alike(fields: [Field], file: [u8], choice: Reading) -> Bool {
+  proved require are_inside(fields, file)
+  claim result == write_alike(fields, file, choice)
+
   written = patches_for(fields, choice)
+  prove every at in 0..fields.size {
+    patches.write_same_file(fields[0], fields[at], file, choice)
+      == patches.show_each_other(written[0], written[at], file)
+  } by {
+    patches.same_effect_is_same_file(written[0], written[at], fields[0], fields[at], file, choice)
+  }
+
   written.all(patch => patches.have_same_effect(written[0], patch, file))
 }
 

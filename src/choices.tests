@@ -76,7 +76,7 @@ test "with too many interpretations to judge, the suggestion still keeps its pro
   latest = Sample { bytes, value }
   families = search.find_fits([latest], simple_scales, menu)
   fields = search.list_fields(families)
-  best = suggest(families, latest, menu) else panic("any change rules something out")
+  :telling(best) = judge(families, latest, menu) else panic("any change rules something out")
   for _ in 0..4 {
     saved = model.written(bytes, model.pick(edit rng, fields), best.choice)
     left =

@@ -7,13 +7,13 @@ import ./mappings { Reading }
 import ./search { Field, Sample }
 
 // Whether `saved` is the file once the device has stored this value in the field, and done no more.
-spec fn is_change(file: [u8], saved: [u8], field: Field, value: Reading) -> Bool {
+pub spec fn is_change(file: [u8], saved: [u8], field: Field, value: Reading) -> Bool {
   saved.size == file.size and gives(saved, field, value) and every at in 0..file.size {
     saved[at] == file[at] or field.offset <= at < field.offset + field.encoding.size
   }
 }
 
-spec fn gives(bytes: [u8], field: Field, value: Reading) -> Bool {
+pub spec fn gives(bytes: [u8], field: Field, value: Reading) -> Bool {
   search.reproduces(Sample { bytes, value }, field.offset, field.encoding, field.mapping)
 }
 
@@ -26,6 +26,23 @@ pub spec fn leaves_at_most(most: Int, fields: [Field], file: [u8], value: Readin
       }
     }
   }
+}
+
+// Whether the same file is saved for this value, whichever of the fields is the true one.
+pub spec fn write_alike(fields: [Field], file: [u8], value: Reading) -> Bool {
+  every a in fields {
+    every b in fields { write_same_file(a, b, file, value) }
+  }
+}
+
+pub spec fn write_same_file(a: Field, b: Field, file: [u8], value: Reading) -> Bool {
+  every saved: List<u8> {
+    is_change(file, saved, a, value) == is_change(file, saved, b, value)
+  }
+}
+
+pub spec fn are_inside(fields: [Field], file: [u8]) -> Bool {
+  every field in fields { field.offset + field.encoding.size <= file.size }
 }
 
 // The bytes from `from` to `to` that an interpretation would have, if the setting had some value.
@@ -59,7 +76,7 @@ pub fn patch_for(field: Field, value: Reading) -> Patch? {
 
 // Whether the file has the expected bytes, once the others have been written over it.
 fn is_found(expected: Patch, file: [u8], written: Patch) -> Bool {
-  claim if shows_through(expected, file, written) { result }
+  claim result == shows_through(expected, file, written)
 
   for at in expected.from..expected.to {
     byte = if written.from <= at < written.to { written.bytes[at - written.from] } else { file[at] }
@@ -70,20 +87,29 @@ fn is_found(expected: Patch, file: [u8], written: Patch) -> Bool {
 }
 
 pub fn patch_for_choice(field: Field, choice: Reading) -> Patch {
+  claim result.is_for(field, choice)
+
   patch_for(field, choice) else panic("what's tried can store every choice")
 }
 
 // Returns what each field would write for a choice that they can all store.
 pub fn patches_for(fields: [Field], choice: Reading) -> List<Patch> {
+  claim are_for(result, fields, choice)
+
   fields.map(field => patch_for_choice(field, choice))
 }
 
 // Returns how many of the patches are found, once the one at position `truth` has been written.
 pub fn survivors(patches: [Patch], file: [u8], truth: Size) -> Int {
+  require truth < patches.size
+  claim result == count_showing(patches, file, patches[truth])
+
   patches.count(expected => is_found(expected, file, patches[truth]))
 }
 
 // Whether writing either patch gives the same file.
 pub fn have_same_effect(a: Patch, b: Patch, file: [u8]) -> Bool {
+  claim result == show_each_other(a, b, file)
+
   is_found(a, file, b) and is_found(b, file, a)
 }
