@@ -81,6 +81,40 @@ spec fn Finding.is_fair(self) -> Bool {
   }
 }
 
+// Whether what's said of the setting's menu is borne out by the interpretations that are proposed.
+spec fn Finding.follows_menu(self, setting: Setting, files: [List<u8>]) -> Bool {
+  match @verdict {
+    :not_noted | :no_fit(_) | :settled(_) => true
+    :open(_) => setting.menu is none
+    :open_with_menu(advice) => setting.menu == advice.menu
+      and is_true_of(advice.outlook, @candidates.kept, advice.menu, setting, files)
+  }
+}
+
+spec fn is_true_of(
+  outlook: Outlook,
+  families: [Family],
+  menu: Menu,
+  setting: Setting,
+  files: [List<u8>],
+) -> Bool {
+  every at, file in files {
+    if setting.values.get(at) is some(some(value)) {
+      (if outlook is :alike(_) and menu.choices.has(value) {
+        choices.are_interchangeable(families, file, menu)
+      })
+        and if is_last_noted(setting, at) and search.exact_count(families) <= choices.most_left {
+          outlook.suggests_fairly(families, file, menu)
+        }
+    }
+  }
+}
+
+spec fn is_last_noted(setting: Setting, at: Int) -> Bool {
+  setting.values.get(at) is some(some(_))
+    and every later in at + 1..setting.values.size { setting.values[later] is none }
+}
+
 // Whether the field overlaps the settled field of some setting, other than the one at `at`.
 spec fn Analysis.has_no_room_for(self, field: Field, at: Int) -> Bool {
   any by, other in @findings {
@@ -140,6 +174,11 @@ pub fn analyze(noted: Notes, files: [List<u8>], scales: [Scale]) -> Analysis {
     }
   }
 
+  // With a menu, a choice is suggested just when one is sure to rule something out, starting from
+  // the last example. Interpretations that are called alike write the same files from every
+  // example.
+  claim every at, finding in result.findings { finding.follows_menu(noted.settings[at], files) }
+
   fits = parallel.map(noted.settings, setting => fits_of(setting, files, scales))
   prove every at in 0..fits.size { are_fits(fits[at], noted.settings[at], files, scales) }
   prove every layout: List<Field> {
@@ -156,6 +195,7 @@ pub fn analyze(noted: Notes, files: [List<u8>], scales: [Scale]) -> Analysis {
   var findings = List<Finding>()
   for at, candidates in take remaining {
     invariant findings.size == at
+    invariant every done, finding in findings { finding.follows_menu(noted.settings[done], files) }
     invariant every done, finding in findings {
       finding.name == noted.settings[done].name
         and identical(finding.candidates, left[done])
@@ -176,7 +216,7 @@ pub fn analyze(noted: Notes, files: [List<u8>], scales: [Scale]) -> Analysis {
     } else if candidates.settled is some(field) {
       :settled(field)
     } else if setting.menu is some(menu) {
-      outlook = choices.judge(candidates.kept, samples[samples.size - 1], menu)
+      outlook = outlook_for(candidates.kept, menu, setting, files)
       :open_with_menu(MenuAdvice { file: names[names.size - 1], menu, outlook })
     } else {
       :open(Advice {
@@ -205,6 +245,33 @@ fn fits_of(setting: Setting, files: [List<u8>], scales: [Scale]) -> List<Family>
 
   samples = samples_of(setting, files)
   if samples.is_empty() { [] } else { search.find_fits(samples, scales, setting.menu) }
+}
+
+fn outlook_for(families: [Family], menu: Menu, setting: Setting, files: [List<u8>]) -> Outlook {
+  proved require every at, file in files {
+    if setting.values.get(at) is some(some(value)) {
+      choices.all_fit(families, Sample { bytes: file, value })
+    }
+  }
+
+  claim is_true_of(result, families, menu, setting, files)
+
+  last = setting.values.find_last_where(noted => noted is not none) else panic("it was noted")
+  latest = Sample {
+    bytes: files[last],
+    value: setting.values[last] else panic("it was noted there"),
+  }
+
+  outlook = choices.judge(families, latest, menu)
+  prove every other: Sample {
+    if outlook is :alike(_) and choices.all_fit(families, other) and menu.choices.has(other.value) {
+      choices.are_interchangeable(families, other.bytes, menu)
+    }
+  } by {
+    choices.interchangeable_from_any_example(families, latest, other, menu)
+  }
+
+  outlook
 }
 
 // Leaves out the files for which the setting's value wasn't noted.
@@ -239,6 +306,12 @@ fn names_with_values(setting: Setting, names: [Text]) -> List<Str> {
 
 // Whether any of the interpretations of the setting at this position will do for changing it.
 pub fn Analysis.is_usable(self, at: Size) -> Bool {
+  claim if result {
+    @clash is none
+      and @findings[at].verdict is :open_with_menu(advice)
+      and advice.outlook is :alike(_)
+  }
+
   @clash is none
     and @findings[at].changed_offsets() is not none
     and @sharing_bytes_with(at).is_empty()

@@ -84,6 +84,8 @@ fn of_words(words: [Str]) -> Menu {
 
 // Returns the choice that a cell of the notes names, or none if it's outside the menu.
 pub fn Menu.find(self, cell: Str) -> Reading? {
+  claim if result is some(choice) { @choices.has(choice) }
+
   if not @words.is_empty() { return @choices[try @words.find_where(word => word == cell)] }
   number = try numbers.parse_value(cell)
   @choices.first_where(choice => choice.number == number)

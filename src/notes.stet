@@ -5,9 +5,14 @@ import ./mappings { Reading }
 import ./menus { Menu }
 import ./numbers
 
-// There's a value for each file, which is none if it wasn't noted. If there's a menu, each value
-// is one of its choices.
+// There's a value for each file, which is none if it wasn't noted.
 pub data Setting { name: Text, values: List<Reading?>, menu: Menu? }
+
+spec fn Setting.keeps_to_menu(self) -> Bool {
+  every noted in @values {
+    if noted is some(value) and @menu is some(menu) { menu.choices.has(value) }
+  }
+}
 
 pub data Notes { files: List<Text>, settings: List<Setting> }
 
@@ -37,6 +42,10 @@ pub BadNotes is Shown {
 }
 
 pub fn parse(text: Str, take menus_by_name: Map<Text, Menu> = Map()) -> Notes fails BadNotes {
+  claim if succeeds {
+    every setting in result.settings { setting.keeps_to_menu() }
+  }
+
   read_table(text, menus_by_name) catch csv.ParseError(problem) { fail BadNotes.not_csv(problem) }
 }
 
