@@ -32,11 +32,6 @@ pub proof fn stores_just_its_range(encoding: Encoding, number: Int) {
   claim encoding.can_store(number) == (encoding.lowest() <= number <= encoding.highest())
 
   has_one_spelling(encoding, spelling(encoding, number), number)
-  prove every bytes: List<u8> {
-    if encoding.stores(bytes, number) { encoding.lowest() <= number <= encoding.highest() }
-  } by {
-    has_one_spelling(encoding, bytes, number)
-  }
 }
 
 proof fn tables_hold_powers(n: Int) {

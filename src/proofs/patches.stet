@@ -76,16 +76,6 @@ spec fn Patch.written_to(self, file: [u8]) -> [u8] {
   file[..@from] + @bytes[..@to - @from] + file[@to..]
 }
 
-proof fn has_one_change(patch: Patch, field: Field, file: [u8], value: Reading) {
-  require patch.is_for(field, value), patch.to <= file.size
-  claim is_change(file, patch.written_to(file), field, value)
-  claim every saved: List<u8> {
-    if is_change(file, saved, field, value) { saved == patch.written_to(file) }
-  }
-
-  prove patch.is_in(patch.written_to(file))
-}
-
 pub proof fn counts_are_exact(patches: [Patch], fields: [Field], file: [u8], value: Reading) {
   require are_for(patches, fields, value), are_inside(fields, file)
   claim every most: Int {
@@ -95,8 +85,6 @@ pub proof fn counts_are_exact(patches: [Patch], fields: [Field], file: [u8], val
 
   prove every at in 0..fields.size {
     is_change(file, patches[at].written_to(file), fields[at], value)
-  } by {
-    has_one_change(patches[at], fields[at], file, value)
   }
 
   prove every at in 0..fields.size {
@@ -127,7 +115,6 @@ proof fn count_is_exact(
 
   if fields.size > 0 {
     last = fields.size - 1
-    prove written.is_in(saved)
     prove patches[last].is_in(saved) == shows_through(patches[last], file, written)
     count_is_exact(patches[..last], fields[..last], file, saved, written, truth, value)
   }
@@ -151,8 +138,6 @@ pub proof fn same_effect_is_same_file(
     second.to <= file.size
   claim write_same_file(a, b, file, value) == show_each_other(first, second, file)
 
-  has_one_change(first, a, file, value)
-  has_one_change(second, b, file, value)
   prove write_same_file(a, b, file, value) == (first.written_to(file) == second.written_to(file))
 }
 
@@ -166,9 +151,6 @@ spec fn spliced(file: [u8], source: [u8], field: Field) -> [u8] {
 proof fn splice_is_change(file: [u8], source: [u8], field: Field, value: Reading) {
   require gives(source, field, value), field.offset + field.encoding.size <= file.size
   claim is_change(file, spliced(file, source, field), field, value)
-
-  end = field.offset + field.encoding.size
-  prove spliced(file, source, field)[field.offset..end] == source[field.offset..end]
 }
 
 spec fn covers(field: Field, at: Int) -> Bool {
@@ -182,10 +164,6 @@ proof fn overhang_is_unchanged(a: Field, b: Field, file: [u8], source: [u8], val
   claim every at in a.offset..a.offset + a.encoding.size { covers(b, at) or source[at] == file[at] }
 
   splice_is_change(file, source, a, value)
-  prove is_change(file, spliced(file, source, a), b, value)
-  prove every at in a.offset..a.offset + a.encoding.size {
-    spliced(file, source, a)[at] == source[at]
-  }
 }
 
 // Judging by the latest file is enough. Another example has one of the choices too, so it agrees
@@ -233,9 +211,5 @@ proof fn change_carries_over(
   require write_same_file(a, b, latest, choice), is_change(other, saved, a, choice)
   claim is_change(other, saved, b, choice)
 
-  splice_is_change(latest, saved, a, choice)
-  overhang_is_unchanged(a, b, latest, saved, choice)
   prove is_change(latest, spliced(latest, saved, a), b, choice)
-  end = b.offset + b.encoding.size
-  prove spliced(latest, saved, a)[b.offset..end] == saved[b.offset..end]
 }
