@@ -1,23 +1,7 @@
 # Notes
 
 ## Open questions
-- **May an interpretation that was removed for an overlap return?** An interpretation that an example
-  contradicted never does. But one that fits every example, and was removed only because another
-  setting needed its bytes, is listed again if a new example shows that the other setting wasn't
-  there after all. Keeping it out would hide a true answer because of a coincidence.
-- **Should a clash unsettle the settings that have no part in it?** Today it does, and all that was
-  removed for overlapping is listed again until the notes are mended. The alternative is to set
-  aside the settings that clash, and print the layout of the rest.
-- **Should it warn when unsettled settings can't all have room?** The spec only compares candidates
-  with settled fields, so two settings of unknown sign on one byte, or three in two places, are all
-  listed, with exit code 0. A warning would show a wrong note sooner.
-- **Which decimal encodings are meant?** BCD and padded digits are tried. Text with a point or a plus
-  sign, such as "21.5" or "+21", isn't read as a whole, and nor is BCD with a sign.
-- **Do screens round?** The spec says that a field reproduces its value, so the match is exact. A
-  screen that shows 21.5625 as 21.6 has no fit.
-- **Are there fields smaller than a byte?** The spec speaks of offsets and byte orders, so a field is
-  whole bytes, and two settings never share one. A setting that's really a bit may be settled by
-  chance, and then takes those bytes from their true owner.
+None. The owner has answered them, and README.md gives the limits that follow.
 
 ## Rules that always hold
 1. Every field that's proposed reproduces its known value in every example.
@@ -55,3 +39,5 @@ They hold for positions in a menu, and for words, as they do for scales and numb
 - A usable setting isn't settled, and removes nothing. Only a setting that would itself be usable can
   stop it from being so, by changing the same byte. One that has no menu never does.
 - A setting that has one interpretation, and is unsettled only because of a clash, gets no advice.
+- "Next" compares suggestions from menus by their promises. For a setting with more than 1,244
+  interpretations, the promise is always 1,244, and the choice is the first that changes its value.

@@ -14,8 +14,8 @@ example/notes.csv:
     tuesday.bin,433.125,-4.5,12,45,107
     friday.bin,145.8,18,30,1200,9
 
-Values are plain numbers, with no units. Write on and off as 1 and 0, and leave a cell blank if you
-didn't note it.
+Values are plain numbers, with no units. Write on and off as 1 and 0, unless you give the setting a
+menu of words. Leave a cell blank if you didn't note it.
 
     stet build -o tmp/fieldfind
     tmp/fieldfind example
@@ -53,12 +53,45 @@ the next one in that setting's list.
 | Option | What it does |
 |-|-|
 | `--notes FILE` | Reads the notes from another file. The names in it are still inside the folder. |
+| `--menus FILE` | Reads what each setting's menu allows, as below. |
 | `--scale N` | Also tries this scale, such as `12.5` or `1/256`. It can be repeated. |
 | `--removed` | Also lists what was removed for overlapping another setting. |
 
 The exit code is 1 if nothing fits some setting, or there's a clash: all that fits a setting
 overlaps fields that would be settled. It's 2 for unusable input, 3 if output was lost, and 141 if
 a pipe was closed. Otherwise it's 0, whether or not all is settled.
+
+## Menus
+
+Without a menu, a setting can stay open for good, with advice that the device refuses, such as hour
+100. To say what some of the settings allow, give `--menus` a table like this:
+
+    setting,menu
+    hour,0 to 23
+    setpoint,5 to 35 by 0.5
+    baud,1200|2400|9600
+    mode,off|eco|boost
+
+A range rises by its step, which is 1 unless given, and has to end exactly on its second number.
+Choices between bars go in the screen's order. Unless all are numbers, all are words, which the notes
+have to give exactly. A menu has 2 to 100,000 choices, with none empty or given twice. A bad menu, a
+second menu, a menu for a setting that the notes lack, or a noted value outside its menu is refused.
+
+For a setting with a menu, the choice's position is tried too, and shown as the scale `from 0` or
+`from 1`, unless that's the same as a scale that's tried. An interpretation that can't store every
+choice isn't tried, and scales are named singly. If several interpretations are left, each choice is
+written into the last example that notes the setting, and the list ends with the first of these lines
+that applies:
+
+| Line | What it means |
+|-|-|
+| `To tell them apart, try eco.` | That choice is sure to rule something out. It leaves fewest at worst, if there are no more than 1,244 interpretations. |
+| `No choice is sure to tell them apart, but they differ on -5.` | They write different files for that choice, but the one that the device saves may still fit them all. |
+| `Not usable: it changes the same byte as beep, fan.` | Those settings get this far too, and their choices change a byte that this one's do. |
+| `Usable: they all write the same file for every choice.` | It makes no difference which of them you use to change the setting. |
+
+After a clash, neither of the last two is printed. A usable setting is counted in the layout's
+heading, but it isn't settled, and removes nothing. "Next" prefers a suggestion from a menu.
 
 ## What it tries
 
@@ -77,19 +110,39 @@ means that the field may start at each.
 
 An interpretation is removed if it overlaps a settled field.
 **Settled means that just one of these interpretations is left.** If the device uses something else,
-such as a float, single bits, text with a decimal point or an added constant, you'll see "nothing
-fits", or with few examples a fit by chance.
+such as a float, single bits, text with a decimal point or an added constant that isn't a menu's
+position, you'll see "nothing fits", or with few examples a fit by chance.
 
 On four cores, 50 files of a megabyte with 200 settings take half a second if the values' bytes are
 rare in them. With 200 on/off settings, in files full of small numbers, it's about a minute, or 3
-seconds for files of 64 KB. Those take 30 seconds if none of the settings has a fit.
+seconds for files of 64 KB. Those take 30 seconds if none of the settings has a fit. With 200 menus
+of 100,000 choices, the first case takes 4 seconds and 600 MB. One such menu takes 2 seconds if
+about 1,200 interpretations fit.
+
+## Limits
+
+- **Fields are whole bytes.** A setting that's really a bit may be settled by chance, and then takes
+  those bytes from their true owner.
+- **Nothing is rounded.** A screen that shows 21.5625 as 21.6 has no fit by any scale.
+- **Decimal encodings are BCD and padded digits.** Text with a point or a plus sign, such as "21.5"
+  or "+21", isn't read as a whole, and nor is BCD with a sign.
+- **A clash unsettles every setting,** even those that have no part in it, until the notes are mended.
+- **There's no warning when unsettled settings can't all have room,** apart from "Not usable". Two
+  settings of unknown sign on one byte, or three in two places, are all listed, with exit code 0. A
+  usable setting may share a byte with one that has no menu, or whose interpretations still differ.
+- **What was removed for an overlap may return,** if a new example shows that the other setting wasn't
+  there after all. What an example contradicted never does.
+- **A setting that the device stores twice is never settled,** and its advice is repeated.
 
 ## What's proved, and what's tested
 
-Proved, for any files and noted values:
-- **What's proposed is exactly what fits.** An interpretation is proposed just when its bytes, read
-  as the table above says and times its scale, give the noted value in every example, unless it
-  overlaps another setting's settled field. So one that an example contradicted never comes back.
+Proved, for any files, menus and noted values:
+- **What's proposed is exactly what fits.** An interpretation that's tried is proposed just when its
+  bytes, read as the table above says, give the noted value in every example, by its scale or as a
+  position, unless it overlaps another setting's settled field. So one that an example contradicted
+  never comes back.
+- With a menu, just those that can store every choice are tried, leaving out a counting that agrees
+  with a tried scale on every choice.
 - A setting is settled only if one interpretation is left, and the field is that one. Unless there's
   a clash, it's settled whenever its count is down to one. Nothing that's proposed overlaps a settled
   field, and after a clash nothing is settled or removed.
@@ -97,28 +150,36 @@ Proved, for any files and noted values:
   all its cells are blank.
 - If the settings can all be placed without overlapping, no field of such a layout is removed, and
   no clash is reported.
-- For a setting with up to 622 interpretations, a suggested value leaves no more of them than it
-  says, and fewer than there were, whichever is the true one. That's if the device takes the value,
-  starting from the last example, and changes nothing else in the file.
+- For a usable setting, all the proposed interpretations write the same file, for every choice, from
+  every example that notes it.
+- A setting with a menu and up to 1,244 interpretations gets a suggestion just when some choice is sure
+  to rule one out, starting from the last example that notes it, and it's always such a choice.
+- That choice leaves no more than it says, no other leaves fewer at worst, and no earlier one as few.
+- For a setting with no menu and up to 622 interpretations, a suggested value leaves no more of them
+  than it says, and fewer than there were, whichever is the true one. That's if the device takes the
+  value, starting from the last example, and changes nothing else in the file.
 
-The first four are the claims on `analyze`, in src/analysis.stet. They start once the notes and the
-files have been read, and stop before the report is worded. What bytes mean is defined by
-`Encoding.stores`, apart from the code that encodes them. The last is claimed of `suggest`, in
-src/trials.stet, and stops where that returns. None says that a run ends, or that it can't panic.
+All but the last two are the claims on `analyze`, in src/analysis.stet. They start once the notes, the
+menus and the files have been read, and stop before the report is worded. What bytes mean is defined
+by `Encoding.stores`, apart from the code that encodes them. The last two are claimed of `judge`, in
+src/choices.stet, and `suggest`, in src/trials.stet, and stop where those return. None says that a run
+ends, or that it can't panic.
 
 The compiler checks that the program only reads files, and the runtime keeps it to those under the
 paths on its command line.
 
 Only tested, mostly by running the command on made-up devices, and comparing its report with a slow
 model that decodes every offset:
-- Reading the notes, their values and the options, and giving each row its file.
+- Reading the notes, their values, the menus and the options, and giving each row its file.
 - That the encodings and scales that are tried are those listed above.
 - That the report prints what was found, each interpretation once, with the right counts and exit
   code.
 - What `--removed` lists, which settings a clash names, and which example left a setting with no fit.
-- That there's a suggestion whenever several interpretations are left, which one comes next, the
-  file that it starts from, and its promise for a setting with more than 622 interpretations.
-- That each interpretation can store one of the suggestions, if it has any value that's sure to rule
+- Which suggestion comes next, and the file that it starts from.
+- With a menu: the suggestion and its promise above 1,244 interpretations, the choice that they're
+  said to differ on, which settings change the same byte, and that no usable setting is missed.
+- Without a menu: that there's a suggestion whenever several interpretations are left, its promise
+  above 622, and that each can store one of the suggestions, if it has any value that's sure to rule
   something out. Whether the device will take the value is a guess.
-- The largest input, on files that Python packs, which is a second reference for the encodings. Its
+- The largest inputs, on files that Python packs, which is a second reference for the encodings. Their
   time is printed, and not checked.

@@ -14,9 +14,8 @@ pub data Suggestion { choice: Reading, leaves: Int }
 
 pub type Outlook =
   | telling(Suggestion)
-  | differing(Reading)  // No choice is telling. This is the first that they write differently.
-  // They write the same files, which change the bytes at these offsets.
-  | alike(changed: List<Size>)
+  | differing(Reading)          // None is telling. They first write different files for this.
+  | alike(changed: List<Size>)  // They write the same files, which change these offsets.
 
 // An interpretation can only follow a change if it overlaps the bytes that changed, and then with
 // at most one scale and one counting. So no change can leave more than this many.
