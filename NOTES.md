@@ -1,7 +1,11 @@
 # Notes
 
 ## Open questions
-None. The owner has answered them, and README.md gives the limits that follow.
+- Should `--layout` replace the notes or the menus, if FILE is one of them? FILE is to be replaced
+  without asking, but rule 6 forbids that for an example. The notes and the menus can't be made again
+  either, so for now all three are refused, with exit code 2.
+- Should a line break in a setting's name be kept in the saved table? Cells with one are to be quoted,
+  but also spelled as in the report, which shows it as U+FFFD. For now the table does so too.
 
 ## Rules that always hold
 1. Every field that's proposed reproduces its known value in every example.
@@ -16,6 +20,11 @@ None. The owner has answered them, and README.md gives the limits that follow.
    every example that notes it.
 8. A setting with a menu gets a suggestion just when some choice is sure to rule something out, and
    it's always such a choice.
+9. The saved table has just the settings that the report calls settled or usable, each with an
+   interpretation that the report lists for it.
+10. The file for `--layout` is never left half written.
+11. Without `--layout`, nothing is written. With it, the report and the exit code are the same,
+    provided that the table can be saved.
 
 They hold for positions in a menu, and for words, as they do for scales and numbers.
 
@@ -41,3 +50,5 @@ They hold for positions in a menu, and for words, as they do for scales and numb
 - A setting that has one interpretation, and is unsettled only because of a clash, gets no advice.
 - "Next" compares suggestions from menus by their promises. For a setting with more than 1,244
   interpretations, the promise is always 1,244, and the choice is the first that changes its value.
+- The table is saved before the report is printed, so it's there even if the report is then lost.
+- Unusable input gives exit code 2 even if the table couldn't have been saved either.
