@@ -23,7 +23,7 @@ pub fn write<E>(analysis: Analysis, lists_removed: Bool, print: fn(Str) fails E)
   }
 }
 
-fn name_of(finding: Finding) -> Text { printf.replace_control_chars(finding.name) }
+pub fn name_of(finding: Finding) -> Text { printf.replace_control_chars(finding.name) }
 
 fn names_at(findings: [Finding], positions: [Size]) -> Text {
   positions.map(at => name_of(findings[at])).join(", ")
@@ -182,7 +182,7 @@ fn write_families<E>(families: [Family], print: fn(Str) fails E) {
   }
 }
 
-fn hex(offset: Size) -> Text { "0x{offset.hex(4)}" }
+pub fn hex(offset: Size) -> Text { "0x{offset.hex(4)}" }
 
 fn span_text(span: Span) -> Text {
   if span.to - span.from == 1 { hex(span.from) } else { "{hex(span.from)}-{hex(span.to - 1)}" }

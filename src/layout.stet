@@ -1,0 +1,59 @@
+// The table that --layout saves, which has a field for each setting that's settled or usable.
+import ./analysis { Analysis }
+import ./report
+import ./search { Family, Field }
+
+type Status = settled | usable
+
+// The field to use for the setting at this position.
+data Row { setting: Size, status: Status, field: Field }
+
+pub fn to_csv(analysis: Analysis) -> Text {
+  var text = "setting,status,offset,size,byte order,scale,encoding\n"
+  for row in rows(analysis) {
+    text.add(row.cells(analysis).map(cell => quote_if_needed(cell)).join(",") + "\n")
+  }
+
+  text
+}
+
+// A csv.Writer would also quote a cell that starts with a byte-order mark.
+fn quote_if_needed(cell: Str) -> Text {
+  if not cell.bytes.any(byte => byte is ',' | '"' | '\n' | '\r') { return cell }
+  `"` + cell.replace(`"`, `""`) + `"`
+}
+
+fn rows(analysis: Analysis) -> List<Row> {
+  var found = List<Row>()
+  for setting, finding in analysis.findings {
+    if finding.verdict is :settled(field) {
+      found.push(Row { setting, status: :settled, field })
+    } else if analysis.is_usable(setting) {
+      found.push(Row { setting, status: :usable, field: shortest(finding.candidates.kept) })
+    }
+  }
+
+  found.sorted_by(row => (row.field.offset, row.setting))
+}
+
+// Returns the interpretation with fewest bytes, and on a tie the one that the report lists first.
+// The report goes by offset, and then in the order of the families.
+fn shortest(families: [Family]) -> Field {
+  search.list_fields(families).min_by(field => (field.encoding.size, field.offset))
+    else panic("a usable setting has interpretations")
+}
+
+fn Row.cells(self, analysis: Analysis) -> List<Text> {
+  finding = analysis.findings[@setting]
+  warning = if finding.has_changed { "" } else { " (never changed)" }
+  encoding = @field.encoding
+  [
+    report.name_of(finding),
+    "{@status.name}{warning}",
+    report.hex(@field.offset),
+    "{encoding.size}",
+    encoding.order.title,
+    "{@field.mapping}",
+    encoding.kind.title,
+  ]
+}

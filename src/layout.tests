@@ -1,0 +1,62 @@
+import ./menu_table
+import ./notes
+import ./numbers { simple_scales }
+
+// No setting fits this byte.
+const gap: u8 = 0x7e
+
+// Returns the table's lines after its header. The menus are given without theirs.
+fn lines_for(files: [List<u8>], notes_text: Str, menus: Str = "") -> List<Text> {
+  noted = notes.parse(notes_text, menu_table.parse("setting,menu\n{menus}"))
+  text = to_csv(analysis.analyze(noted, files, simple_scales))
+  text.lines()[1..].map(line => "{line}")
+}
+
+test "settled and usable settings are ordered together, by offset" {
+  expect lines_for(
+    [[200, gap, 43, gap, 0xff, 0xd3, gap, 77], [131, gap, 47, gap, 0x01, 0x31, gap, 77]],
+    "file,address,heat,volume,level\na,77,-4.5,43,200\nb,77,30.5,47,131",
+    "volume,0 to 99\naddress,0 to 99",
+  )
+    == [
+      "level,settled,0x0000,1,-,1,unsigned",
+      "volume,usable,0x0002,1,-,1,unsigned",
+      "heat,settled,0x0004,2,big-endian,0.1,signed",
+      "address,usable (never changed),0x0007,1,-,1,unsigned",
+    ]
+}
+
+test "settings at one offset are in the order of their columns" {
+  // Only `narrow` changes the first byte, and only `wide` the second.
+  menus = "wide,{0x2b1a}|{0x2b1f}\nnarrow,0 to 99"
+  wide = "wide,usable (never changed),0x0000,2,big-endian,1,unsigned"
+  narrow = "narrow,usable (never changed),0x0000,1,-,1,unsigned"
+  expect lines_for([[0x2b, 0x1a]], "file,wide,narrow\na,{0x2b1a},43", menus) == [wide, narrow]
+  expect lines_for([[0x2b, 0x1a]], "file,narrow,wide\na,43,{0x2b1a}", menus) == [narrow, wide]
+}
+
+test "of two interpretations of one size, the lower offset is given, though it's found later" {
+  expect lines_for([[0x2b, 0x1a, 0x2b]], "file,x\na,{0x2b1a}", "x,{0x2b1a}|{0x2b1f}")
+    == ["x,usable (never changed),0x0000,2,big-endian,1,unsigned"]
+}
+
+test "a setting that's open, not usable, not noted or without a fit has no row" {
+  expect lines_for(
+    [[3, 0], [4, 0]],
+    "file,x,same_byte,no_menu,differs,blank,misfit\na,3,3,3,3,,77\nb,4,4,4,4,,77",
+    "x,0 to 9\nsame_byte,0 to 9\ndiffers,-5 to 5",
+  ).is_empty()
+}
+
+test "a name is spelled as in the report, and only quoted for a comma or a quote" {
+  (noted, saved) = each(
+    (`"a, b"`, `"a, b"`),
+    (`"3"" pipe"`, `"3"" pipe"`),
+    (`"it's °C; or not"`, "it's °C; or not"),
+    ("+5 V", "+5 V"),
+    ("\u{feff}x", "\u{feff}x"),
+    ("\"a\nb\u{1b}\"", "a\u{fffd}b\u{fffd}"),
+  )
+  expect lines_for([[200]], "file,{noted}\na,200")
+    == ["{saved},settled (never changed),0x0000,1,-,1,unsigned"]
+}
