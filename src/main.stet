@@ -1,8 +1,10 @@
-// The command: reads the notes and the files that they name, and prints the report.
+// The command: reads the notes and the files that they name, prints the report, and may save the
+// layout.
 import cli
 import io
 import system
 import ./analysis
+import ./layout
 import ./menu_table
 import ./menus { Menu }
 import ./notes
@@ -26,12 +28,17 @@ data Options {
   folder: cli.File,
   notes: cli.File?,             // read the notes from this file, and not FOLDER/notes.csv
   menus: cli.File?,             // read what each setting's menu allows from this file
+  layout: cli.File?,            // also save the settled and usable settings to this file, as CSV
   scales: List<numbers.Scale>,  // also try this scale, such as 12.5 or 1/3
   removed: Bool,                // also list what was removed for overlapping another setting
 }
 
 Options is cli.Cli {
-  folder as "FOLDER", notes as "--notes FILE", menus as "--menus FILE", scales as "--scale N"
+  folder as "FOLDER",
+  notes as "--notes FILE",
+  menus as "--menus FILE",
+  layout as "--layout FILE",
+  scales as "--scale N"
 }
 
 type Failure = bad_input(Text) | lost_output(Text)
@@ -42,23 +49,44 @@ fn read_menus(options: Options) -> Map<Text, Menu> {
   menu_table.parse(text) catch e { fail Failure.bad_input("in the menus, {e}") }
 }
 
-fn read_notes(options: Options, take menus_by_name: Map<Text, Menu>) -> notes.Notes {
-  path: Path = if options.notes is some(file) {
-    file.path()
-  } else {
-    "{options.folder.path()}/notes.csv"
-  }
+fn notes_path(options: Options) -> Path {
+  if options.notes is some(file) { file.path() } else { "{options.folder.path()}/notes.csv" }
+}
 
-  text = io.read_text(path) catch e { fail Failure.bad_input("{e}") }
+fn read_notes(options: Options, take menus_by_name: Map<Text, Menu>) -> notes.Notes {
+  text = io.read_text(notes_path(options)) catch e { fail Failure.bad_input("{e}") }
   notes.parse(text, menus_by_name) catch e { fail Failure.bad_input("in the notes, {e}") }
 }
 
-fn read_example(folder: Path, name: Str) -> List<u8> {
-  path = folder.resolve_inside(name) catch _ {
+fn example_path(folder: Path, name: Str) -> Path {
+  folder.resolve_inside(name) catch _ {
     fail Failure.bad_input("\"{name}\" isn't a file inside the folder")
   }
+}
 
+fn read_example(folder: Path, name: Str) -> List<u8> {
+  path = example_path(folder, name)
   io.read(path) catch e { fail Failure.bad_input("{e}") }
+}
+
+// Whether the path leads to one of the examples, the notes or the menus, by any name.
+fn is_input(path: Path, options: Options, examples: [Text]) -> Bool {
+  examples.any(name => io.is_same_file(path, example_path(options.folder.path(), name)))
+    or io.is_same_file(path, notes_path(options))
+    or options.menus is some(file) and io.is_same_file(path, file.path())
+}
+
+fn save_layout(file: cli.File, text: Str, options: Options, examples: [Text]) {
+  problem = "can't save the layout to \"{file.text()}\""
+  {
+    if is_input(file.path(), options, examples) {
+      fail Failure.bad_input("{problem}: it's one of the files that are read")
+    }
+
+    io.save(file.path(), text)
+  } catch io.Error(e) {
+    fail Failure.lost_output("{problem}: {e.reason}")
+  }
 }
 
 // Returns whether the examples are consistent.
@@ -66,6 +94,12 @@ fn run(options: Options) -> Bool {
   noted = read_notes(options, read_menus(options))
   files = noted.files.map(name => read_example(options.folder.path(), name))
   found = analysis.analyze(noted, files, numbers.scales_with(options.scales))
+
+  // This comes first, since there's to be no report if it fails.
+  if options.layout is some(file) {
+    save_layout(file, layout.to_csv(found), options, noted.files)
+  }
+
   io.with_stdout(add => report.write(found, options.removed, line => add("{line}\n"))) catch e {
     fail Failure.lost_output("the output is incomplete: {e.text()}")
   }
@@ -78,7 +112,7 @@ fn report_error(exit_code: u8, message: Str) -> u8 {
 }
 
 pub fn main() -> u8 {
-  claim never uses files except [files.read]
+  claim never uses files except [files.read, io.save]
 
   options = cli.read<Options>("fieldfind") catch e { return cli.report(e) }
   is_consistent = run(options) catch failure {

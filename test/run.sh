@@ -29,9 +29,26 @@ printf 'file,heat\na,30.5\nb,-4.6\n' > wrong.csv
 expect_exit 1 "$PROGRAM" device --notes wrong.csv
 expect_text out 'heat: nothing fits'
 
+expect_exit 0 "$PROGRAM" device --layout device/layout.csv
+expect_text device/layout.csv 'heat,settled,0x0000,2,big-endian,0.1,signed'
+
+# No other name for an example gets it replaced.
+cp device/a original
+ln -s device/a soft
+ln device/a hard
+ln -s device folder
+for name in soft hard folder/a "$PWD/device/a"; do
+  expect_exit 2 "$PROGRAM" device --layout "$name"
+  expect_text err "it's one of the files that are read"
+done
+expect_exit 3 "$PROGRAM" device --layout missing/../device/a
+cmp device/a original
+
 if [ -w /dev/full ]; then
   expect_exit 3 sh -c '"$PROGRAM" device > /dev/full'
   expect_text err 'the output is incomplete'
+  expect_exit 3 sh -c '"$PROGRAM" device --layout saved.csv > /dev/full'
+  cmp saved.csv device/layout.csv
 fi
 
 expect_exit 2 "$PROGRAM" missing

@@ -1,0 +1,176 @@
+// Runs the real main with --layout, on examples that were worked out by hand.
+import server/scenarios { CommandResult, read_file, run_command, write_file }
+import ./main
+
+const boiler = "d --menus menus.csv"
+const header = "setting,status,offset,size,byte order,scale,encoding\n"
+
+const boiler_table =
+  "{header}trim,settled,0x0001,1,-,0.1,signed\nmode,usable,0x0004,1,-,from 0,unsigned\n"
+
+const boiler_notes = "file,mode,hour,trim\na,boost,7,0.3\nb,eco,5,2.5\n"
+
+fn with_boiler(scene: fn()) {
+  scenarios.run(main.main, autostart: false, () => {
+    write_file("d/a", "~\u{3}~\u{0}\u{2}~\u{7}~")
+    write_file("d/b", "~\u{19}~\u{0}\u{1}~\u{5}~")
+    write_file("d/notes.csv", boiler_notes)
+    write_file("menus.csv", "setting,menu\nmode,off|eco|boost\nhour,0 to 23\ntrim,-5 to 5 by 0.1\n")
+    scene()
+  })
+}
+
+fn expect_report(command: Str, exit_code: u8, printed: Str) {
+  expect run_command(command) == CommandResult { exit_code, stdout: "{printed}\n" }
+}
+
+fn all_files() -> Map<Text, List<u8>> {
+  var files = Map<Text, List<u8>>()
+  scenarios.main_host().edit_disk(disk => { files = disk.files })
+  files
+}
+
+fn expect_nothing_saved(command: Str, exit_code: u8, message: Str) {
+  before = all_files()
+  expect run_command(command) == CommandResult { exit_code, stderr: "fieldfind: {message}\n" }
+  expect all_files() == before
+}
+
+test "each run replaces the table, unless its input is unusable" with scenarios {
+  command = "{boiler} --layout d/layout.csv"
+  with_boiler(() => {
+    expect_report(command, 0, """
+      Layout: 1 of 3 settings settled, 1 more usable
+        offset         size  byte order     scale     encoding           setting
+        0x0001         1     -              0.1       signed             trim
+
+      mode: not settled, 6 interpretations fit
+        offset         size  byte order     scale     encoding
+        0x0003         2     big-endian     from 0    unsigned, signed, BCD
+        0x0004         1     -              from 0    unsigned, signed, BCD
+        Usable: they all write the same file for every choice.
+
+      hour: not settled, 3 interpretations fit
+        offset         size  byte order     scale     encoding
+        0x0006         1     -              1         unsigned, signed, BCD
+        To tell them apart, try 10.
+
+      Next: start from b, change only hour, to 10, and save a new example.
+      If the device takes that value and no other byte changes, at most 2 of the 3 interpretations will be left.
+      """)
+    expect read_file("d/layout.csv") == boiler_table
+
+    write_file("d/c", "~\u{19}~\u{0}\u{1}~\u{10}~")
+    write_file("d/notes.csv", "{boiler_notes}c,eco,10,2.5\n")
+    expect_report(command, 0, """
+      Layout: 2 of 3 settings settled, 1 more usable
+        offset         size  byte order     scale     encoding           setting
+        0x0001         1     -              0.1       signed             trim
+        0x0006         1     -              1         BCD                hour
+
+      mode: not settled, 6 interpretations fit
+        offset         size  byte order     scale     encoding
+        0x0003         2     big-endian     from 0    unsigned, signed, BCD
+        0x0004         1     -              from 0    unsigned, signed, BCD
+        Usable: they all write the same file for every choice.
+      """)
+    expect read_file("d/layout.csv") == "{boiler_table}hour,settled,0x0006,1,-,1,BCD\n"
+
+    write_file("d/notes.csv", "{boiler_notes}c,eco,24,2.5\n")
+    expect_nothing_saved(command, 2, `in the notes, line 4: hour is "24", which isn't in its menu`)
+
+    write_file("d/notes.csv", "{boiler_notes}c,eco,11,2.5\n")
+    expect_report(command, 1, """
+      Layout: 1 of 3 settings settled, 1 more usable
+        offset         size  byte order     scale     encoding           setting
+        0x0001         1     -              0.1       signed             trim
+
+      mode: not settled, 6 interpretations fit
+        offset         size  byte order     scale     encoding
+        0x0003         2     big-endian     from 0    unsigned, signed, BCD
+        0x0004         1     -              from 0    unsigned, signed, BCD
+        Usable: they all write the same file for every choice.
+
+      hour: nothing fits
+        c rules out all that fit the 2 examples before it.
+      """)
+    expect read_file("d/layout.csv") == boiler_table
+  })
+}
+
+test "a name with a comma is quoted, and a clash leaves the header alone" with scenarios {
+  with_boiler(() => {
+    write_file("d/a", "~9~")
+    write_file("d/notes.csv", "file,\"delay, fan\"\na,3\n")
+    expect_report("d --scale 1/3 --layout out.csv", 0, """
+      Layout: 1 of 1 setting settled
+        offset         size  byte order     scale     encoding           setting
+        0x0001         1     -              1/3       zero-padded text   delay, fan (never changed, so it may fit by chance)
+      """)
+    expect read_file("out.csv")
+      == "{header}\"delay, fan\",settled (never changed),0x0001,1,-,1/3,zero-padded text\n"
+
+    write_file("d/a", "~7~1~")
+    write_file("d/b", "~3~8~")
+    write_file("d/notes.csv", "file,bass,treble,zone\na,7,7,1\nb,3,3,8\n")
+    expect_report("d --layout out.csv", 1, """
+      No layout: wherever treble fits, it overlaps bass.
+      Check their values. If two columns show the same stored number, delete one.
+      Until then nothing is settled, and nothing is removed for overlapping.
+
+      bass: not settled, 1 interpretation fits
+        offset         size  byte order     scale     encoding
+        0x0001         1     -              1         zero-padded text
+
+      treble: not settled, 1 interpretation fits
+        offset         size  byte order     scale     encoding
+        0x0001         1     -              1         zero-padded text
+
+      zone: not settled, 1 interpretation fits
+        offset         size  byte order     scale     encoding
+        0x0003         1     -              1         zero-padded text
+      """)
+    expect read_file("out.csv") == header
+  })
+}
+
+test "there's no report if the table can't be saved" with scenarios {
+  (file, reason) = each(
+    ("missing/layout.csv", "no such file or folder"),
+    ("d", "it's a folder"),
+    ("d/a/layout.csv", "it isn't a folder"),
+  )
+  with_boiler(() => {
+    expect_nothing_saved(
+      "{boiler} --layout {file}",
+      3,
+      "can't save the layout to \"{file}\": {reason}",
+    )
+  })
+}
+
+test "the table never replaces an example, the notes or the menus" with scenarios {
+  (options, file) = each(
+    (boiler, "d/a"),
+    (boiler, "./d/../d/b"),
+    (boiler, "d/notes.csv"),
+    (boiler, "menus.csv"),
+    ("d --notes blank.csv", "blank.csv"),
+    ("d --notes blank.csv", "d/a"),
+  )
+  with_boiler(() => {
+    write_file("blank.csv", "file,x\na,")
+    expect_nothing_saved(
+      "{options} --layout {file}",
+      2,
+      "can't save the layout to \"{file}\": it's one of the files that are read",
+    )
+  })
+}
+
+test "without the option, nothing is written" with scenarios {
+  with_boiler(() => {
+    before = all_files()
+    expect run_command(boiler).exit_code == 0 and all_files() == before
+  })
+}
