@@ -174,3 +174,36 @@ test "without the option, nothing is written" with scenarios {
     expect run_command(boiler).exit_code == 0 and all_files() == before
   })
 }
+
+test "a full disk leaves the old table" with scenarios {
+  with_boiler(() => {
+    write_file("d/layout.csv", header)
+    scenarios.main_host().edit_disk(disk => { disk.free_bytes = boiler_table.size / 2 })
+    expect_nothing_saved(
+      "{boiler} --layout d/layout.csv",
+      3,
+      `can't save the layout to "d/layout.csv": the disk is full`,
+    )
+  })
+}
+
+test "no kill, power cut or disk fault leaves half a table" with scenarios {
+  has_old_table = each(false, true)
+  with_boiler(() => {
+    if has_old_table {
+      write_file("d/layout.csv", "{header}old,settled,0x0000,1,-,1,BCD\n")
+    }
+
+    scenarios.check_all_or_nothing("{boiler} --layout d/layout.csv")
+  })
+}
+
+test "two runs at once leave one's whole table" with scenarios {
+  with_boiler(() => {
+    write_file("other.csv", "file,tilde\na,126")
+    scenarios.check_concurrent(
+      "{boiler} --layout d/layout.csv",
+      "d --notes other.csv --layout d/layout.csv",
+    )
+  })
+}
