@@ -1,6 +1,6 @@
 // Runs the command with --menus on made-up devices, and compares what it prints with the model.
 import random
-import server/scenarios { run_command, write_file }
+import server/scenarios { read_file, run_command, write_file }
 import ./main
 import ./mappings { Reading }
 import ./menus { Menu }
@@ -192,5 +192,17 @@ test "with menus, the report says what the model does" (seed: u32) with scenario
       or report.other_lines[0] == "Layout: {settled} of {left.size} settings settled{more}"
     job.expect_next(report, endings)
     expect exit_code == if has_clash or has_misfit { 1 } else { 0 }
+  })
+}
+
+test "--layout saves what the report calls settled or usable, and changes no answer" (seed: u32)
+    with scenarios {
+  var rng = random.new(seed)
+  job = any_job(edit rng)
+  scenarios.run(main.main, autostart: false, () => {
+    (_, report) = job.run()
+    expect run_command("d --menus menus.csv --layout d/out.csv")
+      == run_command("d --menus menus.csv")
+    expect read_file("d/out.csv") == report.layout_table()
   })
 }

@@ -102,3 +102,29 @@ fn fields_in(cells: [Str], any_scale: [Scale]) -> List<Field>? {
 
   fields
 }
+
+// Returns the table that --layout should save, going only by what the report says.
+pub fn Printed.layout_table(self) -> Text {
+  var rows = List<(Int, Int, Text)>()
+  for column, entry in @entries {
+    usable = entry.lines.filter(line => line.starts_with("  Usable: "))
+    if not entry.is_settled and usable.is_empty() { continue }
+
+    var status: Text = if entry.is_settled { "settled" } else { "usable" }
+    if entry.may_be_chance or usable.any(line => line.contains("never changed")) {
+      status.add(" (never changed)")
+    }
+
+    var chosen = entry.listed[0]
+    for field in entry.listed {
+      if field.encoding.size < chosen.encoding.size { chosen = field }
+    }
+
+    Field { offset, encoding, mapping } = chosen
+    form = "{encoding.size},{encoding.order.title},{mapping},{encoding.kind.title}"
+    rows.push((offset, column, "{column},{status},0x{offset.hex(4)},{form}\n"))
+  }
+
+  "setting,status,offset,size,byte order,scale,encoding\n"
+    + rows.sorted().map(row => row.2).join("")
+}

@@ -60,3 +60,11 @@ assert lines[0] == f"Layout: {SETTINGS} of {SETTINGS + 1} settings settled", lin
 assert lines[2 : 2 + SETTINGS] == [f"{row} s{at}" for at, (_, row, *_) in enumerate(settings)]
 assert "0x80000-0xbffff 1 - any unsigned, signed, BCD" in lines
 assert lines[-2] == f"Next: start from {FILES - 1}, change only unused, to 1, and save a new example."
+
+start = time.monotonic()
+saving = subprocess.run(run.args + ["--layout", "layout.csv"], capture_output=True, text=True, check=True)
+print(f"with --layout, took {time.monotonic() - start:.2f} s")
+assert saving.stdout == run.stdout
+with open("layout.csv") as table:
+    saved = table.read().replace(",", " ").splitlines()
+assert saved[1:] == [f"s{at} settled {row}" for at, (_, row, *_) in enumerate(settings)]

@@ -20,7 +20,7 @@ def run(title, menus, examples):
             with open(str(name), "wb") as file:
                 file.write(contents)
     start = time.monotonic()
-    command = [os.environ["PROGRAM"], ".", "--menus", "menus.csv"]
+    command = [os.environ["PROGRAM"], ".", "--menus", "menus.csv", "--layout", "layout.csv"]
     printed = subprocess.run(command, capture_output=True, text=True, check=True).stdout
     print(f"{title} took {time.monotonic() - start:.2f} s")
     return [" ".join(line.split()) for line in printed.splitlines()]
@@ -42,6 +42,10 @@ for _ in range(50):
 lines = run("200 menus", menus, examples)
 assert lines[0] == "Layout: 0 of 200 settings settled, 200 more usable", lines[0]
 assert "0x0001 3 little-endian from 0 unsigned, signed" in lines
+with open("layout.csv") as table:
+    saved = table.read().splitlines()
+assert saved[1] == "s0,usable,0x0001,3,little-endian,from 0,unsigned"
+assert saved[2:] == [f"s{at},usable,0x{4 * at + 1:04x},3,little-endian,1,unsigned" for at in range(1, 200)]
 
 # These have nearly as many interpretations as are judged on every choice.
 left, count = promise(run("crowded fits", ["0 to 99999"], [(bytes(11), [0])]))
