@@ -1,7 +1,7 @@
 // The table that --layout saves, which has a field for each setting that's settled or usable.
 import ./analysis { Analysis }
 import ./report
-import ./search { Family, Field }
+import ./search { Family, Field, lists }
 
 type Status = settled | usable
 
@@ -23,9 +23,43 @@ fn quote_if_needed(cell: Str) -> Text {
   `"` + cell.replace(`"`, `""`) + `"`
 }
 
+// Whether the row has its setting's status, and an interpretation that's proposed for it.
+spec fn Row.is_true_of(self, analysis: Analysis) -> Bool {
+  finding = analysis.findings.get(@setting) else return false
+  match @status {
+    :settled => finding.verdict is :settled(field) and field == @field
+    :usable => analysis.is_usable(@setting) and is_shortest(@field, finding.candidates.kept)
+  }
+}
+
+spec fn is_shortest(field: Field, families: [Family]) -> Bool {
+  lists(families, field) and every other: Field {
+    if lists(families, other) { field.encoding.size <= other.encoding.size }
+  }
+}
+
 fn rows(analysis: Analysis) -> List<Row> {
+  claim every row in result { row.is_true_of(analysis) }
+  claim every at, finding in analysis.findings {
+    if finding.verdict is :settled(_) or analysis.is_usable(at) {
+      any row in result { row.setting == at }
+    }
+  }
+
+  // No setting has two rows, and they go by offset, and then by column.
+  claim every at, later in result {
+    every earlier in result[..at] {
+      earlier.setting != later.setting
+        and (earlier.field.offset, earlier.setting) < (later.field.offset, later.setting)
+    }
+  }
+
   var found = List<Row>()
   for setting, finding in analysis.findings {
+    invariant every at, later in found {
+      later.setting < setting and every earlier in found[..at] { earlier.setting < later.setting }
+    }
+
     if finding.verdict is :settled(field) {
       found.push(Row { setting, status: :settled, field })
     } else if analysis.is_usable(setting) {
@@ -39,6 +73,8 @@ fn rows(analysis: Analysis) -> List<Row> {
 // Returns the interpretation with fewest bytes, and on a tie the one that the report lists first.
 // The report goes by offset, and then in the order of the families.
 fn shortest(families: [Family]) -> Field {
+  claim is_shortest(result, families)
+
   search.list_fields(families).min_by(field => (field.encoding.size, field.offset))
     else panic("a usable setting has interpretations")
 }

@@ -114,6 +114,13 @@ fn report_error(exit_code: u8, message: Str) -> u8 {
 pub fn main() -> u8 {
   claim never uses files except [files.read, io.save]
 
+  // Nothing is saved without --layout, over an input, or once the report has begun.
+  claim before io.save(saved, _, _) {
+    any cli.read<Options>(_, _, _, _, _) returned options { options.layout is not none }
+      and is_input(path: saved) returned false
+      and io.with_stdout never called
+  }
+
   options = cli.read<Options>("fieldfind") catch e { return cli.report(e) }
   is_consistent = run(options) catch failure {
     return match failure {
