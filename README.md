@@ -54,12 +54,13 @@ the next one in that setting's list.
 |-|-|
 | `--notes FILE` | Reads the notes from another file. The names in it are still inside the folder. |
 | `--menus FILE` | Reads what each setting's menu allows, as below. |
+| `--layout FILE` | Also saves the settled and usable settings as a CSV table, as below. |
 | `--scale N` | Also tries this scale, such as `12.5` or `1/256`. It can be repeated. |
 | `--removed` | Also lists what was removed for overlapping another setting. |
 
 The exit code is 1 if nothing fits some setting, or there's a clash: all that fits a setting
-overlaps fields that would be settled. It's 2 for unusable input, 3 if output was lost, and 141 if
-a pipe was closed. Otherwise it's 0, whether or not all is settled.
+overlaps fields that would be settled. It's 2 for unusable input, 3 if output was lost or the
+layout couldn't be saved, and 141 if a pipe was closed. Otherwise it's 0, whether or not all is settled.
 
 ## Menus
 
@@ -92,6 +93,24 @@ that applies:
 
 After a clash, neither of the last two is printed. A usable setting is counted in the layout's
 heading, but it isn't settled, and removes nothing. "Next" prefers a suggestion from a menu.
+
+## Saving the layout
+
+`--layout FILE` also saves a table like this, for a spreadsheet:
+
+    setting,status,offset,size,byte order,scale,encoding
+    trim,settled,0x0001,1,-,0.1,signed
+    mode,usable,0x0004,1,-,from 0,unsigned
+
+There's a row for each settled or usable setting, by offset and then by column. A usable one has its
+interpretation with fewest bytes, and the first listed on a tie. The status ends with
+` (never changed)` where the report warns of that. Cells are spelled as in the report, so import them
+as text, or a spreadsheet may take the scale `1/3` for a date, or the name `=x` for a formula.
+
+FILE is relative to the working folder. It's replaced without asking, and all at once, even if the exit
+code is 1 or there's only the header to save. Unusable input saves nothing, and that includes a FILE
+that's the notes, the menus or an example that the notes name. If saving fails, there's no report, and
+the exit code is 3.
 
 ## What it tries
 
@@ -165,8 +184,15 @@ by `Encoding.stores`, apart from the code that encodes them. The last two are cl
 src/choices.stet, and `suggest`, in src/trials.stet, and stop where those return. None says that a run
 ends, or that it can't panic.
 
-The compiler checks that the program only reads files, and the runtime keeps it to those under the
-paths on its command line.
+Proved of `--layout`:
+- The table has one row for each settled or usable setting and no others, by offset and then by column.
+  Each has the settled field, or a proposed interpretation with fewest bytes. That's claimed of `rows`,
+  in src/layout.stet, and stops before the cells are spelled.
+- Nothing is saved without the option, once the report has begun, or unless the check for an input
+  has passed. That's claimed of `main`. The check itself is only tested.
+
+The compiler checks that the program changes files in no other way. The runtime lets it read only
+under the paths on its command line, and write only to the one for `--layout`.
 
 Only tested, mostly by running the command on made-up devices, and comparing its report with a slow
 model that decodes every offset:
@@ -181,5 +207,8 @@ model that decodes every offset:
 - Without a menu: that there's a suggestion whenever several interpretations are left, its promise
   above 622, and that each can store one of the suggestions, if it has any value that's sure to rule
   something out. Whether the device will take the value is a guess.
+- With `--layout`: the table's text, which interpretation wins a tie, and that the report stays the
+  same. Also that an input is recognized by any name, and that FILE is whole after a simulated kill,
+  power cut, disk fault or second run at the same time.
 - The largest inputs, on files that Python packs, which is a second reference for the encodings. Their
   time is printed, and not checked.
