@@ -160,23 +160,24 @@ Proved, for any files, menus and noted values:
   bytes, read as the table above says, give the noted value in every example, by its scale or as a
   position, unless it overlaps another setting's settled field. So one that an example contradicted
   never comes back.
-- With a menu, just those that can store every choice are tried, leaving out a counting that agrees
-  with a tried scale on every choice.
+- With a menu, just the interpretations that can store every choice are tried. `from 0` or `from 1` is
+  left out if a scale that's tried stores every choice in the same way.
 - A setting is settled only if one interpretation is left, and the field is that one. Unless there's
-  a clash, it's settled whenever its count is down to one. Nothing that's proposed overlaps a settled
-  field, and after a clash nothing is settled or removed.
+  a clash, it's settled whenever its list is down to one entry. Nothing that's proposed overlaps a
+  settled field, and after a clash nothing is settled or removed.
 - A setting is left with no interpretation only if none fits, and counts as not noted just when
   all its cells are blank.
 - If the settings can all be placed without overlapping, no field of such a layout is removed, and
   no clash is reported.
 - For a usable setting, all the proposed interpretations write the same file, for every choice, from
-  every example that notes it.
+  every example that notes it. Writing it may still change another setting that shares its bytes.
 - A setting with a menu and up to 1,244 interpretations gets a suggestion just when some choice is sure
   to rule one out, starting from the last example that notes it, and it's always such a choice.
-- That choice leaves no more than it says, no other leaves fewer at worst, and no earlier one as few.
+- That choice leaves no more interpretations than promised. Of the choices that leave fewest at worst,
+  it's the first in the menu.
 - For a setting with no menu and up to 622 interpretations, a suggested value leaves no more of them
   than it says, and fewer than there were, whichever is the true one. That's if the device takes the
-  value, starting from the last example, and changes nothing else in the file.
+  value, starting from the last example that notes the setting, and changes nothing else in the file.
 
 All but the last two are the claims on `analyze`, in src/analysis.stet. They start once the notes, the
 menus and the files have been read, and stop before the report is worded. What bytes mean is defined
@@ -188,8 +189,9 @@ Proved of `--layout`:
 - The table has one row for each settled or usable setting and no others, by offset and then by column.
   Each has the settled field, or a proposed interpretation with fewest bytes. That's claimed of `rows`,
   in src/layout.stet, and stops before the cells are spelled.
-- Nothing is saved without the option, once the report has begun, or unless the check for an input
-  has passed. That's claimed of `main`. The check itself is only tested.
+- A file is saved only if you give the option, only before the report is printed, and only once a check
+  has found that it isn't the notes, the menus or an example that the notes name. That's claimed of
+  `main`. The check itself is only tested, and doesn't protect a settings file that the notes leave out.
 
 The compiler checks that the program changes files in no other way. The runtime lets it read only
 under the paths on its command line, and write only to the one for `--layout`.
@@ -207,8 +209,9 @@ model that decodes every offset:
 - Without a menu: that there's a suggestion whenever several interpretations are left, its promise
   above 622, and that each can store one of the suggestions, if it has any value that's sure to rule
   something out. Whether the device will take the value is a guess.
-- With `--layout`: the table's text, which interpretation wins a tie, and that the report stays the
-  same. Also that an input is recognized by any name, and that FILE is whole after a simulated kill,
-  power cut, disk fault or second run at the same time.
+- With `--layout`: that the table does get saved, its text, which interpretation wins a tie, and that
+  the report stays the same. Also that unusable input saves nothing, that an input is recognized by any
+  name, and that FILE is whole after a simulated kill, power cut, disk fault or second run at the same
+  time.
 - The largest inputs, on files that Python packs, which is a second reference for the encodings. Their
   time is printed, and not checked.
