@@ -45,3 +45,62 @@ I saw each of these. They look deliberate, but could hurt.
   Notes from a pipe, examples through links, and the report and the table fed back in.
 - 50 files of a megabyte with 200 menus of 100,000 choices, 2,000 settings, and some 1,300 small files
   with one wide menu.
+
+## 2027-01-08, second review, at 22764d1
+
+Two more bugs: one of speed, and a small one in the advice. I found no wrong interpretation, panic or
+lost data. The code is as it was at the first review, so that one's bug is still open.
+
+### Bug: on/off settings that are stored as bits take ten minutes to get "nothing fits"
+The input is 50 files of a megabyte, with 200 on/off settings packed into the first 25 bytes, and no
+menus. In an empty folder, run this Python, and then `fieldfind .`:
+
+    import random
+    rng = random.Random(1)
+    record = bytearray(rng.choices(range(4), k=1 << 20))
+    with open("notes.csv", "w") as notes:
+        print("file", *(f"s{j}" for j in range(200)), sep=",", file=notes)
+        for name in range(50):
+            record[:25] = rng.randbytes(25)
+            open(str(name), "wb").write(record)
+            print(name, *(record[j // 8] >> j % 8 & 1 for j in range(200)), sep=",", file=notes)
+
+It should take seconds. Bits are a usual way to store such settings, the report is only 14 KB, and a
+Python script that looks just at the bytes that differ printed it, byte for byte, in 2.4 s. The program
+took **571 s**, mostly on one core. With 20 files, and a megabyte of a real executable as the rest of
+the record, it took 109 s. README.md gives about a minute for files of this size, and a time with no
+fits only for 64 KB (I measured 25 s, or 40 s with menus).
+
+### Bug, minor: the suggestion isn't the nearest value, for text of four or more characters
+File a is the text `1948`, file b is `2156`, and the notes give those two values. Zero-padded and
+space-padded text both fit, and no value between the two tells them apart. NOTES.md says that "the
+nearest outside them" comes next. That's 999, which is saved as `0999` or ` 999`, and settles it.
+The program said `try 256, or else -1`, and "Next" asked for 256. That would settle it too, but a device
+whose menu starts at 500 refuses both, and takes 999.
+
+### For the owner to decide
+I saw each of these, with exit code 0. README.md or NOTES.md allows them, but they could hurt.
+- **A file that was cut short can settle the wrong field.** With `7e c8 00` at 200 and `7e fa 00` at 250,
+  three interpretations fit. If the second file loses its last byte, the setting is settled as one byte,
+  with no warning in the report or the table. Should the report say when the files differ in size?
+- **A fit by chance can settle another setting wrongly, and that one gets no warning.** Take
+  `9c ff 7e 00 00 7f 43` and `c8 ff 7e 00 00 7f 43`, where trim (-100, -56) has the first two bytes, and
+  max (255 in both) is a float. max is settled on trim's high byte, and marked "never changed". trim is
+  then settled as one byte, unmarked, so writing 5 by the table would make it -251.
+- **Text with a point can be settled on just part of the number.** `~0.25~` and `~0.05~`, at those
+  values, are settled as the last two digits at scale 0.01, with no warning.
+- **One setting that's stored twice can hold "Next" for good.** With `7e c8 7e c8 7e 07 7e` (200, 7) and
+  `7e fa 7e fa 7e 0c 7e` (250, 12), I followed "Next" 30 times. It asked for 200 and 250 in turn, and never
+  for the other setting, which one example would settle. Nothing in the report hints at a second copy.
+
+### What I tried
+- About 3,400 open settings with no menu, against a separate search in Python for better suggestions.
+  Each had a suggestion that was sure, no value between those noted was passed over, and no interpretation
+  lacked a value that it could store. In 114, a nearer value outside was missed, as in the bug above.
+- 5,000 crowded devices against a separate model, for what the first review left out: `--removed` and its
+  count, that the settings named in a clash do clash by themselves, the example blamed for no fit, and
+  the promise in "Next". All agreed.
+- Odd names of examples, one example noted twice, notes with bare CRs, stray quotes, semicolons, a second
+  header or Latin-1, repeated options, a closed or full standard output, and FILE's permissions.
+- 5,000 examples (0.2 s), 1,000 with 200 menus of 65,536 choices (18 s), four files of 32 MB (7 s), and
+  about 200 extra scales on 200 settings that are always 0 (6 s).
