@@ -168,6 +168,32 @@ test "the table never replaces an example, the notes or the menus" with scenario
   })
 }
 
+fn expect_not_replaced(options: Str, file: Str) {
+  message = "can't save the layout to \"{file}\": it holds something other than an earlier table"
+  expect_nothing_saved("{options} --layout {file}", 2, message)
+}
+
+test "nor does it replace a settings file or notes that this run doesn't read" with scenarios {
+  with_boiler(() => {
+    write_file("d/a", "~7~")
+    write_file("d/new.bin", "~3~")
+    write_file("d/notes.csv", "file,bass\na,7\n")
+    expect_not_replaced("d", "d/new.bin")
+
+    write_file("d/notes.csv", "file,bass\na,7\nnew.bin,3\n")
+    write_file("d/empty.csv", "")
+    expect_report("d --layout d/empty.csv", 0, """
+      Layout: 1 of 1 setting settled
+        offset         size  byte order     scale     encoding           setting
+        0x0001         1     -              1         zero-padded text   bass
+      """)
+    expect read_file("d/empty.csv") == "{header}bass,settled,0x0001,1,-,1,zero-padded text\n"
+
+    write_file("other.csv", "file,bass\na,7\n")
+    expect_not_replaced("d --notes other.csv", "d/notes.csv")
+  })
+}
+
 test "without the option, nothing is written" with scenarios {
   with_boiler(() => {
     before = all_files()
