@@ -8,8 +8,22 @@ type Status = settled | usable
 // The field to use for the setting at this position.
 data Row { setting: Size, status: Status, field: Field }
 
+const header = "setting,status,offset,size,byte order,scale,encoding"
+const byte_order_mark = "\u{feff}"
+
+// Whether a file with these contents is empty, or is an earlier table. A spreadsheet may have saved
+// that with a byte-order mark and CR LF.
+pub spec fn is_replaceable(contents: [u8]) -> Bool {
+  line = contents[..contents.find_where(byte => byte == '\n') else contents.size]
+  contents.is_empty()
+    or line == header.bytes
+    or line == header.bytes + ['\r']
+    or line == byte_order_mark.bytes + header.bytes
+    or line == byte_order_mark.bytes + header.bytes + ['\r']
+}
+
 pub fn to_csv(analysis: Analysis) -> Text {
-  var text = "setting,status,offset,size,byte order,scale,encoding\n"
+  var text = "{header}\n"
   for row in rows(analysis) {
     text.add(row.cells(analysis).map(cell => quote_if_needed(cell)).join(",") + "\n")
   }

@@ -194,6 +194,41 @@ test "nor does it replace a settings file or notes that this run doesn't read" w
   })
 }
 
+table Piece   | text: Str {
+  titles      | "setting,status,offset,size,byte order,scale,encoding"
+  most_titles | "setting,status,offset,size,byte order,scale,encodin"
+  mark        | "\u{feff}"
+  cr          | "\r"
+  lf          | "\n"
+  space       | " "
+}
+
+fn expect_replaced_only_if_table(text: Str) {
+  first_line = text.cut('\n').0.trim_prefix("\u{feff}").trim_suffix("\r")
+  write_file("out", text)
+  if text.is_empty() or "{first_line}\n" == header {
+    expect run_command("{boiler} --layout out").exit_code == 0 and read_file("out") == boiler_table
+  } else {
+    expect_not_replaced(boiler, "out")
+  }
+}
+
+test "a file is replaced just when it's empty or starts with the header" (pieces: List<Piece>)
+    with scenarios {
+  with_boiler(() => expect_replaced_only_if_table(pieces.map(piece => piece.text).join("")))
+}
+
+test "only one byte-order mark and one carriage return are ignored" with scenarios {
+  before = each("", "\u{feff}", "\u{feff}\u{feff}", " ", "\n")
+  with_boiler(() => {
+    for line in ["", Piece.titles.text, Piece.most_titles.text] {
+      for after in ["", "\n", "\r", "\r\nx", "\r\r\n", "\rx", " \n", ",notes\n"] {
+        expect_replaced_only_if_table("{before}{line}{after}")
+      }
+    }
+  })
+}
+
 test "without the option, nothing is written" with scenarios {
   with_boiler(() => {
     before = all_files()

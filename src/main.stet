@@ -121,6 +121,17 @@ pub fn main() -> u8 {
       and io.with_stdout never called
   }
 
+  // An ordinary file is replaced only if it's empty or an earlier table.
+  claim before io.save(saved, _, _) {
+    any io.stat(path) returned found {
+      path == saved and every contents: List<u8> {
+        if found?.kind == :file and io.holds(saved.display(), contents) {
+          layout.is_replaceable(contents)
+        }
+      }
+    }
+  }
+
   options = cli.read<Options>("fieldfind") catch e { return cli.report(e) }
   is_consistent = run(options) catch failure {
     return match failure {
