@@ -1,11 +1,7 @@
 # Notes
 
 ## Open questions
-- Should `--layout` replace the notes or the menus, if FILE is one of them? FILE is to be replaced
-  without asking, but rule 6 forbids that for an example. The notes and the menus can't be made again
-  either, so for now all three are refused, with exit code 2.
-- Should a line break in a setting's name be kept in the saved table? Cells with one are to be quoted,
-  but also spelled as in the report, which shows it as U+FFFD. For now the table does so too.
+None.
 
 ## Rules that always hold
 1. Every field that's proposed reproduces its known value in every example.
@@ -25,6 +21,7 @@
 10. The file for `--layout` is never left half written.
 11. Without `--layout`, nothing is written. With it, the report and the exit code are the same,
     provided that the table can be saved.
+12. A file that holds anything but an earlier table is never replaced.
 
 They hold for positions in a menu, and for words, as they do for scales and numbers.
 
@@ -51,4 +48,7 @@ They hold for positions in a menu, and for words, as they do for scales and numb
 - "Next" compares suggestions from menus by their promises. For a setting with more than 1,244
   interpretations, the promise is always 1,244, and the choice is the first that changes its value.
 - The table is saved before the report is printed, so it's there even if the report is then lost.
+- A line break in a setting's name is saved in the table as the report shows it, as U+FFFD.
+- The first line of the file for `--layout` ends at a line feed, or with the file. So a table whose
+  rows end with bare carriage returns isn't replaced, and nor is a byte-order mark alone.
 - Unusable input gives exit code 2 even if the table couldn't have been saved either.

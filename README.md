@@ -107,10 +107,12 @@ interpretation with fewest bytes, and the first listed on a tie. The status ends
 ` (never changed)` where the report warns of that. Cells are spelled as in the report, so import them
 as text, or a spreadsheet may take the scale `1/3` for a date, or the name `=x` for a formula.
 
-FILE is relative to the working folder. It's replaced without asking, and all at once, even if the exit
-code is 1 or there's only the header to save. Unusable input saves nothing, and that includes a FILE
-that's the notes, the menus or an example that the notes name. If saving fails, there's no report, and
-the exit code is 3.
+FILE is relative to the working folder. It's saved all at once, even if the exit code is 1 or there's
+only the header to save. An ordinary file is replaced only if it's empty, or its first line is exactly
+the header, ignoring a byte-order mark before it and a carriage return after it. Any other is refused
+with exit code 2, as are the notes, the menus and the examples that the notes name, whatever they hold.
+Unusable input saves nothing. If FILE can't be read or saving fails, there's no report, and the exit
+code is 3.
 
 ## What it tries
 

@@ -22,6 +22,23 @@ pub spec fn is_replaceable(contents: [u8]) -> Bool {
     or line == byte_order_mark.bytes + header.bytes + ['\r']
 }
 
+// So many bytes hold the longest first line that a table can have.
+pub const start_size: Size = "{byte_order_mark}{header}\r\n".size
+
+// Takes the start of a file, which is at least `start_size` bytes unless it's the whole file.
+pub fn may_replace(start: [u8]) -> Bool {
+  claim every contents: List<u8> {
+    if start == contents or start.is_prefix_of(contents) and start.size >= start_size {
+      result == is_replaceable(contents)
+    }
+  }
+
+  if start.is_empty() { return true }
+  unmarked = start.strip_prefix(byte_order_mark) else start
+  rest = unmarked.strip_prefix(header) else return false
+  rest is [] | ['\r'] | ['\n', ..] | ['\r', '\n', ..]
+}
+
 pub fn to_csv(analysis: Analysis) -> Text {
   var text = "{header}\n"
   for row in rows(analysis) {

@@ -1,4 +1,5 @@
 // Runs the real main with --layout, on examples that were worked out by hand.
+import file_details
 import server/scenarios { CommandResult, read_file, run_command, write_file }
 import ./main
 
@@ -226,6 +227,32 @@ test "only one byte-order mark and one carriage return are ignored" with scenari
         expect_replaced_only_if_table("{before}{line}{after}")
       }
     }
+  })
+}
+
+test "an example is refused even if it's empty or a table" with scenarios {
+  with_boiler(() => {
+    write_file("d/a", each("", boiler_table))
+    expect_nothing_saved(
+      "{boiler} --layout d/a",
+      2,
+      `can't save the layout to "d/a": it's one of the files that are read`,
+    )
+  })
+}
+
+test "a file that can't be read isn't replaced" with scenarios {
+  with_boiler(() => {
+    write_file("out", header)
+    scenarios.main_host().edit_disk(disk => {
+      with Fs, Disk, FileInfo, FileControl = edit disk { file_details.chmod("out", 0o200) }
+    })
+
+    expect_nothing_saved(
+      "{boiler} --layout out",
+      3,
+      `can't save the layout to "out": access is denied`,
+    )
   })
 }
 

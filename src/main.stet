@@ -76,11 +76,24 @@ fn is_input(path: Path, options: Options, examples: [Text]) -> Bool {
     or options.menus is some(file) and io.is_same_file(path, file.path())
 }
 
+// Whether the path leads to an ordinary file that the table mustn't replace. Nothing else is read,
+// since a pipe or a device could block, or lose what's read from it.
+fn holds_other_data(path: Path) -> Bool {
+  if io.stat(path)?.kind != :file { return false }
+  var input = io.reader(path)
+  _ = input.fill(layout.start_size)
+  not layout.may_replace(input.buffered())
+}
+
 fn save_layout(file: cli.File, text: Str, options: Options, examples: [Text]) {
   problem = "can't save the layout to \"{file.text()}\""
   {
     if is_input(file.path(), options, examples) {
       fail Failure.bad_input("{problem}: it's one of the files that are read")
+    }
+
+    if holds_other_data(file.path()) {
+      fail Failure.bad_input("{problem}: it holds something other than an earlier table")
     }
 
     io.save(file.path(), text)

@@ -44,6 +44,20 @@ done
 expect_exit 3 "$PROGRAM" device --layout missing/../device/a
 cmp device/a original
 
+# A file is judged by its first line alone, even through a link, and needn't be UTF-8.
+ln -s original unread
+expect_exit 2 "$PROGRAM" device --layout unread
+expect_text err 'it holds something other than an earlier table'
+cmp device/a original
+cat device/layout.csv device/b > edited.csv
+expect_exit 0 "$PROGRAM" device --layout edited.csv
+cmp edited.csv device/layout.csv
+
+# A pipe or a device isn't read.
+mkfifo pipe
+expect_exit 3 "$PROGRAM" device --layout pipe
+expect_exit 0 "$PROGRAM" device --layout /dev/zero
+
 if [ -w /dev/full ]; then
   expect_exit 3 sh -c '"$PROGRAM" device > /dev/full'
   expect_text err 'the output is incomplete'
