@@ -135,6 +135,31 @@ test "a name with a comma is quoted, and a clash leaves the header alone" with s
   })
 }
 
+test "settings whose rows would overlap get none" with scenarios {
+  with_boiler(() => {
+    write_file("d/a", [0x7e, 0x01, 0x2c, 0x7e])
+    write_file("d/b", [0x7e, 0x01, 0x40, 0x7e])
+    write_file("d/notes.csv", "file,limit,beep\na,300,on\nb,320,on\n")
+    write_file("menus.csv", "setting,menu\nlimit,300 to 400\nbeep,off|on\n")
+    earlier = "\u{feff}{header}limit,usable,0x0001,2,big-endian,1,unsigned\n"
+    write_file("out.csv", earlier.replace("\n", "\r\n"))
+    expect_report("{boiler} --layout out.csv", 0, """
+      Layout: 0 of 2 settings settled
+
+      limit: not settled, 2 interpretations fit
+        offset         size  byte order     scale     encoding
+        0x0001         2     big-endian     1         unsigned, signed
+        Not usable: it shares a byte with beep.
+
+      beep: not settled, 3 interpretations fit
+        offset         size  byte order     scale     encoding
+        0x0001         1     -              from 0    unsigned, signed, BCD
+        Not usable: it shares a byte with limit.
+      """)
+    expect read_file("out.csv") == header
+  })
+}
+
 test "there's no report if the table can't be saved" with scenarios {
   (file, reason) = each(
     ("missing/layout.csv", "no such file or folder"),
