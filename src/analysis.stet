@@ -122,6 +122,18 @@ spec fn Analysis.has_no_room_for(self, field: Field, at: Int) -> Bool {
   }
 }
 
+pub spec fn Analysis.keeps_clear_of_settled(self) -> Bool {
+  every at, finding in @findings {
+    if finding.verdict is :settled(settled) {
+      @clash is none and finding.proposes(settled) and every position, other in @findings {
+        every field: Field {
+          position == at or not (other.proposes(field) and field.overlaps(settled))
+        }
+      }
+    }
+  }
+}
+
 // `files` has the contents of each file that the notes name.
 pub fn analyze(noted: Notes, files: [List<u8>], scales: [Scale]) -> Analysis {
   claim result.findings.size == noted.settings.size
@@ -155,15 +167,7 @@ pub fn analyze(noted: Notes, files: [List<u8>], scales: [Scale]) -> Analysis {
   }
 
   // Nothing is settled after a clash, and nothing that's proposed overlaps a settled field.
-  claim every at, finding in result.findings {
-    if finding.verdict is :settled(settled) {
-      result.clash is none and every position, other in result.findings {
-        every field: Field {
-          position == at or not (other.proposes(field) and field.overlaps(settled))
-        }
-      }
-    }
-  }
+  claim result.keeps_clear_of_settled()
 
   // Whichever layout the device really has, it's never ruled out or reported as a clash.
   claim every layout: List<Field> {

@@ -40,6 +40,8 @@ pub fn may_replace(start: [u8]) -> Bool {
 }
 
 pub fn to_csv(analysis: Analysis) -> Text {
+  proved require analysis.keeps_clear_of_settled()
+
   var text = "{header}\n"
   for row in rows(analysis) {
     text.add(row.cells(analysis).map(cell => quote_if_needed(cell)).join(",") + "\n")
@@ -70,6 +72,7 @@ spec fn is_shortest(field: Field, families: [Family]) -> Bool {
 }
 
 fn rows(analysis: Analysis) -> List<Row> {
+  proved require analysis.keeps_clear_of_settled()
   claim every row in result { row.is_true_of(analysis) }
   claim every at, finding in analysis.findings {
     if finding.verdict is :settled(_) or analysis.is_usable(at) {
@@ -83,6 +86,11 @@ fn rows(analysis: Analysis) -> List<Row> {
       earlier.setting != later.setting
         and (earlier.field.offset, earlier.setting) < (later.field.offset, later.setting)
     }
+  }
+
+  // No two rows share a byte, so writing one setting never changes another in the table.
+  claim every a in result {
+    every b in result { a.setting == b.setting or not a.field.overlaps(b.field) }
   }
 
   var found = List<Row>()

@@ -42,6 +42,23 @@ fn any_job(edit rng: random.Rng) -> Job {
   job
 }
 
+// Each setting is one or two bytes of a short file, and its other choice changes just one of them.
+// So many are usable alone, and overlap another in a byte that only one of the two changes.
+fn crowded_job(edit rng: random.Rng) -> Job {
+  bytes = List.filled_by(3 + rng.below(4), at => u8(0x1b + 0x10 * at))
+  var job = Job { files: [bytes] }
+  for _ in 0..2 + rng.below(3) {
+    size = 1 + rng.below(2)
+    var number = 0
+    for byte in bytes[rng.below(bytes.size - size + 1)..][..size] { number = number * 256 + byte }
+    text = "{number}|{number + 256.pow(rng.below(size))}"
+    menu = menus.parse(text)
+    job.columns.push(Column { text, menu, is_given: true, cells: [menu.choices[0]] })
+  }
+
+  job
+}
+
 // Returns the positions of the files that have a value in this column.
 fn Column.noted_in(self) -> List<Int> {
   List.filled_by(@cells.size, file => file).filter(file => @cells[file] is not none)
@@ -204,5 +221,22 @@ test "--layout saves what the report calls settled or usable, and changes no ans
     expect run_command("d --menus menus.csv --layout d/out.csv")
       == run_command("d --menus menus.csv")
     expect read_file("d/out.csv") == report.layout_table()
+  })
+}
+
+test "no two rows of a saved table share a byte" (seed: u32, is_crowded: Bool) with scenarios {
+  var rng = random.new(seed)
+  job = if is_crowded { crowded_job(edit rng) } else { any_job(edit rng) }
+  scenarios.run(main.main, autostart: false, () => {
+    _ = job.run()
+    _ = run_command("d --menus menus.csv --layout out.csv")
+    saved = read_file("out.csv") else panic("the table was saved")
+    var end = 0
+    for row in saved.lines()[1..] {
+      cells = row.split(',').list()
+      offset = cells[2][2..].parse_digits(16) else panic("that's the offset")
+      expect offset >= end
+      end = offset + (cells[3].to_int() else panic("that's the size"))
+    }
   })
 }
