@@ -22,6 +22,7 @@ None.
 11. Without `--layout`, nothing is written. With it, the report and the exit code are the same,
     provided that the table can be saved.
 12. A file that holds anything but an earlier table is never replaced.
+13. No two rows of the saved table share a byte.
 
 They hold for positions in a menu, and for words, as they do for scales and numbers.
 
@@ -43,7 +44,7 @@ They hold for positions in a menu, and for words, as they do for scales and numb
 - A choice is sure to rule something out if, whichever listed interpretation writes it, some listed
   one no longer fits the file. What a new example might remove for overlapping isn't counted.
 - A usable setting isn't settled, and removes nothing. Only a setting that would itself be usable can
-  stop it from being so, by changing the same byte. One that has no menu never does.
+  stop it from being so, if their rows would overlap. One that has no menu never does.
 - A setting that has one interpretation, and is unsettled only because of a clash, gets no advice.
 - "Next" compares suggestions from menus by their promises. For a setting with more than 1,244
   interpretations, the promise is always 1,244, and the choice is the first that changes its value.

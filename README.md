@@ -88,7 +88,7 @@ that applies:
 |-|-|
 | `To tell them apart, try eco.` | That choice is sure to rule something out. It leaves fewest at worst, if there are no more than 1,244 interpretations. |
 | `No choice is sure to tell them apart, but they differ on -5.` | They write different files for that choice, but the one that the device saves may still fit them all. |
-| `Not usable: it changes the same byte as beep, fan.` | Those settings get this far too, and their choices change a byte that this one's do. |
+| `Not usable: it shares a byte with beep, fan.` | Those settings get this far too, and the interpretations that the saved table would give for them overlap this one's. |
 | `Usable: they all write the same file for every choice.` | It makes no difference which of them you use to change the setting. |
 
 After a clash, neither of the last two is printed. A usable setting is counted in the layout's
@@ -102,7 +102,7 @@ heading, but it isn't settled, and removes nothing. "Next" prefers a suggestion 
     trim,settled,0x0001,1,-,0.1,signed
     mode,usable,0x0004,1,-,from 0,unsigned
 
-There's a row for each settled or usable setting, by offset and then by column. A usable one has its
+There's a row for each settled or usable setting, by offset, and no two overlap. A usable one has its
 interpretation with fewest bytes, and the first listed on a tie. The status ends with
 ` (never changed)` where the report warns of that. Cells are spelled as in the report, so import them
 as text, or a spreadsheet may take the scale `1/3` for a date, or the name `=x` for a formula.
@@ -207,7 +207,7 @@ model that decodes every offset:
 - What `--removed` lists, which settings a clash names, and which example left a setting with no fit.
 - Which suggestion comes next, and the file that it starts from.
 - With a menu: the suggestion and its promise above 1,244 interpretations, the choice that they're
-  said to differ on, which settings change the same byte, and that no usable setting is missed.
+  said to differ on, which settings "Not usable" names, and that no usable setting is missed.
 - Without a menu: that there's a suggestion whenever several interpretations are left, its promise
   above 622, and that each can store one of the suggestions, if it has any value that's sure to rule
   something out. Whether the device will take the value is a guess.

@@ -77,7 +77,9 @@ spec fn Finding.is_fair(self) -> Bool {
   match @verdict {
     :not_noted | :no_fit(_) => @candidates.kept.is_empty()
     :settled(only) => every field: Field { @proposes(field) == (field == only) }
-    :open(_) | :open_with_menu(_) => not @candidates.kept.is_empty()
+    :open(_) => not @candidates.kept.is_empty()
+    :open_with_menu(advice) => not @candidates.kept.is_empty()
+      and if advice.outlook is :alike(field) { search.is_shortest(field, @candidates.kept) }
   }
 }
 
@@ -122,10 +124,14 @@ spec fn Analysis.has_no_room_for(self, field: Field, at: Int) -> Bool {
   }
 }
 
-pub spec fn Analysis.keeps_clear_of_settled(self) -> Bool {
+pub spec fn Analysis.is_fair(self) -> Bool {
+  @keeps_clear_of_settled() and every finding in @findings { finding.is_fair() }
+}
+
+spec fn Analysis.keeps_clear_of_settled(self) -> Bool {
   every at, finding in @findings {
     if finding.verdict is :settled(settled) {
-      @clash is none and finding.proposes(settled) and every position, other in @findings {
+      @clash is none and every position, other in @findings {
         every field: Field {
           position == at or not (other.proposes(field) and field.overlaps(settled))
         }
@@ -316,29 +322,34 @@ pub fn Analysis.is_usable(self, at: Size) -> Bool {
       and advice.outlook is :alike(_)
   }
 
-  @clash is none
-    and @findings[at].changed_offsets() is not none
-    and @sharing_bytes_with(at).is_empty()
+  @clash is none and @findings[at].field_to_use() is not none and @sharing_bytes_with(at).is_empty()
 }
 
-// Returns the positions of the other settings that change a byte which the one at `at` does. Only
-// those whose interpretations all write the same files are compared.
+// Returns the positions of the other settings whose fields to use overlap that of the one at `at`.
 pub fn Analysis.sharing_bytes_with(self, at: Size) -> List<Size> {
-  own = @findings[at].changed_offsets() else return []
+  claim every other, finding in @findings {
+    result.has(other)
+      == (other != at
+        and @findings[at].field_to_use() is some(a)
+        and finding.field_to_use() is some(b)
+        and a.overlaps(b))
+  }
+
+  own = @findings[at].field_to_use() else return []
   var others = List<Size>()
   for other, finding in @findings {
-    theirs = finding.changed_offsets() else continue
-    if other != at and theirs.any(offset => own.has(offset)) { others.push(other) }
+    theirs = finding.field_to_use() else continue
+    if other != at and theirs.shares_byte_with(own) { others.push(other) }
   }
 
   others
 }
 
-// Returns the bytes that the setting's choices change, if its interpretations write the same files.
-fn Finding.changed_offsets(self) -> [Size]? {
+// Returns the interpretation that stands for all the setting's, if they write the same files.
+pub fn Finding.field_to_use(self) -> Field? {
   :open_with_menu(advice) = @verdict else return none
-  :alike(changed) = advice.outlook else return none
-  changed
+  :alike(field) = advice.outlook else return none
+  field
 }
 
 // A value for the setting at this position, starting from `file`, that leaves at most so many

@@ -14,8 +14,8 @@ pub data Suggestion { choice: Reading, leaves: Int }
 
 pub type Outlook =
   | telling(Suggestion)
-  | differing(Reading)          // None is telling. They first write different files for this.
-  | alike(changed: List<Size>)  // They write the same files, which change these offsets.
+  | differing(Reading)  // None is telling. They first write different files for this.
+  | alike(Field)        // They write the same files, and this is the one to use.
 
 // An interpretation can only follow a change if it overlaps the bytes that changed, and then with
 // at most one scale and one counting. So no change can leave more than this many.
@@ -63,6 +63,7 @@ pub spec fn Outlook.suggests_fairly(self, families: [Family], file: [u8], menu: 
 pub fn judge(families: [Family], latest: Sample, menu: Menu) -> Outlook {
   proved require all_fit(families, latest)
   claim if result is :alike(_) { are_interchangeable(families, latest.bytes, menu) }
+  claim if result is :alike(field) { search.is_shortest(field, families) }
   claim if result is :differing(_) { not are_interchangeable(families, latest.bytes, menu) }
 
   // With more interpretations than this, the suggestion rests on the reasoning at `most_left`.
@@ -94,7 +95,7 @@ pub fn judge(families: [Family], latest: Sample, menu: Menu) -> Outlook {
     if not are_written_alike(fields, latest.bytes, choice) { return :differing(choice) }
   }
 
-  :alike(changed_offsets(fields[0], latest.bytes, menu.choices))
+  :alike(shortest(fields))
 }
 
 // Whether the promise is true, no choice could promise fewer, and no earlier one as few.
@@ -175,14 +176,9 @@ fn are_written_alike(fields: [Field], file: [u8], choice: Reading) -> Bool {
   written.all(patch => patches.have_same_effect(written[0], patch, file))
 }
 
-// Returns the offsets of the bytes that some choice would change.
-fn changed_offsets(field: Field, file: [u8], choices: [Reading]) -> List<Size> {
-  List
-    .filled_by(field.encoding.size, at => Size(field.offset + at))
-    .filter(
-      offset => choices.any(
-        choice => patches.patch_for_choice(field, choice).bytes[offset - field.offset]
-          != file[offset]
-      )
-    )
+// Returns the field with fewest bytes, and on a tie the one that the report lists first. The report
+// goes by offset, and then in the order of the families.
+fn shortest(fields: [Field]) -> Field {
+  fields.min_by(field => (field.encoding.size, field.offset))
+    else panic("an open setting has interpretations")
 }

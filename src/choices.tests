@@ -9,7 +9,7 @@ fn judged(text: Str, cell: Str, bytes: [u8]) -> Text {
   match judge(search.find_fits([latest], simple_scales, menu), latest, menu) {
     :telling(best) => "{menu.label(best.choice)} leaves {best.leaves}"
     :differing(choice) => "differ on {menu.label(choice)}"
-    :alike(changed) => "all change {changed}"
+    :alike(field) => "use {field.encoding.size} at {field.offset}"
   }
 }
 
@@ -24,10 +24,10 @@ test "a choice isn't suggested if it rules nothing out under one interpretation"
   expect judged("4|3|-2|-1", "3", [3, 0]) == "differ on -2"
 }
 
-test "a byte that no choice changes isn't counted, though it's in the field" {
-  expect judged("0 to 23", "17", [0x7e, 0x17, 0]) == "all change [1]"
-  expect judged("{0x1a2b} to {0x1a2f}", "{0x1a2b}", [0x1a, 0x2b]) == "all change [1]"
-  expect judged("0 to 9999", "{0x1a2b}", [0x1a, 0x2b]) == "all change [0, 1]"
+test "the field to use is the shortest, and includes any byte that no choice changes" {
+  expect judged("0 to 23", "17", [0x7e, 0x17, 0]) == "use 1 at 1"
+  expect judged("{0x1a2b} to {0x1a2f}", "{0x1a2b}", [0x1a, 0x2b]) == "use 2 at 0"
+  expect judged("0 to 9999", "{0x1a2b}", [0x1a, 0x2b]) == "use 2 at 0"
 }
 
 test "the outlook is the model's" (seed: u32) {
@@ -54,7 +54,7 @@ fn expected_outlook(fields: [Field], file: [u8], menu: Menu) -> Outlook {
 
   differing = menu.choices.filter(choice => model.files_written(fields, file, choice).size > 1)
   if differing.first() is some(choice) { return :differing(choice) }
-  :alike(model.changed(fields, file, menu.choices))
+  :alike(model.field_to_use(fields))
 }
 
 // The README says that suggestions are the best, and are proved, up to this many interpretations.

@@ -1,7 +1,7 @@
 // The table that --layout saves, which has a field for each setting that's settled or usable.
 import ./analysis { Analysis }
 import ./report
-import ./search { Family, Field, lists }
+import ./search { Field }
 
 type Status = settled | usable
 
@@ -40,7 +40,7 @@ pub fn may_replace(start: [u8]) -> Bool {
 }
 
 pub fn to_csv(analysis: Analysis) -> Text {
-  proved require analysis.keeps_clear_of_settled()
+  proved require analysis.is_fair()
 
   var text = "{header}\n"
   for row in rows(analysis) {
@@ -61,18 +61,14 @@ spec fn Row.is_true_of(self, analysis: Analysis) -> Bool {
   finding = analysis.findings.get(@setting) else return false
   match @status {
     :settled => finding.verdict is :settled(field) and field == @field
-    :usable => analysis.is_usable(@setting) and is_shortest(@field, finding.candidates.kept)
-  }
-}
-
-spec fn is_shortest(field: Field, families: [Family]) -> Bool {
-  lists(families, field) and every other: Field {
-    if lists(families, other) { field.encoding.size <= other.encoding.size }
+    :usable => analysis.is_usable(@setting)
+      and finding.field_to_use() == @field
+      and search.is_shortest(@field, finding.candidates.kept)
   }
 }
 
 fn rows(analysis: Analysis) -> List<Row> {
-  proved require analysis.keeps_clear_of_settled()
+  proved require analysis.is_fair()
   claim every row in result { row.is_true_of(analysis) }
   claim every at, finding in analysis.findings {
     if finding.verdict is :settled(_) or analysis.is_usable(at) {
@@ -80,11 +76,10 @@ fn rows(analysis: Analysis) -> List<Row> {
     }
   }
 
-  // No setting has two rows, and they go by offset, and then by column.
+  // No setting has two rows, and they go by offset.
   claim every at, later in result {
     every earlier in result[..at] {
-      earlier.setting != later.setting
-        and (earlier.field.offset, earlier.setting) < (later.field.offset, later.setting)
+      earlier.setting != later.setting and earlier.field.offset < later.field.offset
     }
   }
 
@@ -101,21 +96,16 @@ fn rows(analysis: Analysis) -> List<Row> {
 
     if finding.verdict is :settled(field) {
       found.push(Row { setting, status: :settled, field })
-    } else if analysis.is_usable(setting) {
-      found.push(Row { setting, status: :usable, field: shortest(finding.candidates.kept) })
+    } else if finding.field_to_use() is some(field) and analysis.is_usable(setting) {
+      found.push(Row { setting, status: :usable, field })
     }
   }
 
-  found.sorted_by(row => (row.field.offset, row.setting))
-}
+  prove every a in found {
+    every b in found { a.setting == b.setting or not a.field.overlaps(b.field) }
+  }
 
-// Returns the interpretation with fewest bytes, and on a tie the one that the report lists first.
-// The report goes by offset, and then in the order of the families.
-fn shortest(families: [Family]) -> Field {
-  claim is_shortest(result, families)
-
-  search.list_fields(families).min_by(field => (field.encoding.size, field.offset))
-    else panic("a usable setting has interpretations")
+  found.sorted_by(row => row.field.offset)
 }
 
 fn Row.cells(self, analysis: Analysis) -> List<Text> {

@@ -26,13 +26,11 @@ test "settled and usable settings are ordered together, by offset" {
     ]
 }
 
-test "settings at one offset are in the order of their columns" {
+test "settings that share a byte have no rows, even if only one of them changes it" {
   // Only `narrow` changes the first byte, and only `wide` the second.
   menus = "wide,{0x2b1a}|{0x2b1f}\nnarrow,0 to 99"
-  wide = "wide,usable (never changed),0x0000,2,big-endian,1,unsigned"
-  narrow = "narrow,usable (never changed),0x0000,1,-,1,unsigned"
-  expect lines_for([[0x2b, 0x1a]], "file,wide,narrow\na,{0x2b1a},43", menus) == [wide, narrow]
-  expect lines_for([[0x2b, 0x1a]], "file,narrow,wide\na,43,{0x2b1a}", menus) == [narrow, wide]
+  expect lines_for([[0x2b, 0x1a]], "file,wide,narrow\na,{0x2b1a},43", menus).is_empty()
+  expect lines_for([[0x2b, 0x1a]], "file,narrow,wide\na,43,{0x2b1a}", menus).is_empty()
 }
 
 test "of two interpretations of one size, the lower offset is given, though it's found later" {

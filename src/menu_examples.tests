@@ -146,7 +146,7 @@ test "numbers and words may be stored by their positions" with scenarios {
     """)
 }
 
-test "settings that change the same byte aren't usable" with scenarios {
+test "settings that share a byte aren't usable" with scenarios {
   job = Job {
     files: [[gap, 0, gap, 77], [gap, 1, gap, 77]],
     notes: "file,beep,light,address,fan\na,off,0,77,low\nb,on,1,77,high",
@@ -159,12 +159,12 @@ test "settings that change the same byte aren't usable" with scenarios {
     beep: not settled, 3 interpretations fit
       offset         size  byte order     scale     encoding
       0x0001         1     -              from 0    unsigned, signed, BCD
-      Not usable: it changes the same byte as light.
+      Not usable: it shares a byte with light.
 
     light: not settled, 3 interpretations fit
       offset         size  byte order     scale     encoding
       0x0001         1     -              1         unsigned, signed, BCD
-      Not usable: it changes the same byte as beep.
+      Not usable: it shares a byte with beep.
 
     address: not settled, 2 interpretations fit
       offset         size  byte order     scale     encoding
@@ -184,15 +184,15 @@ test "only a setting that would be usable stops another, and all such are named"
   }
 
   expect job.run().stdout.lines().filter(line => line.contains("sable")) == [
-    "  Not usable: it changes the same byte as y, x.",
-    "  Not usable: it changes the same byte as z, x.",
-    "  Not usable: it changes the same byte as z, y.",
+    "  Not usable: it shares a byte with y, x.",
+    "  Not usable: it shares a byte with z, x.",
+    "  Not usable: it shares a byte with z, y.",
   ]
   expect Job { ..job, menus: "x,0 to 9\ndiffers,-5 to 5" }.run().stdout
     .starts_with("Layout: 0 of 5 settings settled, 1 more usable\n")
 }
 
-test "usable settings may overlap in a byte that neither changes" with scenarios {
+test "usable settings may overlap in interpretations that the table doesn't give" with scenarios {
   job = Job {
     files: [[3, 0, 7], [4, 0, 9]],
     notes: "file,x,y\na,3,7\nb,4,9",
@@ -202,6 +202,28 @@ test "usable settings may overlap in a byte that neither changes" with scenarios
   printed = job.run().stdout
   expect printed.starts_with("Layout: 0 of 2 settings settled, 2 more usable\n")
   expect not printed.contains("Removed")
+
+  worded = Job {
+    files: [[gap, 2, 0, 0, gap], [gap, 1, 0, 2, gap]],
+    notes: "file,mode,fan\na,boost,low\nb,eco,high",
+    menus: "mode,off|eco|boost\nfan,low|mid|high",
+  }
+
+  worded.expect_report(0, """
+    Layout: 0 of 2 settings settled, 2 more usable
+
+    mode: not settled, 6 interpretations fit
+      offset         size  byte order     scale     encoding
+      0x0001         1     -              from 0    unsigned, signed, BCD
+      0x0001         2     little-endian  from 0    unsigned, signed, BCD
+      Usable: they all write the same file for every choice.
+
+    fan: not settled, 6 interpretations fit
+      offset         size  byte order     scale     encoding
+      0x0002         2     big-endian     from 0    unsigned, signed, BCD
+      0x0003         1     -              from 0    unsigned, signed, BCD
+      Usable: they all write the same file for every choice.
+    """)
 }
 
 test "after a clash, nothing is called usable or not, but there's still advice" with scenarios {

@@ -102,7 +102,7 @@ type Ending =
   | no_menu_advice
   | sure(choice: Text, leaves: Int)
   | differs(choice: Text)
-  | changes(List<Size>)
+  | alike(Field)
 
 fn Job.ending(self, column: Column, fields: [Field]) -> Ending {
   if not column.is_given or fields.size < 2 { return :no_menu_advice }
@@ -116,7 +116,7 @@ fn Job.ending(self, column: Column, fields: [Field]) -> Ending {
     if model.files_written(fields, file, choice).size > 1 { return :differs(menu.label(choice)) }
   }
 
-  :changes(model.changed(fields, file, menu.choices))
+  :alike(model.field_to_use(fields))
 }
 
 // Returns the line that should end the section on the setting at position `at`, if any should.
@@ -125,17 +125,17 @@ fn Job.last_line(self, at: Size, endings: [Ending], has_clash: Bool) -> Text? {
     :no_menu_advice => none
     :sure(choice, _) => "  To tell them apart, try {choice}."
     :differs(choice) => "  No choice is sure to tell them apart, but they differ on {choice}."
-    :changes(_) if has_clash => none
-    :changes(own) => {
+    :alike(_) if has_clash => none
+    :alike(own) => {
       var others = List<Text>()
       for other, ending in endings {
-        if other != at and ending is :changes(theirs) and Set.of(own).has_any(Set.of(theirs)) {
+        if other != at and ending is :alike(theirs) and model.overlap(own, theirs) {
           others.push("{other}")
         }
       }
 
       if not others.is_empty() {
-        "  Not usable: it changes the same byte as {others.join(", ")}."
+        "  Not usable: it shares a byte with {others.join(", ")}."
       } else if Set.of(@columns[at].cells.filter_map(cell => cell)).size > 1 {
         "  Usable: they all write the same file for every choice."
       } else {
@@ -170,9 +170,7 @@ fn Job.expect_safe_to_use(self, column: Column, fields: [Field]) {
   }
 }
 
-test "with menus, the report says what the model does" (seed: u32) with scenarios {
-  var rng = random.new(seed)
-  job = any_job(edit rng)
+fn expect_same_as_model(job: Job) {
   fitting = job.columns.map(column => job.fits(column, column.noted_in()))
   coexisting = model.coexisting(fitting)
   has_clash = coexisting is none
@@ -210,6 +208,16 @@ test "with menus, the report says what the model does" (seed: u32) with scenario
     job.expect_next(report, endings)
     expect exit_code == if has_clash or has_misfit { 1 } else { 0 }
   })
+}
+
+test "with menus, the report says what the model does" (seed: u32) with scenarios {
+  var rng = random.new(seed)
+  expect_same_as_model(any_job(edit rng))
+}
+
+test "so does a report on settings with menus that overlap" (seed: u32) with scenarios {
+  var rng = random.new(seed)
+  expect_same_as_model(crowded_job(edit rng))
 }
 
 test "--layout saves what the report calls settled or usable, and changes no answer" (seed: u32)

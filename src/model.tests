@@ -145,10 +145,11 @@ pub fn files_written(fields: [Field], file: [u8], choice: Reading) -> Set<List<u
   Set.of(fields.map(field => written(file, field, choice)))
 }
 
-// Returns the offsets at which some field would change the file, for some choice.
-pub fn changed(fields: [Field], file: [u8], choices: [Reading]) -> List<Size> {
-  files = choices.flat_map(choice => files_written(fields, file, choice).keys())
-  List.filled_by(file.size, at => Size(at)).filter(at => files.any(saved => saved[at] != file[at]))
+// Returns the field that the table would give: of those with fewest bytes, the first in the file,
+// and then the first in this list.
+pub fn field_to_use(fields: [Field]) -> Field {
+  smallest = fields.filter(field => fields.all(other => field.encoding.size <= other.encoding.size))
+  smallest.sorted_by(field => field.offset)[0]
 }
 
 pub fn overlap(a: Field, b: Field) -> Bool {

@@ -111,7 +111,7 @@ fn write_outlook<E>(analysis: Analysis, at: Size, advice: MenuAdvice, print: fn(
       print("  Usable: they all write the same file for every choice{warning}.")
     } else if analysis.clash is none {
       others = names_at(analysis.findings, analysis.sharing_bytes_with(at))
-      print("  Not usable: it changes the same byte as {others}.")
+      print("  Not usable: it shares a byte with {others}.")
     }
   }
 }

@@ -17,6 +17,12 @@ pub spec fn Field.overlaps(self, other: Field) -> Bool {
   @offset < other.offset + other.encoding.size and other.offset < @offset + @encoding.size
 }
 
+pub fn Field.shares_byte_with(self, other: Field) -> Bool {
+  claim result == @overlaps(other)
+
+  max(@offset, other.offset) < min(@offset + @encoding.size, other.offset + other.encoding.size)
+}
+
 // Whether the file has a number at this offset that stands for the value on the screen.
 pub spec fn reproduces(sample: Sample, offset: Int, encoding: Encoding, mapping: Mapping) -> Bool {
   0 <= offset
@@ -58,6 +64,12 @@ pub spec fn Family.has(self, field: Field) -> Bool {
 
 pub spec fn lists(families: [Family], field: Field) -> Bool {
   any family in families { family.has(field) }
+}
+
+pub spec fn is_shortest(field: Field, families: [Family]) -> Bool {
+  lists(families, field) and every other: Field {
+    if lists(families, other) { field.encoding.size <= other.encoding.size }
+  }
 }
 
 // Whether every family has an interpretation.
