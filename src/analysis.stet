@@ -201,6 +201,11 @@ pub fn analyze(noted: Notes, files: [List<u8>], scales: [Scale]) -> Analysis {
     fits.map(families => Candidates { kept: families })
   }
 
+  verdicts = parallel.filled_by(
+    remaining.size,
+    at => verdict_on(noted.settings[at], remaining[at], noted.files, files, scales),
+  )
+
   spec left = remaining
   var findings = List<Finding>()
   for at, candidates in take remaining {
@@ -217,29 +222,46 @@ pub fn analyze(noted: Notes, files: [List<u8>], scales: [Scale]) -> Analysis {
 
     setting = noted.settings[at]
     samples = samples_of(setting, files)
-    names = names_with_values(setting, noted.files)
-    verdict: Verdict = if samples.is_empty() {
-      :not_noted
-    } else if candidates.kept.is_empty() {
-      earlier = search.find_dead_end(samples, scales, setting.menu)
-      :no_fit(DeadEnd { file: names[earlier], earlier })
-    } else if candidates.settled is some(field) {
-      :settled(field)
-    } else if setting.menu is some(menu) {
-      outlook = outlook_for(candidates.kept, menu, setting, files)
-      :open_with_menu(MenuAdvice { file: names[names.size - 1], menu, outlook })
-    } else {
-      :open(Advice {
-        file: names[names.size - 1],
-        trials: trials.suggest(candidates.kept, samples),
-      })
-    }
-
     has_changed = samples.any(sample => sample.value != samples[0].value)
-    findings.push(Finding { name: setting.name, candidates, verdict, has_changed })
+    findings.push(Finding { name: setting.name, candidates, verdict: verdicts[at], has_changed })
   }
 
   Analysis { findings, clash }
+}
+
+spec fn fit_every_file(families: [Family], setting: Setting, files: [List<u8>]) -> Bool {
+  every at, file in files {
+    if setting.values.get(at) is some(some(value)) {
+      choices.all_fit(families, Sample { bytes: file, value })
+    }
+  }
+}
+
+fn verdict_on(
+  setting: Setting,
+  candidates: Candidates,
+  file_names: [Text],
+  files: [List<u8>],
+  scales: [Scale],
+) -> Verdict {
+  from setting
+  proved require fit_every_file(candidates.kept, setting, files)
+
+  samples = samples_of(setting, files)
+  names = names_with_values(setting, file_names)
+  if samples.is_empty() {
+    :not_noted
+  } else if candidates.kept.is_empty() {
+    earlier = search.find_dead_end(samples, scales, setting.menu)
+    :no_fit(DeadEnd { file: names[earlier], earlier })
+  } else if candidates.settled is some(field) {
+    :settled(field)
+  } else if setting.menu is some(menu) {
+    outlook = outlook_for(candidates.kept, menu, setting, files)
+    :open_with_menu(MenuAdvice { file: names[names.size - 1], menu, outlook })
+  } else {
+    :open(Advice { file: names[names.size - 1], trials: trials.suggest(candidates.kept, samples) })
+  }
 }
 
 spec fn are_fits(families: [Family], setting: Setting, files: [List<u8>], scales: [Scale]) -> Bool {
@@ -258,12 +280,7 @@ fn fits_of(setting: Setting, files: [List<u8>], scales: [Scale]) -> List<Family>
 }
 
 fn outlook_for(families: [Family], menu: Menu, setting: Setting, files: [List<u8>]) -> Outlook {
-  proved require every at, file in files {
-    if setting.values.get(at) is some(some(value)) {
-      choices.all_fit(families, Sample { bytes: file, value })
-    }
-  }
-
+  proved require fit_every_file(families, setting, files)
   claim is_true_of(result, families, menu, setting, files)
 
   last = setting.values.find_last_where(noted => noted is not none) else panic("it was noted")

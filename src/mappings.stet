@@ -5,6 +5,12 @@ import ./numbers { Scale, Value }
 // What a screen showed. A word has no number, and only a choice from a menu has a position.
 pub data Reading { number: Value? = none, position: Size? = none }
 
+// Whether no mapping could store the same integer for both.
+pub fn Reading.differs_from(self, other: Reading) -> Bool {
+  (@number is none or @number != other.number)
+    and (@position is none or @position != other.position)
+}
+
 // What's stored for a menu's first choice.
 pub type Origin = Int where 0 <= it <= 1
 

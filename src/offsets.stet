@@ -93,6 +93,85 @@ inline fn repeats_8_times(bytes: [u8], from: Size, repeated: u8) -> Bool {
   bytes.load_le64(from) == u64(repeated) * 0x0101_0101_0101_0101
 }
 
+// Returns the offsets in this set at which the files have the same byte, or else those at which
+// they don't.
+pub fn Offsets.comparing(self, a: [u8], b: [u8], are_same: Bool) -> Offsets {
+  claim every offset: Int {
+    result.has(offset) == (@has(offset) and (a.get(offset) == b.get(offset)) == are_same)
+  }
+
+  var spans = List<Span>()
+  for done, span in @spans {
+    invariant are_apart(spans)
+    invariant every offset: Int {
+      covers(spans, offset)
+        == (covers(@spans[..done], offset) and (a.get(offset) == b.get(offset)) == are_same)
+    }
+
+    for at in span.from..span.to {
+      invariant are_apart(spans) and every kept in spans { kept.to <= at }
+      invariant every offset: Int {
+        covers(spans, offset)
+          == ((covers(@spans[..done], offset) or span.from <= offset < at)
+            and (a.get(offset) == b.get(offset)) == are_same)
+      }
+
+      if (a.get(at) == b.get(at)) == are_same {
+        add_last(edit spans, Span { from: at, to: at + 1 })
+      }
+    }
+  }
+
+  Offsets { spans }
+}
+
+// Returns the offsets at which so many bytes could start, and include one that's in this set.
+pub fn Offsets.starts_covering(self, size: Size) -> Offsets {
+  require size > 0
+  claim every offset: Size {
+    every covered in offset..offset + size {
+      if @has(covered) { result.has(offset) }
+    }
+  }
+
+  var spans = List<Span>()
+  for done, span in @spans {
+    invariant are_apart(spans)
+    invariant every kept in spans {
+      done > 0
+        and kept.to <= @spans[done - 1].to
+        and kept.from <= max(@spans[done - 1].from - size + 1, 0)
+    }
+
+    invariant every offset: Size {
+      every earlier in @spans[..done] {
+        if earlier.from - size < offset < earlier.to { covers(spans, offset) }
+      }
+    }
+
+    add_last(edit spans, Span { from: max(span.from - size + 1, 0), to: span.to })
+  }
+
+  Offsets { spans }
+}
+
+// Adds a span that neither starts nor ends before any other, joining it to the last if they touch.
+fn add_last(edit spans: List<Span>, span: Span) {
+  proved require are_apart(spans)
+  proved require every other in spans { other.from <= span.from and other.to <= span.to }
+  claim are_apart(spans)
+    and every other in spans { other.from <= span.from and other.to <= span.to }
+  claim every offset: Int {
+    covers(spans, offset) == (covers(old spans, offset) or span.from <= offset < span.to)
+  }
+
+  if spans.last() is some(last) and span.from <= last.to {
+    spans[spans.size - 1] = Span { from: last.from, to: span.to }
+  } else {
+    spans.push(span)
+  }
+}
+
 // Removes the offsets from `from` up to but not including `to`, and returns those that were there.
 pub fn Offsets.extract(edit self, from: Int, to: Int) -> Offsets {
   claim every offset: Int {

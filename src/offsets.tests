@@ -29,6 +29,21 @@ test "holding keeps just the offsets that have the byte" (
   expect_gaps(kept)
 }
 
+test "comparing and starts_covering keep just the offsets that they should" (
+  first: List<(Bool, u8)>,
+  second: List<(Bool, u8)>,
+  end: u8,
+  are_same: Bool,
+) {
+  (a, b) = (runs_of(first), runs_of(second))
+  all = List.filled_by(end, at => at)
+  kept = Offsets.below(end).comparing(a, b, are_same)
+  expected = all.filter(at => (a.get(at) == b.get(at)) == are_same)
+  expect kept.list() == expected
+  expect kept.starts_covering(3).list()
+    == all.filter(start => expected.any(at => start <= at < start + 3))
+}
+
 test "neighbors share a span" {
   kept = Offsets.below(5).holding([7, 7, 0, 7, 7, 7], 7)
   expect kept.spans == [Span { from: 0, to: 2 }, Span { from: 3, to: 5 }]

@@ -1,4 +1,6 @@
 // Finds every interpretation that reproduces one setting's known values.
+part proofs/search
+
 import ./encodings { Encoding }
 import ./mappings { Form, Mapping, Reading }
 import ./menus { Menu }
@@ -158,23 +160,28 @@ pub fn find_fits(samples: [Sample], scales: [Scale], menu: Menu? = none) -> List
   // Zeros match blank space, so they narrow the search least.
   ordered = samples.sorted_by(sample => sample.is_zero())
 
-  if menu is some(allowed) { return find_forms(ordered, allowed.forms(scales)) }
+  // If the value never changed, comparing the files would take long and rule out little.
+  has_changed = ordered.any(sample => sample.value != ordered[0].value)
+  starts = if has_changed { likely_starts(ordered) } else { Offsets.below(ordered[0].bytes.size) }
+
+  if menu is some(allowed) { return find_forms(ordered, starts, allowed.forms(scales)) }
 
   var families = List<Family>()
   if ordered[0].is_zero() {
     // Then they all are, and 0 is stored in the same way at every scale.
     prove every sample in ordered { sample.is_zero() }
-    add_fits(edit families, ordered, scales)
+    add_fits(edit families, ordered, starts, scales)
   } else {
-    for at in 0..scales.size { add_fits(edit families, ordered, scales[at..=at]) }
+    for at in 0..scales.size { add_fits(edit families, ordered, starts, scales[at..=at]) }
   }
 
   families
 }
 
 // Returns the fits that have one of these forms, with a family for each.
-fn find_forms(samples: [Sample], forms: [Form]) -> List<Family> {
+fn find_forms(samples: [Sample], starts: Offsets, forms: [Form]) -> List<Family> {
   require not samples.is_empty()
+  proved require has_every_fit(starts, samples)
   claim every field: Field {
     lists(result, field) == (forms.has(field.form()) and field.reproduces_all(samples))
   }
@@ -187,7 +194,7 @@ fn find_forms(samples: [Sample], forms: [Form]) -> List<Family> {
       lists(families, field) == (forms[..done].has(field.form()) and field.reproduces_all(samples))
     }
 
-    offsets = find_offsets(samples, encoding, mapping)
+    offsets = find_offsets(samples, starts, encoding, mapping)
     if not offsets.is_empty() {
       families.push(Family { encoding, mappings: [mapping], offsets })
     }
@@ -197,8 +204,9 @@ fn find_forms(samples: [Sample], forms: [Form]) -> List<Family> {
 }
 
 // Adds the fits that have one of these scales, though it only searches with the first.
-fn add_fits(edit families: List<Family>, samples: [Sample], scales: [Scale]) {
+fn add_fits(edit families: List<Family>, samples: [Sample], starts: Offsets, scales: [Scale]) {
   require not samples.is_empty(), not scales.is_empty()
+  proved require has_every_fit(starts, samples)
   proved require scales.size == 1 or every sample in samples { sample.is_zero() }
   claim every field: Field {
     lists(families, field) == (lists(old families, field) or field.fits(samples, scales, none))
@@ -228,7 +236,7 @@ fn add_fits(edit families: List<Family>, samples: [Sample], scales: [Scale]) {
           or encodings.all[..done].has(field.encoding) and field.fits(samples, scales, none))
     }
 
-    offsets = find_offsets(samples, encoding, mappings[0])
+    offsets = find_offsets(samples, starts, encoding, mappings[0])
     if not offsets.is_empty() { families.push(Family { encoding, mappings, offsets }) }
   }
 }
@@ -249,23 +257,112 @@ pub proof fn nothing_comes_back(
 
 // Given samples that nothing fits, returns the position of the one that rules out the last fit.
 pub fn find_dead_end(samples: [Sample], scales: [Scale], menu: Menu? = none) -> Size {
+  forms = match menu {
+    some(allowed) => allowed.forms(scales)
+    none => scales.flat_map(scale => encodings.all.map(encoding => Form {
+      encoding,
+      mapping: :scaled(scale),
+    }))
+  }
+
   // A binary search will do, since a later sample never brings a fit back.
   positions = List.filled_by(samples.size - 1, at => at)
-  positions.partition_point(at => not find_fits(samples[..=at], scales, menu).is_empty())
+  positions.partition_point(at => has_fit(samples[..=at], forms))
+}
+
+const piece_size = 16_384
+
+// A few samples may have millions of fits, so this takes a piece of the files at a time, and stops
+// at the first that has one.
+fn has_fit(samples: [Sample], forms: [Form]) -> Bool {
+  ordered = samples.sorted_by(sample => sample.is_zero())
+  shortest = samples.map(sample => sample.bytes.size).min() else panic("there's a sample")
+  for from in 0..shortest by piece_size {
+    // Each piece runs on into the next, so that every field lies whole in one.
+    pieces = ordered.map(sample => Sample {
+      bytes: sample.bytes[from..].first_items(piece_size + encodings.max_size - 1),
+      value: sample.value,
+    })
+
+    starts = likely_starts(pieces)
+    if starts.is_empty() { continue }
+    for Form { encoding, mapping } in forms {
+      if not find_offsets(pieces, starts, encoding, mapping).is_empty() { return true }
+    }
+  }
+
+  false
+}
+
+spec fn has_every_fit(starts: Offsets, samples: [Sample]) -> Bool {
+  every field: Field {
+    if field.reproduces_all(samples) { starts.has(field.offset) }
+  }
+}
+
+// Going on to another span takes about as long as looking through this many bytes for a rare one.
+const span_cost = 256
+
+// Returns the offsets that are worth searching. A field's bytes are the same whenever its value is,
+// and if the value has changed, so has one of them.
+fn likely_starts(samples: [Sample]) -> Offsets {
+  require not samples.is_empty()
+  claim has_every_fit(result, samples)
+
+  first = samples[0]
+  prove every field: Field {
+    every a in samples {
+      every b in samples {
+        if field.reproduces_all(samples) { field.follows_value(a, b) }
+      }
+    }
+  } by {
+    bytes_follow_value(field, a, b)
+  }
+
+  changed = samples.first_where(sample => sample.value.differs_from(first.value))
+  everywhere = Offsets.below(first.bytes.size)
+  var following = match changed {
+    some(other) => everywhere.comparing(first.bytes, other.bytes, are_same: false)
+    none => everywhere
+  }
+
+  for sample in samples[1..] {
+    invariant every field: Field {
+      if field.reproduces_all(samples) {
+        any at in field.offset..field.offset + field.encoding.size { following.has(at) }
+      }
+    }
+
+    if sample.value == first.value {
+      following = following.comparing(first.bytes, sample.bytes, are_same: true)
+    } else if changed is some(other) and sample.value == other.value {
+      following = following.comparing(other.bytes, sample.bytes, are_same: true)
+    }
+  }
+
+  starts = following.starts_covering(encodings.max_size)
+  if (starts.spans.size - 1) * span_cost > first.bytes.size { everywhere } else { starts }
 }
 
 // Returns the offsets at which this encoding and scale give every sample's value.
-fn find_offsets(samples: [Sample], encoding: Encoding, mapping: Mapping) -> Offsets {
+fn find_offsets(
+  samples: [Sample],
+  starts: Offsets,
+  encoding: Encoding,
+  mapping: Mapping,
+) -> Offsets {
   require not samples.is_empty()
+  proved require has_every_fit(starts, samples)
   claim every offset: Int {
     result.has(offset) == every sample in samples { reproduces(sample, offset, encoding, mapping) }
   }
 
-  var offsets = Offsets.below(samples[0].bytes.size)
+  var offsets = starts
   for done, sample in samples {
     invariant every offset: Int {
       offsets.has(offset)
-        == (0 <= offset < samples[0].bytes.size
+        == (starts.has(offset)
           and every earlier in samples[..done] { reproduces(earlier, offset, encoding, mapping) })
     }
 

@@ -45,6 +45,20 @@ test "the example that leaves nothing is found wherever it is" {
   expect find_dead_end(samples, simple_scales) == wrong
 }
 
+test "a field is found even if it lies across two pieces, and only its last byte changes" {
+  padding = List.filled(piece_size - each(0..=encodings.max_size), u8(0x7e))
+  (a, b) = (concat([padding, "1234567891"]), concat([padding, "1234567892"]))
+  samples = [
+    sample(a, "1234567891"),
+    sample(a, "1234567891"),
+    sample(b, "1234567892"),
+    sample(b, "7"),
+  ]
+  expect list_fields(find_fits(samples[..3], simple_scales)).map(field => field.offset)
+    == [padding.size, padding.size]
+  expect find_dead_end(samples, simple_scales) == 3
+}
+
 test "zero fits every scale" {
   expect count(find_fits([sample([0], "0")], simple_scales)) == 3 * simple_scales.size
 }
