@@ -3,9 +3,7 @@ part proofs/choices
 
 import ./mappings { Reading }
 import ./menus { Menu }
-import ./patches {
-  Patch, are_inside, gives, is_change, leaves_at_most, patches_for, survivors, write_alike,
-}
+import ./patches { Outcome, are_inside, gives, is_change, leaves_at_most, patches_for, write_alike }
 import ./search { Family, Field, Sample, lists }
 import ./trials
 
@@ -89,7 +87,7 @@ pub fn judge(families: [Family], latest: Sample, menu: Menu) -> Outlook {
     sure_means_fewer(families, fields, latest.bytes, choice)
   }
 
-  if best_choice(fields, latest.bytes, menu.choices) is some(best) { return :telling(best) }
+  if best_choice(fields, latest, menu.choices) is some(best) { return :telling(best) }
 
   for choice in menu.choices {
     if not are_written_alike(fields, latest.bytes, choice) { return :differing(choice) }
@@ -114,51 +112,41 @@ spec fn may_all_leave(count: Int, fields: [Field], file: [u8], choices: [Reading
 }
 
 // Of the choices that are sure to rule something out, returns the earliest that leaves fewest.
-fn best_choice(fields: [Field], file: [u8], choices: [Reading]) -> Suggestion? {
+//
+// Judging a choice on all the fields takes quadratic time. But the few that an earlier choice left
+// together nearly always show that this one is no better, so they're tried first.
+fn best_choice(fields: [Field], latest: Sample, choices: [Reading]) -> Suggestion? {
   require not fields.is_empty()
-  proved require are_inside(fields, file)
+  proved require every field in fields { gives(latest.bytes, field, latest.value) }
   claim if result is some(best) {
-    best.is_best(fields, file, choices)
+    best.is_best(fields, latest.bytes, choices)
   } else {
-    may_all_leave(fields.size, fields, file, choices)
+    may_all_leave(fields.size, fields, latest.bytes, choices)
   }
 
-  var best: Suggestion? = none, suspects = List<Size>()
+  file = latest.bytes
+  prove not leaves_at_most(fields.size - 1, fields, file, latest.value) by {
+    prove is_change(file, file, fields[0], latest.value)
+  }
+
+  var best: Suggestion? = none, earlier = List<Outcome>()
   for at, choice in choices {
     invariant may_all_leave(best?.leaves else fields.size, fields, file, choices[..at])
     invariant if best is some(so_far) { so_far.is_best(fields, file, choices[..at]) }
+    invariant every outcome in earlier { outcome.is_among(fields) }
+
+    // The value that's there leaves every field, so its outcome would be slow to try again.
+    if choice == latest.value { continue }
 
     to_beat = best?.leaves else fields.size
-    written = patches_for(fields, choice)
-    proof patches.counts_are_exact(written, fields, file, choice)
-    if worst_case_below(to_beat, written, file, edit suspects) is some(leaves) {
-      best = Suggestion { choice, leaves }
-    }
+    if earlier.any(outcome => outcome.count_left_by(choice, file) >= to_beat) { continue }
+
+    worst = patches.worst_outcome(fields, file, choice)
+    if worst.left.size < to_beat { best = Suggestion { choice, leaves: worst.left.size } }
+    earlier.insert(0, worst)
   }
 
   best
-}
-
-// Returns how many patches are found at worst once one is written, if that's below the limit.
-//
-// Writing each in turn takes quadratic time. But the few that were the worst case for earlier
-// choices nearly always reach the limit, so `suspects` keeps their positions, to be tried first.
-fn worst_case_below(limit: Int, written: [Patch], file: [u8], edit suspects: List<Size>) -> Int? {
-  require not written.is_empty()
-  claim any patch in written {
-    patches.count_showing(written, file, patch) >= (result else limit)
-  }
-
-  claim if result is some(most) {
-    most < limit and every patch in written { patches.count_showing(written, file, patch) <= most }
-  }
-
-  if suspects.any(truth => survivors(written, file, truth) >= limit) { return none }
-
-  counts = List.filled_by(written.size, truth => survivors(written, file, truth))
-  worst = counts.find_max_by(count => count) else panic("there's a count for each patch")
-  suspects.push_unique(worst)
-  if counts[worst] < limit { counts[worst] } else { none }
 }
 
 fn are_written_alike(fields: [Field], file: [u8], choice: Reading) -> Bool {

@@ -99,12 +99,67 @@ pub fn patches_for(fields: [Field], choice: Reading) -> List<Patch> {
   fields.map(field => patch_for_choice(field, choice))
 }
 
+// The fields that still fit, once `truth` has been given some choice.
+pub data Outcome { truth: Field, left: List<Field> }
+
+// Whether it only has these fields, and has none more often than they do.
+pub spec fn Outcome.is_among(self, fields: [Field]) -> Bool {
+  fields.has(@truth) and is_part(@left, fields)
+}
+
+// Returns the outcome that leaves most fields, for a choice that they can all store.
+pub fn worst_outcome(fields: [Field], file: [u8], choice: Reading) -> Outcome {
+  require not fields.is_empty()
+  proved require are_inside(fields, file)
+  claim result.is_among(fields)
+  claim every most: Int {
+    leaves_at_most(most, fields, file, choice) == (result.left.size <= most)
+  }
+
+  patches = patches_for(fields, choice)
+  proof counts_are_exact(patches, fields, file, choice)
+  counts = List.filled_by(patches.size, truth => survivors(patches, file, truth))
+  worst = counts.find_max_by(count => count) else panic("there's a count for each patch")
+  var left = List<Field>()
+  for at, field in fields {
+    invariant left.size == count_showing(patches[..at], file, patches[worst])
+    invariant is_part(left, fields[..at])
+
+    if is_found(patches[at], file, patches[worst]) { left.push(field) }
+  }
+
+  Outcome { truth: fields[worst], left }
+}
+
 // Returns how many of the patches are found, once the one at position `truth` has been written.
-pub fn survivors(patches: [Patch], file: [u8], truth: Size) -> Int {
+fn survivors(patches: [Patch], file: [u8], truth: Size) -> Int {
   require truth < patches.size
   claim result == count_showing(patches, file, patches[truth])
 
   patches.count(expected => is_found(expected, file, patches[truth]))
+}
+
+// Returns how many of the fields that were left would fit for this choice too.
+pub fn Outcome.count_left_by(self, choice: Reading, file: [u8]) -> Int {
+  proved require are_inside([@truth], file)
+  claim any saved: List<u8> {
+    is_change(file, saved, @truth, choice)
+      and result == @left.count(field => gives(saved, field, choice))
+  }
+
+  written = patch_for_choice(@truth, choice)
+  spec after = written.written_to(file)
+  prove is_change(file, after, @truth, choice)
+  var count = 0
+  for at, field in @left {
+    invariant count == @left[..at].count(each => gives(after, each, choice))
+
+    expected = patch_for_choice(field, choice)
+    prove expected.is_in(after) == shows_through(expected, file, written)
+    if is_found(expected, file, written) { count += 1 }
+  }
+
+  count
 }
 
 // Whether writing either patch gives the same file.

@@ -67,8 +67,17 @@ pub spec fn are_for(patches: [Patch], fields: [Field], value: Reading) -> Bool {
   patches.size == fields.size and every at, field in fields { patches[at].is_for(field, value) }
 }
 
-pub spec fn count_showing(patches: [Patch], file: [u8], written: Patch) -> Int {
+spec fn count_showing(patches: [Patch], file: [u8], written: Patch) -> Int {
   patches.count(expected => shows_through(expected, file, written))
+}
+
+spec fn is_part(few: [Field], fields: [Field]) -> Bool {
+  every saved: List<u8> {
+    every value: Reading {
+      few.count(field => gives(saved, field, value))
+        <= fields.count(field => gives(saved, field, value))
+    }
+  }
 }
 
 spec fn Patch.written_to(self, file: [u8]) -> [u8] {
@@ -76,7 +85,7 @@ spec fn Patch.written_to(self, file: [u8]) -> [u8] {
   file[..@from] + @bytes[..@to - @from] + file[@to..]
 }
 
-pub proof fn counts_are_exact(patches: [Patch], fields: [Field], file: [u8], value: Reading) {
+proof fn counts_are_exact(patches: [Patch], fields: [Field], file: [u8], value: Reading) {
   require are_for(patches, fields, value), are_inside(fields, file)
   claim every most: Int {
     leaves_at_most(most, fields, file, value)
