@@ -203,6 +203,29 @@ test "the next setting is the likeliest to be taken, and then the most telling" 
   })
 }
 
+test "padding is shown by the nearest value that has fewer digits" with scenarios {
+  (first, second, nearest, rest) =
+    each(("1948", "2156", "999", ", or else -1"), ("-194801", "-215603", "-99999", ""))
+  with_notes("file,level\na,{first}\nb,{second}\n", () => {
+    write_file("d/a", first)
+    write_file("d/b", second)
+    expect run_command("d") == CommandResult {
+      stdout: """
+        Layout: 0 of 1 setting settled
+
+        level: not settled, 2 interpretations fit
+          offset         size  byte order     scale     encoding
+          0x0000         {first.size}     -              1         zero-padded text, space-padded text
+          To tell them apart, try {nearest}{rest}.
+
+        Next: start from b, change only level, to {nearest}, and save a new example.
+        If the device takes that value and no other byte changes, at most 1 of the 2 interpretations will be left.
+
+        """,
+    }
+  })
+}
+
 test "the last line promises nothing of a device that keeps a second copy" with scenarios {
   with_notes("file,x\na,200\nb,202", () => {
     write_file("d/a", [200, 200])
