@@ -133,6 +133,12 @@ pub fn worst_case(fields: [Field], file: [u8], choice: Reading) -> Int {
   most
 }
 
+// Whether the value rules something out, whichever of the fields that can store it is the true one.
+pub fn is_sure(fields: [Field], file: [u8], value: Reading) -> Bool {
+  holders = fields.filter(field => bytes_of(value, field.encoding, field.mapping) is not none)
+  holders.size < fields.size or worst_case(holders, file, value) < fields.size
+}
+
 // Returns the position of the choice that should be suggested, and how many fields it may leave.
 pub fn best_choice(fields: [Field], file: [u8], choices: [Reading]) -> (Int, Int)? {
   leaves = choices.map(choice => worst_case(fields, file, choice))

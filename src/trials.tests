@@ -104,6 +104,62 @@ test "an interpretation that can store a telling value can store one that's sugg
   }
 }
 
+// Returns a number close to a power of 2 or of 10, or now and then any number up to that.
+fn any_stored(edit rng: random.Rng, encoding: encodings.Encoding) -> i128 {
+  loop {
+    power = if rng.below(2) == 0 { 2.pow(rng.below(34)) } else { 10.pow(rng.below(11)) }
+    size = if rng.below(3) == 0 { rng.below(power) } else { power + rng.below(21) - 10 }
+    stored = if rng.below(3) == 0 { -size } else { size }
+    if encoding.encode(stored) is not none { return stored }
+  }
+}
+
+fn any_value(edit rng: random.Rng, field: Field) -> Value {
+  :scaled(scale) = field.mapping else panic("there's no menu")
+  Value { billionths: scale.roughly_shown(any_stored(edit rng, field.encoding)) }
+}
+
+// Returns how many more decimal places the value has than those noted, whether it's the first
+// negative one, and how far it is outside them.
+fn distance_from(noted: [Value], value: Value) -> (Int, Bool, i128) {
+  sorted = noted.map(each => each.billionths).sorted()
+  (low, high, n) = (sorted[0], sorted[sorted.size - 1], value.billionths)
+  known_places = noted.map(each => places_in(each)).max() else panic("a value was noted")
+  (max(places_in(value) - known_places, 0), n < 0 and low >= 0, (n - n.clamp(low, high)).abs())
+}
+
+fn places_in(value: Value) -> Int { ("{value}".cut('.').1 else "").size }
+
+test "no value that's sure is nearer than the suggestion of its kind" (seed: u32) {
+  var rng = random.new(seed)
+  for _ in 0..10 {
+    truth = model.any_field(edit rng, rng.below(2), encodings.max_size)
+    blank = model.any_bytes(edit rng, truth.offset + truth.encoding.size + rng.below(2))
+    noted = List.filled_by(1 + rng.below(3), _ => any_value(edit rng, truth))
+    files = noted.map(number => model.written(blank, truth, Reading { number }))
+    samples = List.filled_by(noted.size, at => Sample {
+      bytes: files[at],
+      value: Reading { number: noted[at] },
+    })
+
+    families = search.find_fits(samples, simple_scales)
+    fields = search.list_fields(families)
+    trials = suggest(families, samples)
+    seen = summarize(samples)
+
+    for _ in 0..200 {
+      number = any_value(edit rng, model.pick(edit rng, fields))
+      is_matched = trials.any(
+        trial => trial.reach == seen.reach(number)
+          and distance_from(noted, trial.value) <= distance_from(noted, number)
+      )
+      if not is_matched and model.is_sure(fields, files[files.size - 1], Reading { number }) {
+        panic("with {noted} noted, {number} is nearer than {trials.map(trial => trial.value)}")
+      }
+    }
+  }
+}
+
 // Removing overlaps can leave any of the fits, and a pair is the hardest to tell apart.
 test "any two interpretations can be told apart" (seed: u32) {
   var rng = random.new(seed)
