@@ -4,7 +4,7 @@
 // A value is judged by supposing that each interpretation in turn is the true one, writing the
 // value into the latest file as the device then would, and counting the interpretations that still
 // fit.
-import ./encodings
+import ./encodings { Encoding }
 import ./mappings { Form, Reading }
 import ./numbers { Billionths, Value }
 import ./patches { leaves_at_most, most_survivors }
@@ -155,17 +155,52 @@ fn Seen.strangeness(self, value: Value) -> (Int, Bool, i128, Bool, Bool) {
   (new_places, n < 0 <= @low, max(max(@low - n, n - @high), 0), n % @step != 0, n < @low)
 }
 
-// Returns values near those that were noted, and near those at which encodings part ways: the ends
-// of each one's range, and the first carry into another digit or byte.
+// Returns the integers at which an encoding parts ways with others: the ends of its range, the
+// first carry into another digit or byte, and for text, wherever a digit gives way to padding.
+fn landmarks(encoding: Encoding) -> List<i128> {
+  var found: List<i128> = [0, 9, 99, 255, encoding.lowest(), encoding.highest()]
+  if encoding.kind is :zero_padded | :space_padded {
+    for size in 1..encoding.size {
+      narrower = Encoding { ..encoding, size }
+      found.extend([narrower.lowest(), narrower.highest()])
+    }
+  }
+
+  found
+}
+
+table values_per_byte(kind: encodings.Kind) -> i128 {
+  :unsigned or :signed          => 256
+  :bcd                          => 100
+  :zero_padded or :space_padded => 10
+}
+
+// Returns the last integers before a carry, below and above those that were noted. Interpretations
+// that share only their lowest byte agree that far.
+fn nearest_carries(kind: encodings.Kind, scale: numbers.Scale, seen: Seen) -> List<i128> {
+  base = values_per_byte(kind)
+  starts = [seen.low, seen.high].map(billionths => {
+    stored = scale.stored_for(Value { billionths }) else panic("the scale fits what was noted")
+    stored.floor_div(base) * base
+  })
+
+  [starts[0], starts[1] + base - 1]
+}
+
+// Returns values near those that were noted, and near those at which interpretations part ways.
 fn values_to_try(forms: [Form], seen: Seen) -> List<Value> {
   var values = Set<Value>()
   for Form { encoding, mapping } in forms {
     :scaled(scale) = mapping else panic("only a menu has positions")
-    landmarks: List<i128> = [0, 9, 99, 255, encoding.lowest(), encoding.highest()]
+    turns = landmarks(encoding) + nearest_carries(encoding.kind, scale, seen)
     centers = [seen.low, (seen.low + seen.high) / 2, seen.high]
-      + landmarks.map(stored => scale.roughly_shown(stored))
+      + turns.map(stored => scale.roughly_shown(stored))
+
+    // The scale's smallest step that needs no new decimal place, such as 0.5 for eighths in tenths.
+    plain_step = scale.smallest_step() / numbers.gcd(scale.smallest_step(), seen.unit) * seen.unit
+    steps = [seen.step, seen.unit, max(seen.unit / 10, 1), scale.smallest_step(), plain_step]
     for center in centers {
-      for step in [seen.step, seen.unit, max(seen.unit / 10, 1), scale.smallest_step()] {
+      for step in steps {
         rounded = center.floor_div(step) * step
         for near in [rounded + step, rounded, rounded - step] {
           if Billionths.of(near) is some(billionths) { values.add(Value { billionths }) }

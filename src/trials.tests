@@ -31,6 +31,16 @@ test "a device that counts in minutes is offered a whole minute" {
     == "305 leaves 2, 295 leaves 2, 360 leaves 3, -5 leaves 1"
 }
 
+test "the nearest value with no new decimal place may be several steps away" {
+  expect suggested([sample("1004", "125.5")]).starts_with("124.5 leaves")
+}
+
+test "interpretations that share their lowest byte are parted at the nearest carry" {
+  // The character 8 is also 38 in BCD.
+  expect suggested([sample("38", "38")]) == "40 leaves 2, 29 leaves 2, -1 leaves 2"
+  expect suggested([sample([1, 0x0c, 1], "268")]) == "255 leaves 2, 512 leaves 2, -1 leaves 1"
+}
+
 test "a setting that has always been 0 only has to change" {
   expect suggested([sample(List.filled(1000, u8(0)), "0")]).starts_with("1 leaves {most_left}")
 }
@@ -105,7 +115,7 @@ test "an interpretation that can store a telling value can store one that's sugg
 }
 
 // Returns a number close to a power of 2 or of 10, or now and then any number up to that.
-fn any_stored(edit rng: random.Rng, encoding: encodings.Encoding) -> i128 {
+fn any_stored(edit rng: random.Rng, encoding: Encoding) -> i128 {
   loop {
     power = if rng.below(2) == 0 { 2.pow(rng.below(34)) } else { 10.pow(rng.below(11)) }
     size = if rng.below(3) == 0 { rng.below(power) } else { power + rng.below(21) - 10 }
@@ -119,16 +129,10 @@ fn any_value(edit rng: random.Rng, field: Field) -> Value {
   Value { billionths: scale.roughly_shown(any_stored(edit rng, field.encoding)) }
 }
 
-// Returns how many more decimal places the value has than those noted, whether it's the first
-// negative one, and how far it is outside them.
-fn distance_from(noted: [Value], value: Value) -> (Int, Bool, i128) {
+fn distance_from(noted: [Value], value: Value) -> i128 {
   sorted = noted.map(each => each.billionths).sorted()
-  (low, high, n) = (sorted[0], sorted[sorted.size - 1], value.billionths)
-  known_places = noted.map(each => places_in(each)).max() else panic("a value was noted")
-  (max(places_in(value) - known_places, 0), n < 0 and low >= 0, (n - n.clamp(low, high)).abs())
+  (value.billionths - value.billionths.clamp(sorted[0], sorted[sorted.size - 1])).abs()
 }
-
-fn places_in(value: Value) -> Int { ("{value}".cut('.').1 else "").size }
 
 test "no value that's sure is nearer than the suggestion of its kind" (seed: u32) {
   var rng = random.new(seed)
@@ -149,6 +153,9 @@ test "no value that's sure is nearer than the suggestion of its kind" (seed: u32
 
     for _ in 0..200 {
       number = any_value(edit rng, model.pick(edit rng, fields))
+
+      // One with more decimal places is a last resort, which NOTES.md doesn't say is the nearest.
+      if seen.reach(number) == :finer { continue }
       is_matched = trials.any(
         trial => trial.reach == seen.reach(number)
           and distance_from(noted, trial.value) <= distance_from(noted, number)
