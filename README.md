@@ -153,7 +153,15 @@ about 1,200 interpretations fit.
   usable setting may share a byte with one that has no menu, or whose interpretations still differ.
 - **What was removed for an overlap may return,** if a new example shows that the other setting wasn't
   there after all. What an example contradicted never does.
-- **A setting that the device stores twice is never settled,** and its advice is repeated.
+- **An example that was cut short can settle too narrow a field,** with no warning, since a field has
+  to lie inside every file that notes its setting.
+- **A fit by chance can settle another setting wrongly, with no warning on that one.** It takes a byte
+  from the true field, and a narrower one may be all that's left.
+- **Text such as `0.25` can be settled on its last digits,** as "25" with the scale 0.01.
+- **A setting that's stored twice is never settled, and can hold "Next" for good,** so follow the other
+  settings' own advice.
+- **A first run on a large file can take gigabytes,** of memory and of output, since one example may fit
+  in millions of places, and all are listed.
 
 ## What's proved, and what's tested
 
