@@ -125,10 +125,6 @@ fn best_choice(fields: [Field], latest: Sample, choices: [Reading]) -> Suggestio
   }
 
   file = latest.bytes
-  prove not leaves_at_most(fields.size - 1, fields, file, latest.value) by {
-    prove is_change(file, file, fields[0], latest.value)
-  }
-
   var best: Suggestion? = none, earlier = List<Outcome>()
   for at, choice in choices {
     invariant may_all_leave(best?.leaves else fields.size, fields, file, choices[..at])

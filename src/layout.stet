@@ -101,10 +101,6 @@ fn rows(analysis: Analysis) -> List<Row> {
     }
   }
 
-  prove every a in found {
-    every b in found { a.setting == b.setting or not a.field.overlaps(b.field) }
-  }
-
   found.sorted_by(row => row.field.offset)
 }
 

@@ -102,12 +102,6 @@ pub fn Offsets.comparing(self, a: [u8], b: [u8], are_same: Bool) -> Offsets {
 
   var spans = List<Span>()
   for done, span in @spans {
-    invariant are_apart(spans)
-    invariant every offset: Int {
-      covers(spans, offset)
-        == (covers(@spans[..done], offset) and (a.get(offset) == b.get(offset)) == are_same)
-    }
-
     for at in span.from..span.to {
       invariant are_apart(spans) and every kept in spans { kept.to <= at }
       invariant every offset: Int {
@@ -136,13 +130,6 @@ pub fn Offsets.starts_covering(self, size: Size) -> Offsets {
 
   var spans = List<Span>()
   for done, span in @spans {
-    invariant are_apart(spans)
-    invariant every kept in spans {
-      done > 0
-        and kept.to <= @spans[done - 1].to
-        and kept.from <= max(@spans[done - 1].from - size + 1, 0)
-    }
-
     invariant every offset: Size {
       every earlier in @spans[..done] {
         if earlier.from - size < offset < earlier.to { covers(spans, offset) }

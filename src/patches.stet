@@ -149,13 +149,11 @@ pub fn Outcome.count_left_by(self, choice: Reading, file: [u8]) -> Int {
 
   written = patch_for_choice(@truth, choice)
   spec after = written.written_to(file)
-  prove is_change(file, after, @truth, choice)
   var count = 0
   for at, field in @left {
     invariant count == @left[..at].count(each => gives(after, each, choice))
 
     expected = patch_for_choice(field, choice)
-    prove expected.is_in(after) == shows_through(expected, file, written)
     if is_found(expected, file, written) { count += 1 }
   }
 

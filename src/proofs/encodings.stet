@@ -40,26 +40,10 @@ pub proof fn is_one_to_one(encoding: Encoding, a: [u8], x: Int, b: [u8], y: Int)
 
   has_one_spelling(encoding, a, x)
   has_one_spelling(encoding, b, y)
+
+  // Padded text can be read back, so it stands for only one number.
   int_reads_back(x, encoding.size)
   int_reads_back(y, encoding.size)
-  spaces_hide_nothing(
-    x,
-    encoding.size - signed_decimal(x).size,
-    y,
-    encoding.size - signed_decimal(y).size,
-  )
-}
-
-proof fn spaces_hide_nothing(x: Int, before_x: Int, y: Int, before_y: Int) {
-  claim if repeated_byte(' ', before_x) + signed_decimal(x)
-      == repeated_byte(' ', before_y) + signed_decimal(y) {
-    x == y
-  }
-
-  prove (repeated_byte(' ', before_x) + signed_decimal(x))[max(before_x, 0)] != ' '
-  prove (repeated_byte(' ', before_y) + signed_decimal(y))[max(before_y, 0)] != ' '
-
-  distinct_ints_print_differently(x, y)
 }
 
 proof fn tables_hold_powers(n: Int) {

@@ -16,7 +16,6 @@ proof fn bytes_follow_value(field: Field, a: Sample, b: Sample) {
 
   end = field.offset + field.encoding.size
   (in_a, in_b) = (a.bytes[field.offset..end], b.bytes[field.offset..end])
-  prove field.is_unchanged(a, b) == (in_a == in_b)
   prove every x: i128 {
     every y: i128 {
       if field.encoding.stores(in_a, x) and field.encoding.stores(in_b, y) {
