@@ -100,6 +100,9 @@ pub fn Offsets.comparing(self, a: [u8], b: [u8], are_same: Bool) -> Offsets {
     result.has(offset) == (@has(offset) and (a.get(offset) == b.get(offset)) == are_same)
   }
 
+  // This is common, and much quicker than going a byte at a time.
+  if are_same and a == b { return self }
+
   var spans = List<Span>()
   for done, span in @spans {
     for at in span.from..span.to {

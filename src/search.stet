@@ -257,17 +257,23 @@ pub proof fn nothing_comes_back(
 
 // Given samples that nothing fits, returns the position of the one that rules out the last fit.
 pub fn find_dead_end(samples: [Sample], scales: [Scale], menu: Menu? = none) -> Size {
-  forms = match menu {
-    some(allowed) => allowed.forms(scales)
-    none => scales.flat_map(scale => encodings.all.map(encoding => Form {
-      encoding,
-      mapping: :scaled(scale),
-    }))
-  }
+  menu_forms = menu?.forms(scales)
 
   // A binary search will do, since a later sample never brings a fit back.
   positions = List.filled_by(samples.size - 1, at => at)
-  positions.partition_point(at => has_fit(samples[..=at], forms))
+  positions.partition_point(at => {
+    so_far = samples[..=at]
+    has_fit(so_far, menu_forms else scaled_forms(so_far, scales))
+  })
+}
+
+// Returns enough forms to show whether anything fits. 0 is stored in the same way at every scale.
+fn scaled_forms(samples: [Sample], scales: [Scale]) -> List<Form> {
+  needed = if samples.all(sample => sample.is_zero()) { scales[..1] } else { scales }
+  needed.flat_map(scale => encodings.all.map(encoding => Form {
+    encoding,
+    mapping: :scaled(scale),
+  }))
 }
 
 const piece_size = 16_384
