@@ -134,11 +134,11 @@ An interpretation is removed if it overlaps a settled field.
 such as a float, single bits, text with a decimal point or an added constant that isn't a menu's
 position, you'll see "nothing fits", or with few examples a fit by chance.
 
-On four cores, 50 files of a megabyte with 200 settings take half a second if the values' bytes are
-rare in them. With 200 on/off settings, in files full of small numbers, it's about a minute, or 3
-seconds for files of 64 KB. Those take 30 seconds if none of the settings has a fit. With 200 menus
-of 100,000 choices, the first case takes 4 seconds and 600 MB. One such menu takes 2 seconds if
-about 1,200 interpretations fit.
+On four cores, 50 files of a megabyte with 200 settings whose values change take about half a second,
+whether or not anything fits, or 3 seconds if the files differ throughout. A setting that never changes
+takes longer, since every offset is searched. With 200 menus of 100,000 choices, it's about 5 seconds
+and 600 MB. One small file with 200 menus of 65,536 choices takes 2 seconds, and with 100,000 choices and
+about 1,200 interpretations each, 8 seconds.
 
 ## Limits
 
@@ -196,12 +196,14 @@ src/choices.stet, and `suggest`, in src/trials.stet, and stop where those return
 ends, or that it can't panic.
 
 Proved of `--layout`:
-- The table has one row for each settled or usable setting and no others, by offset and then by column.
-  Each has the settled field, or a proposed interpretation with fewest bytes. That's claimed of `rows`,
-  in src/layout.stet, and stops before the cells are spelled.
+- The table has one row for each settled or usable setting and no others, by offset, and **no two rows
+  share a byte.** Each has the settled field, or a proposed interpretation with fewest bytes. That's
+  claimed of `rows`, in src/layout.stet, and stops before the cells are spelled.
+- **An ordinary file is replaced only if it's empty or its first line is the header,** provided that no
+  other program makes or changes it between that check and the save. That's claimed of `main`.
 - A file is saved only if you give the option, only before the report is printed, and only once a check
   has found that it isn't the notes, the menus or an example that the notes name. That's claimed of
-  `main`. The check itself is only tested, and doesn't protect a settings file that the notes leave out.
+  `main` too, but that check itself is only tested.
 
 The compiler checks that the program changes files in no other way. The runtime lets it read only
 under the paths on its command line, and write only to the one for `--layout`.
@@ -218,10 +220,12 @@ model that decodes every offset:
   said to differ on, which settings "Not usable" names, and that no usable setting is missed.
 - Without a menu: that there's a suggestion whenever several interpretations are left, its promise
   above 622, and that each can store one of the suggestions, if it has any value that's sure to rule
-  something out. Whether the device will take the value is a guess.
+  something out. Also that no such value is nearer than the suggestion on its side of those noted, unless
+  it needs more decimal places. Whether the device will take the value is a guess.
 - With `--layout`: that the table does get saved, its text, which interpretation wins a tie, and that
   the report stays the same. Also that unusable input saves nothing, that an input is recognized by any
   name, and that FILE is whole after a simulated kill, power cut, disk fault or second run at the same
   time.
-- The largest inputs, on files that Python packs, which is a second reference for the encodings. Their
-  time is printed, and not checked.
+- The largest inputs, on files that Python packs, which is a second reference for the encodings. Those
+  that nothing fits, and the small file with wide menus, have to take under 20 seconds. The others' time
+  is only printed.
