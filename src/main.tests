@@ -240,6 +240,79 @@ test "the last line promises nothing of a device that keeps a second copy" with 
   })
 }
 
+test "a digit of a settled text is removed from another setting" with scenarios {
+  with_notes("file,zone,code\na,2,42\nb,5,135\n", () => {
+    write_file("d/a", "~042~2~")
+    write_file("d/b", "~135~5~")
+    printed = """
+      Layout: 2 of 2 settings settled
+        offset         size  byte order     scale     encoding           setting
+        0x0001         3     -              1         zero-padded text   code
+        0x0005         1     -              1         zero-padded text   zone
+
+      Removed from zone, for overlapping code:
+        offset         size  byte order     scale     encoding
+        0x0003         1     -              1         zero-padded text
+      """
+    expect run_command("d --removed") == CommandResult { exit_code: 0, stdout: "{printed}\n" }
+  })
+}
+
+test "--notes reads the notes from outside the folder" with scenarios {
+  with_notes("", () => {
+    write_file("d/a", "~042~2~")
+    write_file("d/b", "~135~5~")
+    write_file("other.csv", "file,code,spare,gain\na,42,,\nb,135,,77\n")
+    printed = """
+      Layout: 1 of 3 settings settled
+        offset         size  byte order     scale     encoding           setting
+        0x0001         3     -              1         zero-padded text   code
+
+      spare: no value was noted
+
+      gain: nothing fits
+        No encoding and scale that was tried gives its value in b.
+      """
+    expect run_command("d --notes other.csv")
+      == CommandResult { exit_code: 1, stdout: "{printed}\n" }
+  })
+}
+
+test "a setting that has always been 0 fits at any scale" with scenarios {
+  with_notes("file,trim\na,0\n", () => {
+    write_file("d/a", "~\u{0}\u{0}~")
+    printed = """
+      Layout: 0 of 1 setting settled
+
+      trim: not settled, 228 interpretations fit
+        offset         size  byte order     scale     encoding
+        0x0001         2     little-endian  any       unsigned, signed, BCD
+        0x0001         2     big-endian     any       unsigned, signed, BCD
+        0x0001-0x0002  1     -              any       unsigned, signed, BCD
+        To tell them apart, try 1, or else 2, or else 4, or else 5, or else 10, or else 60, or else 100, or else 1000, or else -1, or else 0.1, or else 0.01, or else 0.001, or else 0.0001, or else 0.00001.
+
+      Next: start from a, change only trim, to 1, and save a new example.
+      If the device takes that value and no other byte changes, at most 7 of the 228 interpretations will be left.
+      """
+    expect run_command("d") == CommandResult { exit_code: 0, stdout: "{printed}\n" }
+  })
+}
+
+test "notes may have spaces, blank rows, plus signs and CR LF" with scenarios {
+  with_notes("File, zone ,offset,frequency\r\n a ,+3,-7,146.50\r\n,,,\r\nb,8,120,433.1\r\n", () => {
+    write_file("d/a", "~\u{14}e~ -7~3~3")
+    write_file("d/b", "~C1~120~8~")
+    printed = """
+      Layout: 3 of 3 settings settled
+        offset         size  byte order     scale     encoding           setting
+        0x0001         2     big-endian     0.1       BCD                frequency
+        0x0004         3     -              1         space-padded text  offset
+        0x0008         1     -              1         zero-padded text   zone
+      """
+    expect run_command("d") == CommandResult { exit_code: 0, stdout: "{printed}\n" }
+  })
+}
+
 fn expect_refusal(arguments: Str, message: Str) {
   expect run_command(arguments) == CommandResult { exit_code: 2, stderr: "fieldfind: {message}\n" }
 }
@@ -264,6 +337,24 @@ test "input that can't be used" with scenarios {
       "d --notes other.csv",
       "in the notes, line 2: gain is \"12 dB\", but must be a number such as -12.5, with at most 20 digits before the point and 9 after",
     )
+  })
+}
+
+test "a value with ten decimal places is refused, and not rounded" with scenarios {
+  with_notes("file,gain\na,7.0000000001\n", () => {
+    write_file("d/a", "~7~")
+    expect_refusal(
+      "d",
+      "in the notes, line 2: gain is \"7.0000000001\", but must be a number such as -12.5, with at most 20 digits before the point and 9 after",
+    )
+  })
+}
+
+test "an example outside the folder is refused, even after a good one" with scenarios {
+  with_notes("file,bass\na,7\n../outside.bin,3\n", () => {
+    write_file("d/a", "~7~")
+    write_file("outside.bin", "~3~")
+    expect_refusal("d", "\"../outside.bin\" isn't a file inside the folder")
   })
 }
 

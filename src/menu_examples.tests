@@ -239,6 +239,37 @@ test "after a clash, nothing is called usable or not, but there's still advice" 
   expect outcome.stdout.contains("Next: start from a, change only twice, to 0,")
 }
 
+test "a setting that a clash leaves open gets advice from its menu" with scenarios {
+  job = Job {
+    files: [copy "~042~072~".bytes, copy "~135~985~".bytes],
+    notes: "file,left,level,right\na,42,2,72\nb,135,5,985\n",
+    menus: "level,0 to 9",
+  }
+
+  job.expect_report(1, """
+    No layout: wherever right fits, it overlaps level, once room is made for left.
+    Check their values. If two columns show the same stored number, delete one.
+    Until then nothing is settled, and nothing is removed for overlapping.
+
+    left: not settled, 1 interpretation fits
+      offset         size  byte order     scale     encoding
+      0x0001         3     -              1         zero-padded text
+
+    level: not settled, 2 interpretations fit
+      offset         size  byte order     scale     encoding
+      0x0003         1     -              1         zero-padded text
+      0x0007         1     -              1         zero-padded text
+      To tell them apart, try 0.
+
+    right: not settled, 1 interpretation fits
+      offset         size  byte order     scale     encoding
+      0x0005         3     -              1         zero-padded text
+
+    Next: start from b, change only level, to 0, and save a new example.
+    If the device takes that value and no other byte changes, at most 1 of the 2 interpretations will be left.
+    """)
+}
+
 test "the next choice is the one that rules out most, and the leftmost on a tie" with scenarios {
   job = Job {
     files: [[201, 201, 202, 202, 202, 203, 203, 203, 204, 204, 204, 204]],
