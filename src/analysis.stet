@@ -1,11 +1,12 @@
 // Works out what the examples say about each setting.
 import parallel
 import ./choices { Outlook }
+import ./interpretations { Family, Field, Sample, lists }
 import ./menus { Menu }
 import ./notes { Notes, Setting }
 import ./numbers { Scale }
 import ./overlaps { Candidates, Clash }
-import ./search { Family, Field, Sample, lists }
+import ./search
 import ./trials { Trial }
 
 pub type Verdict =
@@ -37,7 +38,7 @@ spec fn explains(field: Field, setting: Setting, files: [List<u8>], scales: [Sca
     and every at, noted in setting.values {
       if noted is some(value) {
         at < files.size
-          and search.reproduces(
+          and interpretations.reproduces(
             Sample { bytes: files[at], value },
             field.offset,
             field.encoding,
@@ -79,7 +80,9 @@ spec fn Finding.is_fair(self) -> Bool {
     :settled(only) => every field: Field { @proposes(field) == (field == only) }
     :open(_) => not @candidates.kept.is_empty()
     :open_with_menu(advice) => not @candidates.kept.is_empty()
-      and if advice.outlook is :alike(field) { search.is_shortest(field, @candidates.kept) }
+      and if advice.outlook is :alike(field) {
+        interpretations.is_shortest(field, @candidates.kept)
+      }
   }
 }
 
@@ -105,9 +108,10 @@ spec fn is_true_of(
       (if outlook is :alike(_) and menu.choices.has(value) {
         choices.are_interchangeable(families, file, menu)
       })
-        and if is_last_noted(setting, at) and search.exact_count(families) <= choices.most_left {
-          outlook.suggests_fairly(families, file, menu)
-        }
+        and if is_last_noted(setting, at)
+            and interpretations.exact_count(families) <= choices.most_left {
+              outlook.suggests_fairly(families, file, menu)
+            }
     }
   }
 }
@@ -167,7 +171,7 @@ pub fn analyze(noted: Notes, files: [List<u8>], scales: [Scale]) -> Analysis {
 
   // A setting that has one interpretation left is settled, unless there's a clash.
   claim every finding in result.findings {
-    if result.clash is none and search.exact_count(finding.candidates.kept) == 1 {
+    if result.clash is none and interpretations.exact_count(finding.candidates.kept) == 1 {
       finding.verdict is :settled(_)
     }
   }
@@ -265,7 +269,7 @@ fn verdict_on(
 }
 
 spec fn are_fits(families: [Family], setting: Setting, files: [List<u8>], scales: [Scale]) -> Bool {
-  search.are_filled(families)
+  interpretations.are_filled(families)
     and families.is_empty() != is_explained(setting, files, scales)
     and every field: Field {
       lists(families, field) == explains(field, setting, files, scales)
@@ -273,7 +277,7 @@ spec fn are_fits(families: [Family], setting: Setting, files: [List<u8>], scales
 }
 
 fn fits_of(setting: Setting, files: [List<u8>], scales: [Scale]) -> List<Family> {
-  claim are_fits(result, setting, files, scales) by { search.lists_something(result) }
+  claim are_fits(result, setting, files, scales) by { interpretations.lists_something(result) }
 
   samples = samples_of(setting, files)
   if samples.is_empty() { [] } else { search.find_fits(samples, scales, setting.menu) }
@@ -404,7 +408,7 @@ fn Analysis.next_guess(self) -> NextStep? {
 }
 
 fn Analysis.ruled_out_by(self, step: NextStep) -> Int {
-  search.count(@findings[step.setting].candidates.kept) - step.leaves
+  interpretations.count(@findings[step.setting].candidates.kept) - step.leaves
 }
 
 // Whether some layout might explain all the values that were noted.

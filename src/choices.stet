@@ -1,10 +1,10 @@
 // Judges a setting's interpretations by writing each choice of its menu into the latest file.
 part proofs/choices
 
+import ./interpretations { Family, Field, Sample, lists }
 import ./mappings { Reading }
 import ./menus { Menu }
 import ./patches { Outcome, are_inside, gives, is_change, leaves_at_most, patches_for, write_alike }
-import ./search { Family, Field, Sample, lists }
 import ./trials
 
 // If the device takes this choice, at most `leaves` interpretations still fit, and that isn't all.
@@ -61,25 +61,25 @@ pub spec fn Outlook.suggests_fairly(self, families: [Family], file: [u8], menu: 
 pub fn judge(families: [Family], latest: Sample, menu: Menu) -> Outlook {
   proved require all_fit(families, latest)
   claim if result is :alike(_) { are_interchangeable(families, latest.bytes, menu) }
-  claim if result is :alike(field) { search.is_shortest(field, families) }
+  claim if result is :alike(field) { interpretations.is_shortest(field, families) }
   claim if result is :differing(_) { not are_interchangeable(families, latest.bytes, menu) }
 
   // With more interpretations than this, the suggestion rests on the reasoning at `most_left`.
-  claim if search.exact_count(families) <= most_left {
+  claim if interpretations.exact_count(families) <= most_left {
     result.suggests_fairly(families, latest.bytes, menu)
   }
 
-  claim if search.exact_count(families) <= most_left and result is :telling(best) {
-    best.is_best(search.list_fields(families), latest.bytes, menu.choices)
+  claim if interpretations.exact_count(families) <= most_left and result is :telling(best) {
+    best.is_best(interpretations.list_fields(families), latest.bytes, menu.choices)
   }
 
-  if search.count(families) > most_left {
+  if interpretations.count(families) > most_left {
     choice = menu.choices.first_where(each => each != latest.value)
       else panic("a menu has two different choices")
     return :telling(Suggestion { choice, leaves: most_left })
   }
 
-  fields = search.list_fields(families)
+  fields = interpretations.list_fields(families)
   prove every choice: Reading {
     is_sure(families, latest.bytes, choice)
       == leaves_at_most(fields.size - 1, fields, latest.bytes, choice)

@@ -1,6 +1,7 @@
 import random
 import ./model
 import ./numbers { simple_scales }
+import ./search
 
 // The setting has this menu, and showed `cell` when the file was saved.
 fn judged(text: Str, cell: Str, bytes: [u8]) -> Text {
@@ -43,7 +44,8 @@ test "the outlook is the model's" (seed: u32) {
   // Removing overlaps can leave any of the fits, and a few are the hardest to tell apart.
   few = Set.of(List.filled_by(2, _ => rng.below(families.size))).map(at => families[at])
   for kept in [families, few] {
-    expect judge(kept, latest, menu) == expected_outlook(search.list_fields(kept), bytes, menu)
+    expect judge(kept, latest, menu)
+      == expected_outlook(interpretations.list_fields(kept), bytes, menu)
   }
 }
 
@@ -68,14 +70,14 @@ test "with too many interpretations to judge, the suggestion still keeps its pro
   piece = model.written(List.filled(copied.encoding.size, u8(0)), copied, value)
 
   var bytes = copy piece
-  while search.count(search.find_fits([Sample { bytes, value }], simple_scales, menu))
+  while interpretations.count(search.find_fits([Sample { bytes, value }], simple_scales, menu))
       <= most_left {
     bytes = bytes + bytes
   }
 
   latest = Sample { bytes, value }
   families = search.find_fits([latest], simple_scales, menu)
-  fields = search.list_fields(families)
+  fields = interpretations.list_fields(families)
   :telling(best) = judge(families, latest, menu) else panic("any change rules something out")
   for _ in 0..4 {
     saved = model.written(bytes, model.pick(edit rng, fields), best.choice)

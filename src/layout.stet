@@ -1,7 +1,7 @@
 // The table that --layout saves, which has a field for each setting that's settled or usable.
 import ./analysis { Analysis }
+import ./interpretations { Field }
 import ./report
-import ./search { Field }
 
 type Status = settled | usable
 
@@ -63,7 +63,7 @@ spec fn Row.is_true_of(self, analysis: Analysis) -> Bool {
     :settled => finding.verdict is :settled(field) and field == @field
     :usable => analysis.is_usable(@setting)
       and finding.field_to_use() == @field
-      and search.is_shortest(@field, finding.candidates.kept)
+      and interpretations.is_shortest(@field, finding.candidates.kept)
   }
 }
 

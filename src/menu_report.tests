@@ -1,13 +1,13 @@
 // Runs the command with --menus on made-up devices, and compares what it prints with the model.
 import random
 import server/scenarios { read_file, run_command, write_file }
+import ./interpretations { Field, Sample }
 import ./main
 import ./mappings { Reading }
 import ./menus { Menu }
 import ./model
 import ./numbers { simple_scales }
 import ./printed { Printed }
-import ./search { Field, Sample }
 
 // Every setting has a menu on the device, but the technician may not have given it.
 data Column { text: Text, menu: Menu, is_given: Bool, cells: List<Reading?> }

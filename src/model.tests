@@ -2,9 +2,9 @@
 // numbers out of bytes, where the program writes bytes and looks for them.
 import random
 import ./encodings { Encoding }
+import ./interpretations { Field, Sample }
 import ./mappings { Form, Mapping, Reading }
 import ./numbers { Scale, Value }
-import ./search { Field, Sample }
 
 // Returns the integer that the bytes store, or none if they aren't valid in this encoding.
 pub fn decode(encoding: Encoding, stored: [u8]) -> i128? {

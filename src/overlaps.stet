@@ -6,8 +6,8 @@
 part proofs/overlaps
 
 import ./encodings
+import ./interpretations { Family, Field, are_filled, lists }
 import ./offsets { Offsets }
-import ./search { Family, Field, are_filled, lists }
 
 // Interpretations that fit the examples, but overlap the field of the setting at position `by`.
 pub data Removal { by: Size, family: Family }
@@ -72,7 +72,7 @@ pub fn remove_overlaps(fits: [List<Family>]) -> List<Candidates> fails Clash {
   // There's nothing more to settle.
   claim if succeeds {
     every setting in result {
-      setting.settled is not none or search.exact_count(setting.kept) != 1
+      setting.settled is not none or interpretations.exact_count(setting.kept) != 1
     }
   }
 
@@ -94,12 +94,12 @@ fn next_to_settle(settings: [Candidates]) -> (Size, Field)? {
   claim if result is some((by, field)) { can_settle(settings, by, field) }
   claim if result is none {
     every setting in settings {
-      setting.settled is not none or search.exact_count(setting.kept) != 1
+      setting.settled is not none or interpretations.exact_count(setting.kept) != 1
     }
   }
 
   for at, setting in settings {
-    if setting.settled is none and search.only_field(setting.kept) is some(field) {
+    if setting.settled is none and interpretations.only_field(setting.kept) is some(field) {
       return (at, field)
     }
   }

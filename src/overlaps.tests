@@ -1,8 +1,9 @@
 import random
+import ./interpretations { Field, Sample, list_fields }
 import ./mappings { Reading }
 import ./model
 import ./numbers { Value, simple_scales }
-import ./search { Field, Sample, list_fields }
+import ./search
 
 // The fits of settings that had these values in one file.
 fn fits_in(bytes: [u8], values: [Int]) -> List<List<Family>> {
@@ -72,7 +73,7 @@ test "what's removed is what the model removes, even with settings that clash" (
 
   expect settings.map(setting => list_fields(setting.kept)) == expected
   for at, setting in settings {
-    expect search.count(setting.kept + setting.removed.map(removal => removal.family))
-      == search.count(fits[at])
+    expect interpretations.count(setting.kept + setting.removed.map(removal => removal.family))
+      == interpretations.count(fits[at])
   }
 }

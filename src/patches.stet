@@ -3,8 +3,9 @@
 part proofs/patches
 
 import ./encodings { Pattern }
+import ./interpretations { Field, Sample }
 import ./mappings { Reading }
-import ./search { Field, Sample }
+import ./search
 
 // Whether `saved` is the file once the device has stored this value in the field, and done no more.
 pub spec fn is_change(file: [u8], saved: [u8], field: Field, value: Reading) -> Bool {
@@ -14,7 +15,7 @@ pub spec fn is_change(file: [u8], saved: [u8], field: Field, value: Reading) -> 
 }
 
 pub spec fn gives(bytes: [u8], field: Field, value: Reading) -> Bool {
-  search.reproduces(Sample { bytes, value }, field.offset, field.encoding, field.mapping)
+  interpretations.reproduces(Sample { bytes, value }, field.offset, field.encoding, field.mapping)
 }
 
 // Whether this value leaves at most so many of the fields, whichever of them is the true one.

@@ -1,9 +1,9 @@
 // Reads a printed report back, for the tests to compare with the model. Its settings have to be
 // named by their positions.
 import ./encodings { Encoding, Kind, Order, Width }
+import ./interpretations { Field }
 import ./mappings { Mapping }
 import ./numbers { Scale }
-import ./search { Field }
 
 // All that the report says about one setting. A field that's printed twice is here twice.
 pub data Entry {

@@ -3,10 +3,10 @@
 import printf
 import ./analysis { Analysis, Finding, MenuAdvice, NextStep }
 import ./encodings { Encoding }
+import ./interpretations { Family }
 import ./mappings { Reading }
 import ./offsets { Span }
 import ./overlaps { Clash }
-import ./search { Family }
 
 pub fn write<E>(analysis: Analysis, lists_removed: Bool, print: fn(Str) fails E) {
   if analysis.clash is some(clash) {
@@ -94,7 +94,7 @@ fn write_finding<E>(analysis: Analysis, at: Size, print: fn(Str) fails E) {
 }
 
 fn write_alternatives<E>(finding: Finding, print: fn(Str) fails E) {
-  count = search.count(finding.candidates.kept)
+  count = interpretations.count(finding.candidates.kept)
   fits = count.with_noun("interpretation fits", "interpretations fit")
   print("\n{name_of(finding)}: not settled, {fits}")
   write_families(finding.candidates.kept, print)
@@ -143,7 +143,7 @@ fn write_removed<E>(findings: [Finding], in_full: Bool, print: fn(Str) fails E) 
 }
 
 fn write_next<E>(finding: Finding, step: NextStep, print: fn(Str) fails E) {
-  count = search.count(finding.candidates.kept)
+  count = interpretations.count(finding.candidates.kept)
   file = printf.replace_control_chars(step.file)
   value = printf.replace_control_chars(step.value)
   print(

@@ -1,12 +1,13 @@
 // Runs the command on made-up devices, and compares what it prints with the model.
 import random
 import server/scenarios { run_command, write_file }
+import ./interpretations { Field, Sample }
 import ./main
 import ./mappings { Reading }
 import ./model
 import ./numbers { Scale, Value, simple_scales }
 import ./printed { Entry, Printed }
-import ./search { Field, Sample }
+import ./search
 
 // What a technician gives the command. `values[setting][file]` is none for a blank cell.
 data Job {

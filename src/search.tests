@@ -1,4 +1,5 @@
 import random
+import ./interpretations { list_fields }
 import ./model
 import ./numbers { Value, simple_scales }
 
@@ -60,7 +61,8 @@ test "a field is found even if it lies across two pieces, and only its last byte
 }
 
 test "zero fits every scale" {
-  expect count(find_fits([sample([0], "0")], simple_scales)) == 3 * simple_scales.size
+  expect interpretations.count(find_fits([sample([0], "0")], simple_scales))
+    == 3 * simple_scales.size
 }
 
 test "the fits are exactly the model's, and each example only takes some away" (seed: u32) {
@@ -86,7 +88,7 @@ test "the fits are exactly the model's, and each example only takes some away" (
     families = find_fits(samples[..used], simple_scales)
     found = Set.of(list_fields(families))
     expect found == model.fits(samples[..used], simple_scales)
-    expect count(families) == found.size
+    expect interpretations.count(families) == found.size
     expect before.has_all(found)
     expect used == 4 or found.has(truth)
     before = found
@@ -130,7 +132,7 @@ test "with a menu too, the fits are the model's, and an example only takes some 
     families = find_fits(samples[..used], scales, menu)
     found = Set.of(list_fields(families))
     expect found == model.menu_fits(samples[..used], menu.choices, scales)
-    expect count(families) == found.size and found.has(truth)
+    expect interpretations.count(families) == found.size and found.has(truth)
     expect used == 1 or before.has_all(found)
     before = found
   }

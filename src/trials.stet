@@ -5,10 +5,11 @@
 // value into the latest file as the device then would, and counting the interpretations that still
 // fit.
 import ./encodings { Encoding }
+import ./interpretations { Family, Field, Sample }
 import ./mappings { Form, Reading }
 import ./numbers { Billionths, Value }
 import ./patches { leaves_at_most, most_survivors }
-import ./search { Family, Field, Sample }
+import ./search
 
 // How a value compares with those that were noted. The device may refuse any value, so there's a
 // suggestion of each kind. The higher the risk, the likelier a refusal.
@@ -32,14 +33,14 @@ pub const most_left: Int = encodings.all.sum(encoding => encoding.size + encodin
 // sample, which all the families have to fit.
 pub fn suggest(families: [Family], samples: [Sample]) -> List<Trial> {
   require not samples.is_empty()
-  claim every trial in result { trial.leaves < search.exact_count(families) }
+  claim every trial in result { trial.leaves < interpretations.exact_count(families) }
 
   // With more interpretations than this, the promise rests on the reasoning at `most_left`.
-  claim if search.exact_count(families) <= most_left {
+  claim if interpretations.exact_count(families) <= most_left {
     every trial in result {
       leaves_at_most(
         trial.leaves,
-        search.list_fields(families),
+        interpretations.list_fields(families),
         samples[samples.size - 1].bytes,
         Reading { number: trial.value },
       )
@@ -48,8 +49,8 @@ pub fn suggest(families: [Family], samples: [Sample]) -> List<Trial> {
 
   latest = samples[samples.size - 1]
   seen = summarize(samples)
-  count = search.count(families)
-  fields = if count <= most_left { search.list_fields(families) } else { List<Field>() }
+  count = interpretations.count(families)
+  fields = if count <= most_left { interpretations.list_fields(families) } else { List<Field>() }
 
   forms = forms_of(families)
   values = values_to_try(forms, seen)

@@ -59,7 +59,7 @@ test "the most extreme scales don't overflow" {
   shown = each("0", "18446744073000000000", "-0.000000001")
   samples = [sample(concat([[u8(0); 9], [u8(0xff); 9], u64(18_446_744_073).le_bytes()]), shown)]
   families = search.find_fits(samples, [scale])
-  expect suggest(families, samples).is_empty() == (search.count(families) <= 1)
+  expect suggest(families, samples).is_empty() == (interpretations.count(families) <= 1)
 }
 
 test "whichever interpretation is true, a suggestion keeps its promise" (seed: u32) {
@@ -68,7 +68,7 @@ test "whichever interpretation is true, a suggestion keeps its promise" (seed: u
   device = model.any_device(edit rng, used)
   samples = device.samples(0, used)
   families = search.find_fits(samples, simple_scales)
-  fields = search.list_fields(families)
+  fields = interpretations.list_fields(families)
   trials = suggest(families, samples)
   expect trials.is_empty() == (fields.size == 1)
 
@@ -97,7 +97,7 @@ test "an interpretation that can store a telling value can store one that's sugg
   samples = device.samples(0, used)
   latest = samples[used - 1]
   families = search.find_fits(samples, simple_scales)
-  fields = search.list_fields(families)
+  fields = interpretations.list_fields(families)
   trials = suggest(families, samples)
 
   for truth in fields {
@@ -147,7 +147,7 @@ test "no value that's sure is nearer than the suggestion of its kind" (seed: u32
     })
 
     families = search.find_fits(samples, simple_scales)
-    fields = search.list_fields(families)
+    fields = interpretations.list_fields(families)
     trials = suggest(families, samples)
     seen = summarize(samples)
 

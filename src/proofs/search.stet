@@ -1,18 +1,20 @@
 // Shows that a field's bytes change just when its value does.
 part of search
 
-spec fn Field.is_unchanged(self, a: Sample, b: Sample) -> Bool {
-  every at in @offset..@offset + @encoding.size { a.bytes.get(at) == b.bytes.get(at) }
+spec fn is_unchanged(field: Field, a: Sample, b: Sample) -> Bool {
+  every at in field.offset..field.offset + field.encoding.size {
+    a.bytes.get(at) == b.bytes.get(at)
+  }
 }
 
-spec fn Field.follows_value(self, a: Sample, b: Sample) -> Bool {
-  if @is_unchanged(a, b) { not b.value.differs_from(a.value) } else { a.value != b.value }
+spec fn follows_value(field: Field, a: Sample, b: Sample) -> Bool {
+  if is_unchanged(field, a, b) { not b.value.differs_from(a.value) } else { a.value != b.value }
 }
 
 proof fn bytes_follow_value(field: Field, a: Sample, b: Sample) {
   require reproduces(a, field.offset, field.encoding, field.mapping)
   require reproduces(b, field.offset, field.encoding, field.mapping)
-  claim field.follows_value(a, b)
+  claim follows_value(field, a, b)
 
   end = field.offset + field.encoding.size
   (in_a, in_b) = (a.bytes[field.offset..end], b.bytes[field.offset..end])
