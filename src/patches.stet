@@ -5,7 +5,7 @@ part proofs/patches
 import ./encodings { Pattern }
 import ./interpretations { Field, Sample }
 import ./mappings { Reading }
-import ./search
+import ./matching
 
 // Whether `saved` is the file once the device has stored this value in the field, and done no more.
 pub spec fn is_change(file: [u8], saved: [u8], field: Field, value: Reading) -> Bool {
@@ -71,7 +71,7 @@ pub fn most_survivors(fields: [Field], file: [u8], value: Reading) -> Int {
 }
 
 pub fn patch_for(field: Field, value: Reading) -> Patch? {
-  bytes = try search.bytes_for(value, field.encoding, field.mapping)
+  bytes = try matching.bytes_for(value, field.encoding, field.mapping)
   Patch { from: field.offset, to: field.offset + field.encoding.size, bytes }
 }
 

@@ -4,10 +4,10 @@ import server/scenarios { run_command, write_file }
 import ./interpretations { Field, Sample }
 import ./main
 import ./mappings { Reading }
+import ./matching
 import ./model
 import ./numbers { Scale, Value, simple_scales }
 import ./printed { Entry, Printed }
-import ./search
 
 // What a technician gives the command. `values[setting][file]` is none for a blank cell.
 data Job {
@@ -244,9 +244,9 @@ test "doing what the report says next leaves no more than it promises" (seed: u3
 
     // The device meets just those two conditions.
     holders =
-      listed.filter(field => search.bytes_for(value, field.encoding, field.mapping) is not none)
+      listed.filter(field => matching.bytes_for(value, field.encoding, field.mapping) is not none)
     truth = model.pick(edit rng, holders)
-    pattern = search.bytes_for(value, truth.encoding, truth.mapping) else panic("it's a holder")
+    pattern = matching.bytes_for(value, truth.encoding, truth.mapping) else panic("it's a holder")
     var bytes = copy job.files[start]
     bytes[truth.offset..][..truth.encoding.size].copy_from(pattern[..truth.encoding.size])
     job.files.push(bytes)

@@ -1,5 +1,6 @@
 import random
 import ./interpretations { list_fields }
+import ./mappings { Reading }
 import ./model
 import ./numbers { Value, simple_scales }
 

@@ -7,9 +7,9 @@
 import ./encodings { Encoding }
 import ./interpretations { Family, Field, Sample }
 import ./mappings { Form, Reading }
+import ./matching
 import ./numbers { Billionths, Value }
 import ./patches { leaves_at_most, most_survivors }
-import ./search
 
 // How a value compares with those that were noted. The device may refuse any value, so there's a
 // suggestion of each kind. The higher the risk, the likelier a refusal.
@@ -108,7 +108,7 @@ fn forms_of(families: [Family]) -> List<Form> {
 }
 
 fn can_hold(form: Form, value: Value) -> Bool {
-  search.bytes_for(Reading { number: value }, form.encoding, form.mapping) is not none
+  matching.bytes_for(Reading { number: value }, form.encoding, form.mapping) is not none
 }
 
 // What the noted values say about the setting, in billionths. `step` divides them all, and `unit`

@@ -1,6 +1,7 @@
 import random
 import ./model
 import ./numbers { Scale, simple_scales }
+import ./search
 
 fn sample(bytes: [u8], shown: Str) -> Sample {
   number = numbers.parse_value(shown) else panic("that's a number")
@@ -76,12 +77,12 @@ test "whichever interpretation is true, a suggestion keeps its promise" (seed: u
     value = Reading { number: trial.value }
     expect trial.leaves < fields.size
     holders =
-      fields.filter(field => search.bytes_for(value, field.encoding, field.mapping) is not none)
+      fields.filter(field => matching.bytes_for(value, field.encoding, field.mapping) is not none)
     expect not holders.is_empty()
     for _ in 0..min(holders.size, 8) {
       truth = model.pick(edit rng, holders)
       size = truth.encoding.size
-      pattern = search.bytes_for(value, truth.encoding, truth.mapping) else panic("it's a holder")
+      pattern = matching.bytes_for(value, truth.encoding, truth.mapping) else panic("it's a holder")
       var bytes = copy samples[used - 1].bytes
       bytes[truth.offset..truth.offset + size].copy_from(pattern[..size])
       saved = Sample { bytes, value }

@@ -1,5 +1,5 @@
 // Shows that a field's bytes change just when its value does.
-part of search
+part of matching
 
 spec fn is_unchanged(field: Field, a: Sample, b: Sample) -> Bool {
   every at in field.offset..field.offset + field.encoding.size {
