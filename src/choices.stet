@@ -4,7 +4,9 @@ part proofs/choices
 import ./interpretations { Family, Field, Sample, lists }
 import ./mappings { Reading }
 import ./menus { Menu }
-import ./patches { Outcome, are_inside, gives, is_change, leaves_at_most, patches_for, write_alike }
+import ./patches {
+  Survivors, are_inside, gives, is_change, leaves_at_most, patches_for, write_alike,
+}
 import ./trials
 
 // If the device takes this choice, at most `leaves` interpretations still fit, and that isn't all.
@@ -125,19 +127,19 @@ fn best_choice(fields: [Field], latest: Sample, choices: [Reading]) -> Suggestio
   }
 
   file = latest.bytes
-  var best: Suggestion? = none, earlier = List<Outcome>()
+  var best: Suggestion? = none, earlier = List<Survivors>()
   for at, choice in choices {
     invariant may_all_leave(best?.leaves else fields.size, fields, file, choices[..at])
     invariant if best is some(so_far) { so_far.is_best(fields, file, choices[..at]) }
-    invariant every outcome in earlier { outcome.is_among(fields) }
+    invariant every survivors in earlier { survivors.are_among(fields) }
 
-    // The value that's there leaves every field, so its outcome would be slow to try again.
+    // The value that's there leaves every field, so its survivors would be slow to try again.
     if choice == latest.value { continue }
 
     to_beat = best?.leaves else fields.size
-    if earlier.any(outcome => outcome.count_left_by(choice, file) >= to_beat) { continue }
+    if earlier.any(survivors => survivors.count_left_by(choice, file) >= to_beat) { continue }
 
-    worst = patches.worst_outcome(fields, file, choice)
+    worst = patches.most_survivors(fields, file, choice)
     if worst.left.size < to_beat { best = Suggestion { choice, leaves: worst.left.size } }
     earlier.insert(0, worst)
   }

@@ -49,32 +49,6 @@ pub spec fn are_inside(fields: [Field], file: [u8]) -> Bool {
 // The bytes from `from` to `to` that an interpretation would have, if the setting had some value.
 pub data Patch { from: Size, to: Size, bytes: Pattern }
 
-// Returns how many of the fields fit at worst, once one of them has been given a new value.
-pub fn most_survivors(fields: [Field], file: [u8], value: Reading) -> Int {
-  claim leaves_at_most(result, fields, file, value)
-
-  patches = fields.filter_map(field => patch_for(field, value))
-  var most = 0
-  for done, written in patches {
-    invariant every earlier in patches[..done] {
-      patches.count(expected => shows_through(expected, file, earlier)) <= most
-    }
-
-    most = max(most, patches.count(expected => is_found(expected, file, written)))
-  }
-
-  prove leaves_at_most(most, fields, file, value) by {
-    survivors_are_found(fields, file, value, most)
-  }
-
-  most
-}
-
-pub fn patch_for(field: Field, value: Reading) -> Patch? {
-  bytes = try matching.bytes_for(value, field.encoding, field.mapping)
-  Patch { from: field.offset, to: field.offset + field.encoding.size, bytes }
-}
-
 // Whether the file has the expected bytes, once the others have been written over it.
 fn is_found(expected: Patch, file: [u8], written: Patch) -> Bool {
   claim result == shows_through(expected, file, written)
@@ -87,7 +61,19 @@ fn is_found(expected: Patch, file: [u8], written: Patch) -> Bool {
   true
 }
 
-pub fn patch_for_choice(field: Field, choice: Reading) -> Patch {
+// Returns what the field would write, or none if it can't store the value.
+fn patch_for(field: Field, value: Reading) -> Patch? {
+  claim if result is some(patch) {
+    patch.is_for(field, value)
+  } else {
+    every saved: List<u8> { not gives(saved, field, value) }
+  }
+
+  bytes = try matching.bytes_for(value, field.encoding, field.mapping)
+  Patch { from: field.offset, to: field.offset + field.encoding.size, bytes }
+}
+
+fn patch_for_choice(field: Field, choice: Reading) -> Patch {
   claim result.is_for(field, choice)
 
   patch_for(field, choice) else panic("what's tried can store every choice")
@@ -100,48 +86,73 @@ pub fn patches_for(fields: [Field], choice: Reading) -> List<Patch> {
   fields.map(field => patch_for_choice(field, choice))
 }
 
-// The fields that still fit, once `truth` has been given some choice.
-pub data Outcome { truth: Field, left: List<Field> }
+// The fields that still fit, once `truth` has been given some value.
+pub data Survivors { truth: Field, left: List<Field> }
 
 // Whether it only has these fields, and has none more often than they do.
-pub spec fn Outcome.is_among(self, fields: [Field]) -> Bool {
+pub spec fn Survivors.are_among(self, fields: [Field]) -> Bool {
   fields.has(@truth) and is_part(@left, fields)
 }
 
-// Returns the outcome that leaves most fields, for a choice that they can all store.
-pub fn worst_outcome(fields: [Field], file: [u8], choice: Reading) -> Outcome {
-  require not fields.is_empty()
-  proved require are_inside(fields, file)
-  claim result.is_among(fields)
-  claim every most: Int {
-    leaves_at_most(most, fields, file, choice) == (result.left.size <= most)
+// Supposes that each field that can store the value is the true one, and returns the most that are
+// then left. At least one has to be able to store it.
+pub fn most_survivors(fields: [Field], file: [u8], value: Reading) -> Survivors {
+  claim result.are_among(fields)
+  claim leaves_at_most(result.left.size, fields, file, value)
+  claim if are_inside(fields, file) {
+    every most: Int {
+      leaves_at_most(most, fields, file, value) == (result.left.size <= most)
+    }
   }
 
-  patches = patches_for(fields, choice)
-  proof counts_are_exact(patches, fields, file, choice)
-  counts = List.filled_by(patches.size, truth => survivors(patches, file, truth))
-  worst = counts.find_max_by(count => count) else panic("there's a count for each patch")
+  (holders, patches) = holders_and_patches(fields, value)
+  proof holders_are_enough(holders, fields, file, value)
+  proof patches_give_worst_case(patches, holders, file, value)
+  counts = List.filled_by(patches.size, truth => count_found(patches, file, truth))
+  worst = counts.find_max_by(count => count) else panic("some field can store the value")
   var left = List<Field>()
-  for at, field in fields {
+  for at, field in holders {
     invariant left.size == count_showing(patches[..at], file, patches[worst])
-    invariant is_part(left, fields[..at])
+    invariant is_part(left, holders[..at])
 
     if is_found(patches[at], file, patches[worst]) { left.push(field) }
   }
 
-  Outcome { truth: fields[worst], left }
+  Survivors { truth: holders[worst], left }
+}
+
+// Returns the fields that can store the value, and what each of them would write.
+fn holders_and_patches(fields: [Field], value: Reading) -> (List<Field>, List<Patch>) {
+  claim are_for(result.1, result.0, value)
+  claim is_part(result.0, fields) and every field in result.0 { fields.has(field) }
+  claim every saved: List<u8> { has_all_that_give(result.0, fields, saved, value) }
+
+  var holders = List<Field>(), patches = List<Patch>()
+  for at, field in fields {
+    invariant are_for(patches, holders, value)
+    invariant is_part(holders, fields[..at])
+    invariant every holder in holders { fields.has(holder) }
+    invariant every saved: List<u8> { has_all_that_give(holders, fields[..at], saved, value) }
+
+    if patch_for(field, value) is some(patch) {
+      holders.push(field)
+      patches.push(patch)
+    }
+  }
+
+  (holders, patches)
 }
 
 // Returns how many of the patches are found, once the one at position `truth` has been written.
-fn survivors(patches: [Patch], file: [u8], truth: Size) -> Int {
+fn count_found(patches: [Patch], file: [u8], truth: Size) -> Int {
   require truth < patches.size
   claim result == count_showing(patches, file, patches[truth])
 
   patches.count(expected => is_found(expected, file, patches[truth]))
 }
 
-// Returns how many of the fields that were left would fit for this choice too.
-pub fn Outcome.count_left_by(self, choice: Reading, file: [u8]) -> Int {
+// Returns how many of them would survive this choice too.
+pub fn Survivors.count_left_by(self, choice: Reading, file: [u8]) -> Int {
   proved require are_inside([@truth], file)
   claim any saved: List<u8> {
     is_change(file, saved, @truth, choice)

@@ -96,7 +96,7 @@ fn leaves_after(value: Value, count: Int, fields: [Field], file: [u8]) -> Int {
   if count > most_left {
     most_left
   } else {
-    most_survivors(fields, file, Reading { number: value })
+    most_survivors(fields, file, Reading { number: value }).left.size
   }
 }
 

@@ -102,15 +102,14 @@ test "an interpretation that can store a telling value can store one that's sugg
   trials = suggest(families, samples)
 
   for truth in fields {
-    if trials.any(trial => patches.patch_for(truth, Reading { number: trial.value }) is not none) {
-      continue
-    }
+    form = Form { encoding: truth.encoding, mapping: truth.mapping }
+    if trials.any(trial => can_hold(form, trial.value)) { continue }
 
     // Then the device has no value that's sure to rule anything out.
     for _ in 0..20 {
       var bytes = copy latest.bytes
       value = Reading { number: model.store_any(edit rng, truth, edit bytes) }
-      expect most_survivors(fields, latest.bytes, value) == fields.size
+      expect most_survivors(fields, latest.bytes, value).left.size == fields.size
     }
   }
 }

@@ -1,4 +1,4 @@
-// Shows that counting patches misses no field that would survive a trial.
+// Shows that counting patches counts just the fields that would survive a change.
 part of patches
 
 // What `is_found` tests, for any patches at all.
@@ -10,45 +10,6 @@ spec fn shows_through(expected: Patch, file: [u8], written: Patch) -> Bool {
       } else {
         file.get(at)
       }
-  }
-}
-
-proof fn survivors_are_found(fields: [Field], file: [u8], value: Reading, most: Int) {
-  require every field in fields { patch_for(field, value) returns _ }
-  require every written in fields.filter_map(field => patch_for(field, value)) {
-    fields
-        .filter_map(field => patch_for(field, value))
-        .count(expected => shows_through(expected, file, written))
-      <= most
-  }
-
-  claim leaves_at_most(most, fields, file, value)
-
-  prove every truth in fields {
-    every saved: List<u8> {
-      if is_change(file, saved, truth, value) {
-        fields.count(field => gives(saved, field, value)) <= most
-      }
-    }
-  } by {
-    survivors_of_one(fields, file, saved, truth, value)
-  }
-}
-
-// A field that fits the saved file has a patch, and that patch is found.
-proof fn survivors_of_one(fields: [Field], file: [u8], saved: [u8], truth: Field, value: Reading) {
-  require every field in fields { patch_for(field, value) returns _ }
-  require patch_for(truth, value) returns _
-  require is_change(file, saved, truth, value)
-  decreases fields.size
-  claim patch_for(truth, value) is some(written)
-    and fields.count(field => gives(saved, field, value))
-      <= fields
-        .filter_map(field => patch_for(field, value))
-        .count(expected => shows_through(expected, file, written))
-
-  if fields.size > 0 {
-    survivors_of_one(fields[..fields.size - 1], file, saved, truth, value)
   }
 }
 
@@ -80,20 +41,42 @@ spec fn is_part(few: [Field], fields: [Field]) -> Bool {
   }
 }
 
+// Whether `few` has each of the fields that gives the value in this file, just as often.
+spec fn has_all_that_give(few: [Field], fields: [Field], saved: [u8], value: Reading) -> Bool {
+  few.count(field => gives(saved, field, value))
+      == fields.count(field => gives(saved, field, value))
+    and every field in fields { few.has(field) or not gives(saved, field, value) }
+}
+
+// A field that can't store the value can neither write it nor survive it.
+proof fn holders_are_enough(holders: [Field], fields: [Field], file: [u8], value: Reading) {
+  require every field in holders { fields.has(field) }
+  require every saved: List<u8> { has_all_that_give(holders, fields, saved, value) }
+  claim every most: Int {
+    leaves_at_most(most, fields, file, value) == leaves_at_most(most, holders, file, value)
+  }
+}
+
 spec fn Patch.written_to(self, file: [u8]) -> [u8] {
   if not (@from <= @to <= min(file.size, @from + @bytes.size)) { return file }
   file[..@from] + @bytes[..@to - @from] + file[@to..]
 }
 
-proof fn counts_are_exact(patches: [Patch], fields: [Field], file: [u8], value: Reading) {
-  require are_for(patches, fields, value), are_inside(fields, file)
+// The most patches that are found is the most fields that survive, whichever is the true one.
+proof fn patches_give_worst_case(patches: [Patch], fields: [Field], file: [u8], value: Reading) {
+  require are_for(patches, fields, value)
   claim every most: Int {
-    leaves_at_most(most, fields, file, value)
-      == every written in patches { count_showing(patches, file, written) <= most }
+    if every written in patches { count_showing(patches, file, written) <= most } {
+      leaves_at_most(most, fields, file, value)
+    } else {
+      not (are_inside(fields, file) and leaves_at_most(most, fields, file, value))
+    }
   }
 
   prove every at in 0..fields.size {
-    is_change(file, patches[at].written_to(file), fields[at], value)
+    if are_inside(fields, file) {
+      is_change(file, patches[at].written_to(file), fields[at], value)
+    }
   }
 
   prove every at in 0..fields.size {
@@ -104,11 +87,12 @@ proof fn counts_are_exact(patches: [Patch], fields: [Field], file: [u8], value: 
       }
     }
   } by {
-    count_is_exact(patches, fields, file, saved, patches[at], fields[at], value)
+    found_patches_are_survivors(patches, fields, file, saved, patches[at], fields[at], value)
   }
 }
 
-proof fn count_is_exact(
+// The step for one true field, and the file that it saves.
+proof fn found_patches_are_survivors(
   patches: [Patch],
   fields: [Field],
   file: [u8],
@@ -117,7 +101,7 @@ proof fn count_is_exact(
   truth: Field,
   value: Reading,
 ) {
-  require are_for(patches, fields, value), are_inside(fields, file)
+  require are_for(patches, fields, value)
   require written.is_for(truth, value), is_change(file, saved, truth, value)
   decreases fields.size
   claim fields.count(field => gives(saved, field, value)) == count_showing(patches, file, written)
@@ -125,7 +109,7 @@ proof fn count_is_exact(
   if fields.size > 0 {
     last = fields.size - 1
     prove patches[last].is_in(saved) == shows_through(patches[last], file, written)
-    count_is_exact(patches[..last], fields[..last], file, saved, written, truth, value)
+    found_patches_are_survivors(patches[..last], fields[..last], file, saved, written, truth, value)
   }
 }
 
