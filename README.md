@@ -192,7 +192,7 @@ Proved, for any files, menus and noted values:
 All but the last two are the claims on `analyze`, in src/analysis.stet. They start once the notes, the
 menus and the files have been read, and stop before the report is worded. What bytes mean is defined
 by `Encoding.stores`, apart from the code that encodes them. The last two are claimed of `judge`, in
-src/choices.stet, and `suggest`, in src/trials.stet, and stop where those return. None says that a run
+src/advice_with_menu.stet, and `suggest`, in src/advice_without_menu.stet, and stop where those return. None says that a run
 ends, or that it can't panic.
 
 Proved of `--layout`:

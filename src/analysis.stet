@@ -1,29 +1,29 @@
 // Works out what the examples say about each setting.
 import parallel
-import ./choices { Outlook }
+import ./advice_with_menu { MenuOutlook, all_fit, are_interchangeable, max_left_with_menu }
+import ./advice_without_menu { Trial }
 import ./interpretations { Family, Field, Sample, lists }
 import ./menus { Menu }
 import ./notes { Notes, Setting }
 import ./numbers { Scale }
 import ./overlaps { Candidates, Clash }
 import ./search
-import ./trials { Trial }
 
 pub type Verdict =
   | not_noted
   | no_fit(DeadEnd)
   | settled(Field)
-  | open(Advice)
+  | open_without_menu(NoMenuAdvice)
   | open_with_menu(MenuAdvice)
 
 // The first example that left no interpretation, and how many before it had a value.
 pub data DeadEnd { file: Text, earlier: Size }
 
 // Values to try, best first, starting from the settings that were saved in `file`.
-pub data Advice { file: Text, trials: List<Trial> }
+pub data NoMenuAdvice { file: Text, trials: List<Trial> }
 
 // What the menu's choices would show, starting from the settings that were saved in `file`.
-pub data MenuAdvice { file: Text, menu: read Menu, outlook: Outlook }
+pub data MenuAdvice { file: Text, menu: read Menu, outlook: MenuOutlook }
 
 pub data Finding { name: Text, candidates: Candidates, verdict: Verdict, has_changed: Bool }
 
@@ -78,7 +78,7 @@ spec fn Finding.is_fair(self) -> Bool {
   match @verdict {
     :not_noted | :no_fit(_) => @candidates.kept.is_empty()
     :settled(only) => every field: Field { @proposes(field) == (field == only) }
-    :open(_) => not @candidates.kept.is_empty()
+    :open_without_menu(_) => not @candidates.kept.is_empty()
     :open_with_menu(advice) => not @candidates.kept.is_empty()
       and if advice.outlook is :alike(field) {
         interpretations.is_shortest(field, @candidates.kept)
@@ -90,14 +90,14 @@ spec fn Finding.is_fair(self) -> Bool {
 spec fn Finding.follows_menu(self, setting: Setting, files: [List<u8>]) -> Bool {
   match @verdict {
     :not_noted | :no_fit(_) | :settled(_) => true
-    :open(_) => setting.menu is none
+    :open_without_menu(_) => setting.menu is none
     :open_with_menu(advice) => setting.menu == advice.menu
       and is_true_of(advice.outlook, @candidates.kept, advice.menu, setting, files)
   }
 }
 
 spec fn is_true_of(
-  outlook: Outlook,
+  outlook: MenuOutlook,
   families: [Family],
   menu: Menu,
   setting: Setting,
@@ -106,10 +106,10 @@ spec fn is_true_of(
   every at, file in files {
     if setting.values.get(at) is some(some(value)) {
       (if outlook is :alike(_) and menu.choices.has(value) {
-        choices.are_interchangeable(families, file, menu)
+        are_interchangeable(families, file, menu)
       })
         and if is_last_noted(setting, at)
-            and interpretations.exact_count(families) <= choices.most_left {
+            and interpretations.exact_count(families) <= max_left_with_menu {
               outlook.suggests_fairly(families, file, menu)
             }
     }
@@ -236,7 +236,7 @@ pub fn analyze(noted: Notes, files: [List<u8>], scales: [Scale]) -> Analysis {
 spec fn fit_every_file(families: [Family], setting: Setting, files: [List<u8>]) -> Bool {
   every at, file in files {
     if setting.values.get(at) is some(some(value)) {
-      choices.all_fit(families, Sample { bytes: file, value })
+      all_fit(families, Sample { bytes: file, value })
     }
   }
 }
@@ -264,7 +264,10 @@ fn verdict_on(
     outlook = outlook_for(candidates.kept, menu, setting, files)
     :open_with_menu(MenuAdvice { file: names[names.size - 1], menu, outlook })
   } else {
-    :open(Advice { file: names[names.size - 1], trials: trials.suggest(candidates.kept, samples) })
+    :open_without_menu(NoMenuAdvice {
+      file: names[names.size - 1],
+      trials: advice_without_menu.suggest(candidates.kept, samples),
+    })
   }
 }
 
@@ -283,7 +286,7 @@ fn fits_of(setting: Setting, files: [List<u8>], scales: [Scale]) -> List<Family>
   if samples.is_empty() { [] } else { search.find_fits(samples, scales, setting.menu) }
 }
 
-fn outlook_for(families: [Family], menu: Menu, setting: Setting, files: [List<u8>]) -> Outlook {
+fn outlook_for(families: [Family], menu: Menu, setting: Setting, files: [List<u8>]) -> MenuOutlook {
   proved require fit_every_file(families, setting, files)
   claim is_true_of(result, families, menu, setting, files)
 
@@ -293,13 +296,13 @@ fn outlook_for(families: [Family], menu: Menu, setting: Setting, files: [List<u8
     value: setting.values[last] else panic("it was noted there"),
   }
 
-  outlook = choices.judge(families, latest, menu)
+  outlook = advice_with_menu.judge(families, latest, menu)
   prove every other: Sample {
-    if outlook is :alike(_) and choices.all_fit(families, other) and menu.choices.has(other.value) {
-      choices.are_interchangeable(families, other.bytes, menu)
+    if outlook is :alike(_) and all_fit(families, other) and menu.choices.has(other.value) {
+      are_interchangeable(families, other.bytes, menu)
     }
   } by {
-    choices.interchangeable_from_any_example(families, latest, other, menu)
+    advice_with_menu.interchangeable_from_any_example(families, latest, other, menu)
   }
 
   outlook
@@ -398,7 +401,7 @@ fn Analysis.next_choice(self) -> NextStep? {
 fn Analysis.next_guess(self) -> NextStep? {
   var steps = List<(Int, NextStep)>()
   for setting, finding in @findings {
-    if finding.verdict is :open(advice) and advice.trials.first() is some(best) {
+    if finding.verdict is :open_without_menu(advice) and advice.trials.first() is some(best) {
       step = NextStep { setting, file: advice.file, value: "{best.value}", leaves: best.leaves }
       steps.push((best.reach.risk, step))
     }

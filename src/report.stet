@@ -79,7 +79,7 @@ fn write_finding<E>(analysis: Analysis, at: Size, print: fn(Str) fails E) {
         )
       }
     }
-    :open(advice) => {
+    :open_without_menu(advice) => {
       write_alternatives(finding, print)
       if not advice.trials.is_empty() {
         values = advice.trials.map(trial => "{trial.value}").join(", or else ")

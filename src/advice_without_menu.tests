@@ -43,11 +43,12 @@ test "interpretations that share their lowest byte are parted at the nearest car
 }
 
 test "a setting that has always been 0 only has to change" {
-  expect suggested([sample(List.filled(1000, u8(0)), "0")]).starts_with("1 leaves {most_left}")
+  expect suggested([sample(List.filled(1000, u8(0)), "0")])
+    .starts_with("1 leaves {max_left_without_menu}")
 }
 
 // The README says that suggestions are proved up to this many interpretations.
-expect most_left == 622
+expect max_left_without_menu == 622
 
 test "values are preferred in the order that NOTES.md gives" {
   risks = [Reach.between, :above, :negative, :finer].map(reach => reach.risk)

@@ -1,5 +1,5 @@
 // Shows that what's found by counting fields in the latest file is what the rules ask for.
-part of choices
+part of advice_with_menu
 
 proof fn sure_means_fewer(families: [Family], fields: [Field], file: [u8], choice: Reading) {
   require every field: Field { fields.has(field) == lists(families, field) }

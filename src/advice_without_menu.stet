@@ -26,7 +26,8 @@ pub data Trial { value: Value, reach: Reach, leaves: Int }
 
 // An interpretation can only follow a change if it overlaps the bytes that changed, and then with
 // only one scale. So no trial can leave more than this many.
-pub const most_left: Int = encodings.all.sum(encoding => encoding.size + encodings.max_size - 1)
+pub const max_left_without_menu: Int =
+  encodings.all.sum(encoding => encoding.size + encodings.max_size - 1)
 
 // Returns the best value of each reach, and more for the interpretations that can store none of
 // those, starting with the one that the device is likeliest to take. The trials start from the last
@@ -35,8 +36,9 @@ pub fn suggest(families: [Family], samples: [Sample]) -> List<Trial> {
   require not samples.is_empty()
   claim every trial in result { trial.leaves < interpretations.exact_count(families) }
 
-  // With more interpretations than this, the promise rests on the reasoning at `most_left`.
-  claim if interpretations.exact_count(families) <= most_left {
+  // With more interpretations than this, the promise rests on the reasoning at
+  // `max_left_without_menu`.
+  claim if interpretations.exact_count(families) <= max_left_without_menu {
     every trial in result {
       leaves_at_most(
         trial.leaves,
@@ -50,7 +52,11 @@ pub fn suggest(families: [Family], samples: [Sample]) -> List<Trial> {
   latest = samples[samples.size - 1]
   seen = summarize(samples)
   count = interpretations.count(families)
-  fields = if count <= most_left { interpretations.list_fields(families) } else { List<Field>() }
+  fields = if count <= max_left_without_menu {
+    interpretations.list_fields(families)
+  } else {
+    List<Field>()
+  }
 
   forms = forms_of(families)
   values = values_to_try(forms, seen)
@@ -87,14 +93,15 @@ pub fn suggest(families: [Family], samples: [Sample]) -> List<Trial> {
 
 spec fn Trial.is_honest(self, count: Int, fields: [Field], file: [u8]) -> Bool {
   @leaves < count
-    and (count > most_left or leaves_at_most(@leaves, fields, file, Reading { number: @value }))
+    and (count > max_left_without_menu
+      or leaves_at_most(@leaves, fields, file, Reading { number: @value }))
 }
 
 // Returns how many of `count` interpretations the value may leave. `fields` lists them, unless
 // there are too many to judge one by one.
 fn leaves_after(value: Value, count: Int, fields: [Field], file: [u8]) -> Int {
-  if count > most_left {
-    most_left
+  if count > max_left_without_menu {
+    max_left_without_menu
   } else {
     most_survivors(fields, file, Reading { number: value }).left.size
   }

@@ -49,7 +49,7 @@ test "the outlook is the model's" (seed: u32) {
   }
 }
 
-fn expected_outlook(fields: [Field], file: [u8], menu: Menu) -> Outlook {
+fn expected_outlook(fields: [Field], file: [u8], menu: Menu) -> MenuOutlook {
   if model.best_choice(fields, file, menu.choices) is some((at, leaves)) {
     return :telling(Suggestion { choice: menu.choices[at], leaves })
   }
@@ -60,7 +60,7 @@ fn expected_outlook(fields: [Field], file: [u8], menu: Menu) -> Outlook {
 }
 
 // The README says that suggestions are the best, and are proved, up to this many interpretations.
-expect most_left == 1244
+expect max_left_with_menu == 1244
 
 test "with too many interpretations to judge, the suggestion still keeps its promise" (seed: u32) {
   var rng = random.new(seed)
@@ -71,7 +71,7 @@ test "with too many interpretations to judge, the suggestion still keeps its pro
 
   var bytes = copy piece
   while interpretations.count(search.find_fits([Sample { bytes, value }], simple_scales, menu))
-      <= most_left {
+      <= max_left_with_menu {
     bytes = bytes + bytes
   }
 

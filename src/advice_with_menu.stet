@@ -1,5 +1,5 @@
 // Judges a setting's interpretations by writing each choice of its menu into the latest file.
-part proofs/choices
+part proofs/advice_with_menu
 
 import ./interpretations { Family, Field, Sample, lists }
 import ./mappings { Reading }
@@ -7,19 +7,19 @@ import ./menus { Menu }
 import ./patches {
   Survivors, are_inside, gives, is_change, leaves_at_most, patches_for, write_alike,
 }
-import ./trials
+import ./advice_without_menu { max_left_without_menu }
 
 // If the device takes this choice, at most `leaves` interpretations still fit, and that isn't all.
 pub data Suggestion { choice: Reading, leaves: Int }
 
-pub type Outlook =
+pub type MenuOutlook =
   | telling(Suggestion)
   | differing(Reading)  // None is telling. They first write different files for this.
   | alike(Field)        // They write the same files, and this is the one to use.
 
 // An interpretation can only follow a change if it overlaps the bytes that changed, and then with
 // at most one scale and one counting. So no change can leave more than this many.
-pub const most_left: Int = 2 * trials.most_left
+pub const max_left_with_menu: Int = 2 * max_left_without_menu
 
 // Whether the file that's saved for this choice rules something out, whichever field is the true
 // one.
@@ -51,7 +51,7 @@ pub spec fn all_fit(families: [Family], sample: Sample) -> Bool {
 }
 
 // Whether a choice is suggested just when some choice is sure, and it's such a choice.
-pub spec fn Outlook.suggests_fairly(self, families: [Family], file: [u8], menu: Menu) -> Bool {
+pub spec fn MenuOutlook.suggests_fairly(self, families: [Family], file: [u8], menu: Menu) -> Bool {
   if self is :telling(best) {
     menu.choices.has(best.choice) and is_sure(families, file, best.choice)
   } else {
@@ -60,25 +60,27 @@ pub spec fn Outlook.suggests_fairly(self, families: [Family], file: [u8], menu: 
 }
 
 // The families have to be able to store every choice.
-pub fn judge(families: [Family], latest: Sample, menu: Menu) -> Outlook {
+pub fn judge(families: [Family], latest: Sample, menu: Menu) -> MenuOutlook {
   proved require all_fit(families, latest)
   claim if result is :alike(_) { are_interchangeable(families, latest.bytes, menu) }
   claim if result is :alike(field) { interpretations.is_shortest(field, families) }
   claim if result is :differing(_) { not are_interchangeable(families, latest.bytes, menu) }
 
-  // With more interpretations than this, the suggestion rests on the reasoning at `most_left`.
-  claim if interpretations.exact_count(families) <= most_left {
+  // With more interpretations than this, the suggestion rests on the reasoning at
+  // `max_left_with_menu`.
+  claim if interpretations.exact_count(families) <= max_left_with_menu {
     result.suggests_fairly(families, latest.bytes, menu)
   }
 
-  claim if interpretations.exact_count(families) <= most_left and result is :telling(best) {
+  claim if interpretations.exact_count(families) <= max_left_with_menu
+      and result is :telling(best) {
     best.is_best(interpretations.list_fields(families), latest.bytes, menu.choices)
   }
 
-  if interpretations.count(families) > most_left {
+  if interpretations.count(families) > max_left_with_menu {
     choice = menu.choices.first_where(each => each != latest.value)
       else panic("a menu has two different choices")
-    return :telling(Suggestion { choice, leaves: most_left })
+    return :telling(Suggestion { choice, leaves: max_left_with_menu })
   }
 
   fields = interpretations.list_fields(families)
