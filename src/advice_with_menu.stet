@@ -7,19 +7,12 @@ import ./menus { Menu }
 import ./patches {
   Survivors, are_inside, gives, is_change, leaves_at_most, patches_for, write_alike,
 }
-import ./advice_without_menu { max_left_without_menu }
-
-// If the device takes this choice, at most `leaves` interpretations still fit, and that isn't all.
-pub data Suggestion { choice: Reading, leaves: Int }
+import ./suggestions { Suggestion, max_left_with_menu }
 
 pub type MenuOutlook =
   | telling(Suggestion)
   | differing(Reading)  // None is telling. They first write different files for this.
   | alike(Field)        // They write the same files, and this is the one to use.
-
-// An interpretation can only follow a change if it overlaps the bytes that changed, and then with
-// at most one scale and one counting. So no change can leave more than this many.
-pub const max_left_with_menu: Int = 2 * max_left_without_menu
 
 // Whether the file that's saved for this choice rules something out, whichever field is the true
 // one.
@@ -53,7 +46,7 @@ pub spec fn all_fit(families: [Family], sample: Sample) -> Bool {
 // Whether a choice is suggested just when some choice is sure, and it's such a choice.
 pub spec fn MenuOutlook.suggests_fairly(self, families: [Family], file: [u8], menu: Menu) -> Bool {
   if self is :telling(best) {
-    menu.choices.has(best.choice) and is_sure(families, file, best.choice)
+    menu.choices.has(best.value) and is_sure(families, file, best.value)
   } else {
     every choice in menu.choices { not is_sure(families, file, choice) }
   }
@@ -74,13 +67,13 @@ pub fn judge(families: [Family], latest: Sample, menu: Menu) -> MenuOutlook {
 
   claim if interpretations.exact_count(families) <= max_left_with_menu
       and result is :telling(best) {
-    best.is_best(interpretations.list_fields(families), latest.bytes, menu.choices)
+    is_best(best, interpretations.list_fields(families), latest.bytes, menu.choices)
   }
 
   if interpretations.count(families) > max_left_with_menu {
     choice = menu.choices.first_where(each => each != latest.value)
       else panic("a menu has two different choices")
-    return :telling(Suggestion { choice, leaves: max_left_with_menu })
+    return :telling(Suggestion { value: choice, reach: :in_menu, leaves: max_left_with_menu })
   }
 
   fields = interpretations.list_fields(families)
@@ -101,12 +94,12 @@ pub fn judge(families: [Family], latest: Sample, menu: Menu) -> MenuOutlook {
 }
 
 // Whether the promise is true, no choice could promise fewer, and no earlier one as few.
-spec fn Suggestion.is_best(self, fields: [Field], file: [u8], choices: [Reading]) -> Bool {
-  @leaves < fields.size
-    and leaves_at_most(@leaves, fields, file, @choice)
-    and may_all_leave(@leaves, fields, file, choices)
+spec fn is_best(best: Suggestion, fields: [Field], file: [u8], choices: [Reading]) -> Bool {
+  best.leaves < fields.size
+    and leaves_at_most(best.leaves, fields, file, best.value)
+    and may_all_leave(best.leaves, fields, file, choices)
     and any at, choice in choices {
-      choice == @choice and may_all_leave(@leaves + 1, fields, file, choices[..at])
+      choice == best.value and may_all_leave(best.leaves + 1, fields, file, choices[..at])
     }
 }
 
@@ -123,7 +116,7 @@ fn best_choice(fields: [Field], latest: Sample, choices: [Reading]) -> Suggestio
   require not fields.is_empty()
   proved require every field in fields { gives(latest.bytes, field, latest.value) }
   claim if result is some(best) {
-    best.is_best(fields, latest.bytes, choices)
+    is_best(best, fields, latest.bytes, choices)
   } else {
     may_all_leave(fields.size, fields, latest.bytes, choices)
   }
@@ -132,7 +125,7 @@ fn best_choice(fields: [Field], latest: Sample, choices: [Reading]) -> Suggestio
   var best: Suggestion? = none, earlier = List<Survivors>()
   for at, choice in choices {
     invariant may_all_leave(best?.leaves else fields.size, fields, file, choices[..at])
-    invariant if best is some(so_far) { so_far.is_best(fields, file, choices[..at]) }
+    invariant if best is some(so_far) { is_best(so_far, fields, file, choices[..at]) }
     invariant every survivors in earlier { survivors.are_among(fields) }
 
     // The value that's there leaves every field, so its survivors would be slow to try again.
@@ -142,7 +135,10 @@ fn best_choice(fields: [Field], latest: Sample, choices: [Reading]) -> Suggestio
     if earlier.any(survivors => survivors.count_left_by(choice, file) >= to_beat) { continue }
 
     worst = patches.most_survivors(fields, file, choice)
-    if worst.left.size < to_beat { best = Suggestion { choice, leaves: worst.left.size } }
+    if worst.left.size < to_beat {
+      best = Suggestion { value: choice, reach: :in_menu, leaves: worst.left.size }
+    }
+
     earlier.insert(0, worst)
   }
 

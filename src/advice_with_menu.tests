@@ -8,7 +8,7 @@ fn judged(text: Str, cell: Str, bytes: [u8]) -> Text {
   menu = menus.parse(text)
   latest = Sample { bytes, value: menu.find(cell) else panic("that's a choice") }
   match judge(search.find_fits([latest], simple_scales, menu), latest, menu) {
-    :telling(best) => "{menu.label(best.choice)} leaves {best.leaves}"
+    :telling(best) => "{menu.label(best.value)} leaves {best.leaves}"
     :differing(choice) => "differ on {menu.label(choice)}"
     :alike(field) => "use {field.encoding.size} at {field.offset}"
   }
@@ -51,7 +51,7 @@ test "the outlook is the model's" (seed: u32) {
 
 fn expected_outlook(fields: [Field], file: [u8], menu: Menu) -> MenuOutlook {
   if model.best_choice(fields, file, menu.choices) is some((at, leaves)) {
-    return :telling(Suggestion { choice: menu.choices[at], leaves })
+    return :telling(Suggestion { value: menu.choices[at], reach: :in_menu, leaves })
   }
 
   differing = menu.choices.filter(choice => model.files_written(fields, file, choice).size > 1)
@@ -80,9 +80,9 @@ test "with too many interpretations to judge, the suggestion still keeps its pro
   fields = interpretations.list_fields(families)
   :telling(best) = judge(families, latest, menu) else panic("any change rules something out")
   for _ in 0..4 {
-    saved = model.written(bytes, model.pick(edit rng, fields), best.choice)
+    saved = model.written(bytes, model.pick(edit rng, fields), best.value)
     left =
-      fields.count(field => model.reproduces(field, Sample { bytes: saved, value: best.choice }))
+      fields.count(field => model.reproduces(field, Sample { bytes: saved, value: best.value }))
     expect 1 <= left <= best.leaves < fields.size
   }
 }

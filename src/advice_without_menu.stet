@@ -1,5 +1,5 @@
-// Chooses values to try next, so that the file that's saved tells a setting's interpretations
-// apart.
+// Chooses values to try for a setting that has no menu, so that the file that's saved tells its
+// interpretations apart. The device may refuse any value, so there's a suggestion of each reach.
 //
 // A value is judged by supposing that each interpretation in turn is the true one, writing the
 // value into the latest file as the device then would, and counting the interpretations that still
@@ -10,41 +10,24 @@ import ./mappings { Form, Reading }
 import ./matching
 import ./numbers { Billionths, Value }
 import ./patches { leaves_at_most, most_survivors }
-
-// How a value compares with those that were noted. The device may refuse any value, so there's a
-// suggestion of each kind. The higher the risk, the likelier a refusal.
-pub table Reach | risk: Int {
-  between       | 0
-  above         | 1
-  below         | 1
-  negative      | 2  // None of the noted values is.
-  finer         | 3  // It has more decimal places than any of them.
-}
-
-// If the device takes this value, at most `leaves` interpretations still fit, and that isn't all.
-pub data Trial { value: Value, reach: Reach, leaves: Int }
-
-// An interpretation can only follow a change if it overlaps the bytes that changed, and then with
-// only one scale. So no trial can leave more than this many.
-pub const max_left_without_menu: Int =
-  encodings.all.sum(encoding => encoding.size + encodings.max_size - 1)
+import ./suggestions { Reach, Suggestion, max_left_without_menu }
 
 // Returns the best value of each reach, and more for the interpretations that can store none of
-// those, starting with the one that the device is likeliest to take. The trials start from the last
+// those, starting with the one that the device is likeliest to take. They start from the last
 // sample, which all the families have to fit.
-pub fn suggest(families: [Family], samples: [Sample]) -> List<Trial> {
+pub fn suggest(families: [Family], samples: [Sample]) -> List<Suggestion> {
   require not samples.is_empty()
-  claim every trial in result { trial.leaves < interpretations.exact_count(families) }
+  claim every suggestion in result { suggestion.leaves < interpretations.exact_count(families) }
 
   // With more interpretations than this, the promise rests on the reasoning at
   // `max_left_without_menu`.
   claim if interpretations.exact_count(families) <= max_left_without_menu {
-    every trial in result {
+    every suggestion in result {
       leaves_at_most(
-        trial.leaves,
+        suggestion.leaves,
         interpretations.list_fields(families),
         samples[samples.size - 1].bytes,
-        Reading { number: trial.value },
+        suggestion.value,
       )
     }
   }
@@ -63,38 +46,45 @@ pub fn suggest(families: [Family], samples: [Sample]) -> List<Trial> {
     .filter(value => value != latest.value.number)
     .sorted_by(value => seen.strangeness(value))
 
-  var best = Map<Reach, Trial>()
+  var best = Map<Reach, Suggestion>()
   for value in values {
-    invariant every _, trial in best { trial.is_honest(count, fields, latest.bytes) }
+    invariant every _, suggestion in best { is_honest(suggestion, count, fields, latest.bytes) }
 
     reach = seen.reach(value)
     rival = best.get(reach)
-    if rival is some(trial) and seen.strangeness(trial.value) < seen.strangeness(value) { continue }
+    if rival is some(suggestion)
+        and seen.strangeness(suggestion.value.as_number()) < seen.strangeness(value) {
+      continue
+    }
+
     if not forms.any(form => can_hold(form, value)) { continue }
     leaves = leaves_after(value, count, fields, latest.bytes)
-    if leaves < (rival?.leaves else count) { best[reach] = Trial { value, reach, leaves } }
+    if leaves < (rival?.leaves else count) {
+      best[reach] = Suggestion { value: Reading { number: value }, reach, leaves }
+    }
   }
 
   // A refusal can't be noted, so a device that refused every value would get the same advice again.
-  var trials = best.values()
-  var unserved = forms.filter(form => not trials.any(trial => can_hold(form, trial.value)))
+  var chosen = best.values()
+  var unserved =
+    forms.filter(form => not chosen.any(suggestion => can_hold(form, suggestion.value.as_number())))
   for value in values {
-    invariant every trial in trials { trial.is_honest(count, fields, latest.bytes) }
+    invariant every suggestion in chosen { is_honest(suggestion, count, fields, latest.bytes) }
 
     if not unserved.any(form => can_hold(form, value)) { continue }
     leaves = leaves_after(value, count, fields, latest.bytes)
     if leaves >= count { continue }
-    trials.push(Trial { value, reach: seen.reach(value), leaves })
+    chosen.push(Suggestion { value: Reading { number: value }, reach: seen.reach(value), leaves })
     unserved.retain(form => not can_hold(form, value))
   }
 
-  trials.sorted_by(trial => seen.strangeness(trial.value))
+  chosen.sorted_by(suggestion => seen.strangeness(suggestion.value.as_number()))
 }
 
-spec fn Trial.is_honest(self, count: Int, fields: [Field], file: [u8]) -> Bool {
-  @leaves < count
+spec fn is_honest(suggestion: Suggestion, count: Int, fields: [Field], file: [u8]) -> Bool {
+  suggestion.leaves < count
     and (count > max_left_without_menu
-      or leaves_at_most(@leaves, fields, file, Reading { number: @value }))
+      or leaves_at_most(suggestion.leaves, fields, file, suggestion.value))
 }
 
 // Returns how many of `count` interpretations the value may leave. `fields` lists them, unless
@@ -123,7 +113,7 @@ fn can_hold(form: Form, value: Value) -> Bool {
 data Seen { low: i128, high: i128, step: i128, unit: i128 }
 
 fn summarize(samples: [Sample]) -> Seen {
-  values = samples.map(sample => sample.value.number else panic("only a menu has words"))
+  values = samples.map(sample => sample.value.as_number())
   first = values[0].billionths
   var seen = Seen { low: first, high: first, step: 0, unit: numbers.one }
   for value in values {

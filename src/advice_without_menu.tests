@@ -10,7 +10,7 @@ fn sample(bytes: [u8], shown: Str) -> Sample {
 
 fn suggested(samples: [Sample]) -> Text {
   suggest(search.find_fits(samples, simple_scales), samples)
-    .map(trial => "{trial.value} leaves {trial.leaves}")
+    .map(suggestion => "{suggestion.value.as_number()} leaves {suggestion.leaves}")
     .join(", ")
 }
 
@@ -51,8 +51,8 @@ test "a setting that has always been 0 only has to change" {
 expect max_left_without_menu == 622
 
 test "values are preferred in the order that NOTES.md gives" {
-  risks = [Reach.between, :above, :negative, :finer].map(reach => reach.risk)
-  expect risks.is_sorted() and Set.of(risks).size == 4 and Reach.below.risk == Reach.above.risk
+  risks = [Reach.in_menu, :between, :above, :negative, :finer].map(reach => reach.risk)
+  expect risks.is_sorted() and Set.of(risks).size == 5 and Reach.below.risk == Reach.above.risk
 }
 
 test "the most extreme scales don't overflow" {
@@ -71,12 +71,12 @@ test "whichever interpretation is true, a suggestion keeps its promise" (seed: u
   samples = device.samples(0, used)
   families = search.find_fits(samples, simple_scales)
   fields = interpretations.list_fields(families)
-  trials = suggest(families, samples)
-  expect trials.is_empty() == (fields.size == 1)
+  advice = suggest(families, samples)
+  expect advice.is_empty() == (fields.size == 1)
 
-  for trial in trials {
-    value = Reading { number: trial.value }
-    expect trial.leaves < fields.size
+  for suggestion in advice {
+    value = suggestion.value
+    expect suggestion.leaves < fields.size
     holders =
       fields.filter(field => matching.bytes_for(value, field.encoding, field.mapping) is not none)
     expect not holders.is_empty()
@@ -87,7 +87,7 @@ test "whichever interpretation is true, a suggestion keeps its promise" (seed: u
       var bytes = copy samples[used - 1].bytes
       bytes[truth.offset..truth.offset + size].copy_from(pattern[..size])
       saved = Sample { bytes, value }
-      expect 1 <= fields.count(field => model.reproduces(field, saved)) <= trial.leaves
+      expect 1 <= fields.count(field => model.reproduces(field, saved)) <= suggestion.leaves
     }
   }
 }
@@ -100,11 +100,11 @@ test "an interpretation that can store a telling value can store one that's sugg
   latest = samples[used - 1]
   families = search.find_fits(samples, simple_scales)
   fields = interpretations.list_fields(families)
-  trials = suggest(families, samples)
+  advice = suggest(families, samples)
 
   for truth in fields {
     form = Form { encoding: truth.encoding, mapping: truth.mapping }
-    if trials.any(trial => can_hold(form, trial.value)) { continue }
+    if advice.any(suggestion => can_hold(form, suggestion.value.as_number())) { continue }
 
     // Then the device has no value that's sure to rule anything out.
     for _ in 0..20 {
@@ -149,7 +149,7 @@ test "no value that's sure is nearer than the suggestion of its kind" (seed: u32
 
     families = search.find_fits(samples, simple_scales)
     fields = interpretations.list_fields(families)
-    trials = suggest(families, samples)
+    advice = suggest(families, samples)
     seen = summarize(samples)
 
     for _ in 0..200 {
@@ -157,12 +157,14 @@ test "no value that's sure is nearer than the suggestion of its kind" (seed: u32
 
       // One with more decimal places is a last resort, which NOTES.md doesn't say is the nearest.
       if seen.reach(number) == :finer { continue }
-      is_matched = trials.any(
-        trial => trial.reach == seen.reach(number)
-          and distance_from(noted, trial.value) <= distance_from(noted, number)
+      is_matched = advice.any(
+        suggestion => suggestion.reach == seen.reach(number)
+          and distance_from(noted, suggestion.value.as_number()) <= distance_from(noted, number)
       )
       if not is_matched and model.is_sure(fields, files[files.size - 1], Reading { number }) {
-        panic("with {noted} noted, {number} is nearer than {trials.map(trial => trial.value)}")
+        panic(
+          "with {noted} noted, {number} is nearer than {advice.map(suggestion => suggestion.value.as_number())}"
+        )
       }
     }
   }

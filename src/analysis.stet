@@ -1,13 +1,14 @@
 // Works out what the examples say about each setting.
 import parallel
-import ./advice_with_menu { MenuOutlook, all_fit, are_interchangeable, max_left_with_menu }
-import ./advice_without_menu { Trial }
+import ./advice_with_menu { MenuOutlook, all_fit, are_interchangeable }
+import ./advice_without_menu
 import ./interpretations { Family, Field, Sample, lists }
 import ./menus { Menu }
 import ./notes { Notes, Setting }
 import ./numbers { Scale }
 import ./overlaps { Candidates, Clash }
 import ./search
+import ./suggestions { Suggestion, max_left_with_menu }
 
 pub type Verdict =
   | not_noted
@@ -20,7 +21,7 @@ pub type Verdict =
 pub data DeadEnd { file: Text, earlier: Size }
 
 // Values to try, best first, starting from the settings that were saved in `file`.
-pub data NoMenuAdvice { file: Text, trials: List<Trial> }
+pub data NoMenuAdvice { file: Text, suggestions: List<Suggestion> }
 
 // What the menu's choices would show, starting from the settings that were saved in `file`.
 pub data MenuAdvice { file: Text, menu: read Menu, outlook: MenuOutlook }
@@ -266,7 +267,7 @@ fn verdict_on(
   } else {
     :open_without_menu(NoMenuAdvice {
       file: names[names.size - 1],
-      trials: advice_without_menu.suggest(candidates.kept, samples),
+      suggestions: advice_without_menu.suggest(candidates.kept, samples),
     })
   }
 }
@@ -388,7 +389,7 @@ fn Analysis.next_choice(self) -> NextStep? {
   var steps = List<NextStep>()
   for setting, finding in @findings {
     if finding.verdict is :open_with_menu(advice) and advice.outlook is :telling(best) {
-      value = advice.menu.label(best.choice)
+      value = advice.menu.label(best.value)
       steps.push(NextStep { setting, file: advice.file, value, leaves: best.leaves })
     }
   }
@@ -401,8 +402,14 @@ fn Analysis.next_choice(self) -> NextStep? {
 fn Analysis.next_guess(self) -> NextStep? {
   var steps = List<(Int, NextStep)>()
   for setting, finding in @findings {
-    if finding.verdict is :open_without_menu(advice) and advice.trials.first() is some(best) {
-      step = NextStep { setting, file: advice.file, value: "{best.value}", leaves: best.leaves }
+    if finding.verdict is :open_without_menu(advice) and advice.suggestions.first() is some(best) {
+      step = NextStep {
+        setting,
+        file: advice.file,
+        value: "{best.value.as_number()}",
+        leaves: best.leaves,
+      }
+
       steps.push((best.reach.risk, step))
     }
   }

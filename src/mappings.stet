@@ -5,6 +5,9 @@ import ./numbers { Scale, Value }
 // What a screen showed. A word has no number, and only a choice from a menu has a position.
 pub data Reading { number: Value? = none, position: Size? = none }
 
+// For a setting that has no menu.
+pub fn Reading.as_number(self) -> Value { @number else panic("only a menu has words") }
+
 // Whether no mapping could store the same integer for both.
 pub fn Reading.differs_from(self, other: Reading) -> Bool {
   (@number is none or @number != other.number)

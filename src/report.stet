@@ -81,8 +81,9 @@ fn write_finding<E>(analysis: Analysis, at: Size, print: fn(Str) fails E) {
     }
     :open_without_menu(advice) => {
       write_alternatives(finding, print)
-      if not advice.trials.is_empty() {
-        values = advice.trials.map(trial => "{trial.value}").join(", or else ")
+      if not advice.suggestions.is_empty() {
+        values =
+          advice.suggestions.map(suggestion => "{suggestion.value.as_number()}").join(", or else ")
         print("  To tell them apart, try {values}.")
       }
     }
@@ -102,7 +103,7 @@ fn write_alternatives<E>(finding: Finding, print: fn(Str) fails E) {
 
 fn write_outlook<E>(analysis: Analysis, at: Size, advice: MenuAdvice, print: fn(Str) fails E) {
   match advice.outlook {
-    :telling(best) => print("  To tell them apart, try {label_of(advice, best.choice)}.")
+    :telling(best) => print("  To tell them apart, try {label_of(advice, best.value)}.")
     :differing(choice) => print(
       "  No choice is sure to tell them apart, but they differ on {label_of(advice, choice)}."
     )
