@@ -377,50 +377,6 @@ pub fn Finding.field_to_use(self) -> Field? {
   field
 }
 
-// A value for the setting at this position, starting from `file`, that leaves at most so many
-// interpretations.
-pub data NextStep { setting: Size, file: Text, value: Text, leaves: Int }
-
-// A choice from a menu comes first, since the device is known to take it.
-pub fn Analysis.next_to_try(self) -> NextStep? { @next_choice() else @next_guess() }
-
-// Returns the suggestion from a menu that rules out the most.
-fn Analysis.next_choice(self) -> NextStep? {
-  var steps = List<NextStep>()
-  for setting, finding in @findings {
-    if finding.verdict is :open_with_menu(advice) and advice.outlook is :telling(best) {
-      value = advice.menu.label(best.value)
-      steps.push(NextStep { setting, file: advice.file, value, leaves: best.leaves })
-    }
-  }
-
-  steps.min_by(step => -@ruled_out_by(step))
-}
-
-// Of the other suggestions that the device is likeliest to take, returns the one that rules out the
-// most.
-fn Analysis.next_guess(self) -> NextStep? {
-  var steps = List<(Int, NextStep)>()
-  for setting, finding in @findings {
-    if finding.verdict is :open_without_menu(advice) and advice.suggestions.first() is some(best) {
-      step = NextStep {
-        setting,
-        file: advice.file,
-        value: "{best.value.as_number()}",
-        leaves: best.leaves,
-      }
-
-      steps.push((best.reach.risk, step))
-    }
-  }
-
-  (try steps.min_by(((risk, step)) => (risk, -@ruled_out_by(step)))).1
-}
-
-fn Analysis.ruled_out_by(self, step: NextStep) -> Int {
-  interpretations.count(@findings[step.setting].candidates.kept) - step.leaves
-}
-
 // Whether some layout might explain all the values that were noted.
 pub fn Analysis.is_consistent(self) -> Bool {
   @clash is none and not @findings.any(finding => finding.verdict is :no_fit(_))

@@ -1,10 +1,11 @@
 // Words an analysis for the technician. The report is passed on a line at a time, since a setting
 // that has always been 0 can fit in a great many places.
 import printf
-import ./analysis { Analysis, Finding, MenuAdvice, NextStep }
+import ./analysis { Analysis, Finding, MenuAdvice }
 import ./encodings { Encoding }
 import ./interpretations { Family }
 import ./mappings { Reading }
+import ./next_step { NextStep }
 import ./offsets { Span }
 import ./overlaps { Clash }
 
@@ -18,7 +19,7 @@ pub fn write<E>(analysis: Analysis, lists_removed: Bool, print: fn(Str) fails E)
   for at in 0..analysis.findings.size { write_finding(analysis, at, print) }
   write_removed(analysis.findings, lists_removed, print)
 
-  if analysis.next_to_try() is some(step) {
+  if next_step.pick(analysis) is some(step) {
     write_next(analysis.findings[step.setting], step, print)
   }
 }
@@ -146,12 +147,12 @@ fn write_removed<E>(findings: [Finding], in_full: Bool, print: fn(Str) fails E) 
 fn write_next<E>(finding: Finding, step: NextStep, print: fn(Str) fails E) {
   count = interpretations.count(finding.candidates.kept)
   file = printf.replace_control_chars(step.file)
-  value = printf.replace_control_chars(step.value)
+  value = printf.replace_control_chars(step.label)
   print(
     "\nNext: start from {file}, change only {name_of(finding)}, to {value}, and save a new example."
   )
   print(
-    "If the device takes that value and no other byte changes, at most {step.leaves} of the {count.with_commas()} interpretations will be left."
+    "If the device takes that value and no other byte changes, at most {step.suggestion.leaves} of the {count.with_commas()} interpretations will be left."
   )
 }
 
