@@ -339,44 +339,6 @@ fn names_with_values(setting: Setting, names: [Text]) -> List<Str> {
   kept
 }
 
-// Whether any of the interpretations of the setting at this position will do for changing it.
-pub fn Analysis.is_usable(self, at: Size) -> Bool {
-  claim if result {
-    @clash is none
-      and @findings[at].verdict is :open_with_menu(advice)
-      and advice.outlook is :alike(_)
-  }
-
-  @clash is none and @findings[at].field_to_use() is not none and @sharing_bytes_with(at).is_empty()
-}
-
-// Returns the positions of the other settings whose fields to use overlap that of the one at `at`.
-pub fn Analysis.sharing_bytes_with(self, at: Size) -> List<Size> {
-  claim every other, finding in @findings {
-    result.has(other)
-      == (other != at
-        and @findings[at].field_to_use() is some(a)
-        and finding.field_to_use() is some(b)
-        and a.overlaps(b))
-  }
-
-  own = @findings[at].field_to_use() else return []
-  var others = List<Size>()
-  for other, finding in @findings {
-    theirs = finding.field_to_use() else continue
-    if other != at and theirs.shares_byte_with(own) { others.push(other) }
-  }
-
-  others
-}
-
-// Returns the interpretation that stands for all the setting's, if they write the same files.
-pub fn Finding.field_to_use(self) -> Field? {
-  :open_with_menu(advice) = @verdict else return none
-  :alike(field) = advice.outlook else return none
-  field
-}
-
 // Whether some layout might explain all the values that were noted.
 pub fn Analysis.is_consistent(self) -> Bool {
   @clash is none and not @findings.any(finding => finding.verdict is :no_fit(_))

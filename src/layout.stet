@@ -2,6 +2,7 @@
 import ./analysis { Analysis }
 import ./interpretations { Field }
 import ./report
+import ./usability { field_to_use, is_usable }
 
 type Status = settled | usable
 
@@ -61,8 +62,8 @@ spec fn Row.is_true_of(self, analysis: Analysis) -> Bool {
   finding = analysis.findings.get(@setting) else return false
   match @status {
     :settled => finding.verdict is :settled(field) and field == @field
-    :usable => analysis.is_usable(@setting)
-      and finding.field_to_use() == @field
+    :usable => is_usable(analysis, @setting)
+      and field_to_use(finding) == @field
       and interpretations.is_shortest(@field, finding.candidates.kept)
   }
 }
@@ -71,7 +72,7 @@ fn rows(analysis: Analysis) -> List<Row> {
   proved require analysis.is_fair()
   claim every row in result { row.is_true_of(analysis) }
   claim every at, finding in analysis.findings {
-    if finding.verdict is :settled(_) or analysis.is_usable(at) {
+    if finding.verdict is :settled(_) or is_usable(analysis, at) {
       any row in result { row.setting == at }
     }
   }
@@ -96,7 +97,7 @@ fn rows(analysis: Analysis) -> List<Row> {
 
     if finding.verdict is :settled(field) {
       found.push(Row { setting, status: :settled, field })
-    } else if finding.field_to_use() is some(field) and analysis.is_usable(setting) {
+    } else if field_to_use(finding) is some(field) and is_usable(analysis, setting) {
       found.push(Row { setting, status: :usable, field })
     }
   }

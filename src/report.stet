@@ -8,6 +8,7 @@ import ./mappings { Reading }
 import ./next_step { NextStep }
 import ./offsets { Span }
 import ./overlaps { Clash }
+import ./usability { is_usable, sharing_bytes_with }
 
 pub fn write<E>(analysis: Analysis, lists_removed: Bool, print: fn(Str) fails E) {
   if analysis.clash is some(clash) {
@@ -47,7 +48,7 @@ fn write_clash<E>(analysis: Analysis, clash: Clash, print: fn(Str) fails E) {
 fn write_layout<E>(analysis: Analysis, print: fn(Str) fails E) {
   var rows = List<(Size, Text)>(), usable = 0
   for at, finding in analysis.findings {
-    if analysis.is_usable(at) { usable += 1 }
+    if is_usable(analysis, at) { usable += 1 }
     :settled(field) = finding.verdict else continue
     name = name_of(finding) + warning_for(finding)
     encoding = field.encoding
@@ -108,11 +109,11 @@ fn write_outlook<E>(analysis: Analysis, at: Size, advice: MenuAdvice, print: fn(
     :differing(choice) => print(
       "  No choice is sure to tell them apart, but they differ on {label_of(advice, choice)}."
     )
-    :alike(_) => if analysis.is_usable(at) {
+    :alike(_) => if is_usable(analysis, at) {
       warning = warning_for(analysis.findings[at])
       print("  Usable: they all write the same file for every choice{warning}.")
     } else if analysis.clash is none {
-      others = names_at(analysis.findings, analysis.sharing_bytes_with(at))
+      others = names_at(analysis.findings, sharing_bytes_with(analysis, at))
       print("  Not usable: it shares a byte with {others}.")
     }
   }
