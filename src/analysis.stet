@@ -82,7 +82,7 @@ pub fn analyze(noted: Notes, files: [List<u8>], scales: [Scale]) -> Analysis {
   // example.
   claim every at, finding in result.findings { finding.follows_menu(noted.settings[at], files) }
 
-  fits = parallel.map(noted.settings, setting => fits_of(setting, files, scales))
+  fits = parallel.map(noted.settings, setting => fits_of(setting, noted.files, files, scales))
   prove every at in 0..fits.size { are_fits(fits[at], noted.settings[at], files, scales) }
   prove every layout: List<Field> {
     if is_possible(layout, noted.settings, files, scales) { overlaps.is_layout(layout, fits) }
@@ -114,79 +114,62 @@ pub fn analyze(noted: Notes, files: [List<u8>], scales: [Scale]) -> Analysis {
     }
 
     setting = noted.settings[at]
-    samples = samples_of(setting, files)
-    has_changed = samples.any(sample => sample.value != samples[0].value)
+    has_changed = interpretations.has_changed(samples_of(setting, noted.files, files))
     findings.push(Finding { name: setting.name, candidates, verdict: verdicts[at], has_changed })
   }
 
   Analysis { findings, clash }
 }
 
+fn fits_of(setting: Setting, names: [Text], files: [List<u8>], scales: [Scale]) -> List<Family> {
+  claim are_fits(result, setting, files, scales) by { interpretations.lists_something(result) }
+
+  samples = samples_of(setting, names, files)
+  if samples.is_empty() { [] } else { search.find_fits(samples, scales, setting.menu) }
+}
+
 fn verdict_on(
   setting: Setting,
   candidates: Candidates,
-  file_names: [Text],
+  names: [Text],
   files: [List<u8>],
   scales: [Scale],
 ) -> Verdict {
   from setting
   proved require fit_every_file(candidates.kept, setting, files)
+  claim (result is :not_noted) == is_blank(setting)
+  claim result.follows_from(candidates, setting, files)
 
-  samples = samples_of(setting, files)
-  names = names_with_values(setting, file_names)
-  if samples.is_empty() {
-    :not_noted
-  } else if candidates.kept.is_empty() {
+  samples = samples_of(setting, names, files)
+  latest = samples.last() else return :not_noted
+  if candidates.kept.is_empty() {
     earlier = search.find_dead_end(samples, scales, setting.menu)
-    :no_fit(DeadEnd { file: names[earlier], earlier })
+    :no_fit(DeadEnd { file: samples[earlier].name, earlier })
   } else if candidates.settled is some(field) {
     :settled(field)
   } else if setting.menu is some(menu) {
-    outlook = outlook_for(candidates.kept, menu, setting, files)
-    :open_with_menu(MenuAdvice { file: names[names.size - 1], menu, outlook })
-  } else {
-    :open_without_menu(NoMenuAdvice {
-      file: names[names.size - 1],
-      suggestions: advice_without_menu.suggest(candidates.kept, samples),
-    })
-  }
-}
-
-fn fits_of(setting: Setting, files: [List<u8>], scales: [Scale]) -> List<Family> {
-  claim are_fits(result, setting, files, scales) by { interpretations.lists_something(result) }
-
-  samples = samples_of(setting, files)
-  if samples.is_empty() { [] } else { search.find_fits(samples, scales, setting.menu) }
-}
-
-fn outlook_for(families: [Family], menu: Menu, setting: Setting, files: [List<u8>]) -> MenuOutlook {
-  proved require fit_every_file(families, setting, files)
-  claim is_true_of(result, families, menu, setting, files)
-
-  last = setting.values.find_last_where(noted => noted is not none) else panic("it was noted")
-  latest = Sample {
-    bytes: files[last],
-    value: setting.values[last] else panic("it was noted there"),
-  }
-
-  outlook = advice_with_menu.judge(families, latest, menu)
-  prove every other: Sample {
-    if outlook is :alike(_) and all_fit(families, other) and menu.choices.has(other.value) {
-      are_interchangeable(families, other.bytes, menu)
+    outlook = advice_with_menu.judge(candidates.kept, latest, menu)
+    prove is_true_of(outlook, candidates.kept, menu, setting, files) by {
+      if outlook is :alike(_) {
+        advice_with_menu.interchangeable_from_any_example(candidates.kept, latest, menu)
+      }
     }
-  } by {
-    advice_with_menu.interchangeable_from_any_example(families, latest, other, menu)
-  }
 
-  outlook
+    :open_with_menu(MenuAdvice { file: latest.name, menu, outlook })
+  } else {
+    suggestions = advice_without_menu.suggest(candidates.kept, samples)
+    :open_without_menu(NoMenuAdvice { file: latest.name, suggestions })
+  }
 }
 
-// Leaves out the files for which the setting's value wasn't noted.
-fn samples_of(setting: Setting, files: [List<u8>]) -> List<Sample> {
+// Returns the examples in which the setting's value was noted, in the order of the notes.
+fn samples_of(setting: Setting, names: [Text], files: [List<u8>]) -> List<Sample> {
   claim result.is_empty() == every noted in setting.values { noted is none }
   claim every at, noted in setting.values {
     if noted is some(value) {
-      at < files.size and result.has(Sample { bytes: files[at], value })
+      at < files.size
+        and at < names.size
+        and result.has(Sample { bytes: files[at], value, name: names[at] })
     }
   }
 
@@ -194,21 +177,24 @@ fn samples_of(setting: Setting, files: [List<u8>]) -> List<Sample> {
     any at, noted in setting.values { noted == sample.value and files[at] == sample.bytes }
   }
 
+  claim every at, file in files {
+    if is_last_noted(setting, at) { result.last() is some(latest) and latest.bytes == file }
+  }
+
   var samples = List<Sample>()
   for at, noted in setting.values {
-    if noted is some(value) { samples.push(Sample { bytes: files[at], value }) }
+    invariant every earlier in 0..at {
+      if is_last_noted(setting, earlier) {
+        earlier < files.size and samples.last() is some(latest) and latest.bytes == files[earlier]
+      }
+    }
+
+    if noted is some(value) {
+      samples.push(Sample { bytes: files[at], value, name: names[at] })
+    }
   }
 
   samples
-}
-
-fn names_with_values(setting: Setting, names: [Text]) -> List<Str> {
-  var kept = List<Str>()
-  for at, noted in setting.values {
-    if noted is not none { kept.push(names[at]) }
-  }
-
-  kept
 }
 
 // Whether some layout might explain all the values that were noted.

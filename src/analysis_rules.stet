@@ -85,6 +85,28 @@ spec fn Finding.follows_menu(self, setting: Setting, files: [List<u8>]) -> Bool 
   }
 }
 
+// Whether this is the verdict for a setting that has these candidates left.
+spec fn Verdict.follows_from(
+  self,
+  candidates: Candidates,
+  setting: Setting,
+  files: [List<u8>],
+) -> Bool {
+  is_open = not candidates.kept.is_empty() and candidates.settled is none
+  match self {
+    :not_noted => true
+    :no_fit(_) => candidates.kept.is_empty()
+    :settled(field) => candidates.settled == field
+    :open_without_menu(_) => is_open and setting.menu is none
+    :open_with_menu(advice) => is_open
+      and setting.menu == advice.menu
+      and is_true_of(advice.outlook, candidates.kept, advice.menu, setting, files)
+      and if advice.outlook is :alike(field) { interpretations.is_shortest(field, candidates.kept) }
+  }
+}
+
+// Whether fields that are called alike write the same files from every example, and a choice is
+// suggested just when one is sure, starting from the last example.
 spec fn is_true_of(
   outlook: MenuOutlook,
   families: [Family],

@@ -6,10 +6,14 @@ import ./menus { Menu }
 import ./numbers { Scale }
 import ./offsets { Offsets }
 
-// A saved file, and the value that the setting had in it.
-pub data Sample { bytes: [u8], value: Reading }
+// A saved file, and the value that the setting had in it. The name is only for the report.
+pub data Sample { bytes: [u8], value: Reading, name: Str = "" }
 
 pub fn Sample.is_zero(self) -> Bool { @value.number?.billionths == 0 }
+
+pub fn has_changed(samples: [Sample]) -> Bool {
+  samples.any(sample => sample.value != samples[0].value)
+}
 
 // One interpretation of a setting.
 pub data Field { offset: Size, encoding: Encoding, mapping: Mapping }

@@ -11,25 +11,23 @@ proof fn sure_means_fewer(families: [Family], fields: [Field], file: [u8], choic
   }
 }
 
-pub proof fn interchangeable_from_any_example(
-  families: [Family],
-  latest: Sample,
-  other: Sample,
-  menu: Menu,
-) {
-  require all_fit(families, latest), all_fit(families, other), menu.choices.has(other.value)
-  require are_interchangeable(families, latest.bytes, menu)
-  claim are_interchangeable(families, other.bytes, menu)
-
-  prove every choice in menu.choices {
-    every a: Field {
-      every b: Field {
-        if lists(families, a) and lists(families, b) {
-          patches.write_same_file(a, b, other.bytes, choice)
-        }
-      }
+pub proof fn interchangeable_from_any_example(families: [Family], latest: Sample, menu: Menu) {
+  require all_fit(families, latest), are_interchangeable(families, latest.bytes, menu)
+  claim every other: Sample {
+    if all_fit(families, other) and menu.choices.has(other.value) {
+      are_interchangeable(families, other.bytes, menu)
     }
   } by {
-    patches.alike_from_any_example(a, b, latest.bytes, other, choice)
+    prove every choice in menu.choices {
+      every a: Field {
+        every b: Field {
+          if lists(families, a) and lists(families, b) {
+            patches.write_same_file(a, b, other.bytes, choice)
+          }
+        }
+      }
+    } by {
+      patches.alike_from_any_example(a, b, latest.bytes, other, choice)
+    }
   }
 }
