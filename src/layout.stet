@@ -51,9 +51,10 @@ pub fn to_csv(analysis: Analysis) -> Text {
   text
 }
 
-// A csv.Writer would also quote a cell that starts with a byte-order mark.
+// No cell has a line break, since `name_of` replaces those. A csv.Writer won't do, because it would
+// also quote a cell that starts with a byte-order mark.
 fn quote_if_needed(cell: Str) -> Text {
-  if not cell.bytes.any(byte => byte is ',' | '"' | '\n' | '\r') { return cell }
+  if not cell.bytes.any(byte => byte is ',' | '"') { return cell }
   `"` + cell.replace(`"`, `""`) + `"`
 }
 

@@ -1,11 +1,11 @@
 // Exact arithmetic on the values that a screen shows, and on the scales that turn a stored integer
 // into one of them. Nothing here rounds.
 
-pub const max_places = 9
+const max_places = 9
 pub const one: i128 = 1_000_000_000
 
 // Twenty digits before the point are enough for any 8-byte integer.
-pub const max_billionths: i128 = 99_999_999_999_999_999_999_999_999_999
+const max_billionths: i128 = 99_999_999_999_999_999_999_999_999_999
 
 pub type Billionths = i128 where -max_billionths <= it <= max_billionths
 

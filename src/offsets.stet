@@ -189,6 +189,7 @@ pub fn Offsets.extract(edit self, from: Int, to: Int) -> Offsets {
   Offsets { spans: extracted }
 }
 
+// This is here for its claim. With plain calls of `insert`, the proof of `extract` isn't found.
 fn insert_span(edit spans: List<Span>, at: Size, span: Span) {
   require at <= spans.size
   claim every offset: Int {

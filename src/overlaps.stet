@@ -5,9 +5,7 @@
 // may all fit by chance, as they often do for one that's really stored as a single bit.
 part proofs/overlaps
 
-import ./encodings
 import ./interpretations { Family, Field, are_filled, lists }
-import ./offsets { Offsets }
 
 // Interpretations that fit the examples, but overlap the field of the setting at position `by`.
 pub data Removal { by: Size, family: Family }
@@ -154,7 +152,8 @@ fn Candidates.make_room(edit self, taken: Field, by: Size) {
       }
     }
 
-    offsets = extract_overlapping(edit family.offsets, family.encoding.size, taken)
+    first_overlapping = taken.offset - family.encoding.size + 1
+    offsets = family.offsets.extract(first_overlapping, taken.offset + taken.encoding.size)
     if not offsets.is_empty() {
       @removed.push(Removal {
         by,
@@ -164,11 +163,6 @@ fn Candidates.make_room(edit self, taken: Field, by: Size) {
   }
 
   @kept.retain(family => not family.offsets.is_empty())
-}
-
-// Removes and returns the offsets at which a field of this size would overlap `taken`.
-fn extract_overlapping(edit offsets: Offsets, size: encodings.Width, taken: Field) -> Offsets {
-  offsets.extract(taken.offset - size + 1, taken.offset + taken.encoding.size)
 }
 
 // Returns the positions of the settings that interpretations were removed for.
