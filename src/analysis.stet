@@ -114,7 +114,7 @@ pub fn analyze(noted: Notes, files: [List<u8>], scales: [Scale]) -> Analysis {
     }
 
     setting = noted.settings[at]
-    has_changed = interpretations.has_changed(samples_of(setting, noted.files, files))
+    has_changed = setting.has_changed()
     findings.push(Finding { name: setting.name, candidates, verdict: verdicts[at], has_changed })
   }
 

@@ -11,10 +11,6 @@ pub data Sample { bytes: [u8], value: Reading, name: Str = "" }
 
 pub fn Sample.is_zero(self) -> Bool { @value.number?.billionths == 0 }
 
-pub fn has_changed(samples: [Sample]) -> Bool {
-  samples.any(sample => sample.value != samples[0].value)
-}
-
 // One interpretation of a setting.
 pub data Field { offset: Size, encoding: Encoding, mapping: Mapping }
 

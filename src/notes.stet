@@ -8,6 +8,12 @@ import ./numbers
 // There's a value for each file, which is none if it wasn't noted.
 pub data Setting { name: Text, values: List<Reading?>, menu: Menu? }
 
+// Whether two different values were noted.
+pub fn Setting.has_changed(self) -> Bool {
+  first = @values.first_where(noted => noted is not none) else return false
+  @values.any(noted => noted is not none and noted != first)
+}
+
 spec fn Setting.keeps_to_menu(self) -> Bool {
   every noted in @values {
     if noted is some(value) and @menu is some(menu) { menu.choices.has(value) }

@@ -18,11 +18,9 @@ pub fn find_fits(samples: [Sample], scales: [Scale], menu: Menu? = none) -> List
   plan = Plan(samples, scales, menu?.forms(scales))
 
   // If the value never changed, comparing the files would take long and rule out little.
-  starts = if interpretations.has_changed(samples) {
-    possible_starts(plan.samples)
-  } else {
-    Offsets.below(samples[0].bytes.size)
-  }
+  first = samples[0]
+  has_changed = samples.any(sample => sample.value != first.value)
+  starts = if has_changed { possible_starts(plan.samples) } else { Offsets.below(first.bytes.size) }
 
   var families = List<Family>()
   for done, form in plan.forms {
