@@ -121,8 +121,8 @@ fn forms_with(mapping: Mapping) -> List<Form> {
   encodings.all.map(encoding => Form { encoding, mapping })
 }
 
-// Returns the fits that have this form or a twin of it, if there are any.
-fn find_family(form: Form, twins: [Mapping], samples: [Sample], starts: Offsets) -> Family? {
+// Returns the fits that have this form or a twin of it, if there are any. It's inline for speed.
+inline fn find_family(form: Form, twins: [Mapping], samples: [Sample], starts: Offsets) -> Family? {
   require not samples.is_empty()
   proved require has_every_fit(starts, samples)
   claim if result is some(family) { are_filled([family]) }
