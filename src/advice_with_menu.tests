@@ -1,4 +1,5 @@
 import random
+import ./devices
 import ./model
 import ./numbers { simple_scales }
 import ./search
@@ -33,10 +34,10 @@ test "the field to use is the shortest, and includes any byte that no choice cha
 
 test "the outlook is the model's" (seed: u32) {
   var rng = random.new(seed)
-  menu = menus.parse(model.any_menu(edit rng))
-  truth = model.any_menu_field(edit rng, rng.below(2), 1 + rng.below(3), menu.choices)
-  value = model.pick(edit rng, menu.choices)
-  blank = model.any_bytes(edit rng, truth.offset + truth.encoding.size + rng.below(2))
+  menu = menus.parse(devices.any_menu(edit rng))
+  truth = devices.any_menu_field(edit rng, rng.below(2), 1 + rng.below(3), menu.choices)
+  value = devices.pick(edit rng, menu.choices)
+  blank = devices.any_bytes(edit rng, truth.offset + truth.encoding.size + rng.below(2))
   bytes = model.written(blank, truth, value)
   latest = Sample { bytes, value }
   families = search.find_fits([latest], simple_scales, menu)
@@ -64,9 +65,9 @@ expect max_left_with_menu == 1244
 
 test "with too many interpretations to judge, the suggestion still keeps its promise" (seed: u32) {
   var rng = random.new(seed)
-  menu = menus.parse(model.any_menu(edit rng))
-  value = model.pick(edit rng, menu.choices[..2])
-  copied = model.any_menu_field(edit rng, 0, 3, menu.choices)
+  menu = menus.parse(devices.any_menu(edit rng))
+  value = devices.pick(edit rng, menu.choices[..2])
+  copied = devices.any_menu_field(edit rng, 0, 3, menu.choices)
   piece = model.written(List.filled(copied.encoding.size, u8(0)), copied, value)
 
   var bytes = copy piece
@@ -80,7 +81,7 @@ test "with too many interpretations to judge, the suggestion still keeps its pro
   fields = interpretations.list_fields(families)
   :telling(best) = judge(families, latest, menu) else panic("any change rules something out")
   for _ in 0..4 {
-    saved = model.written(bytes, model.pick(edit rng, fields), best.value)
+    saved = model.written(bytes, devices.pick(edit rng, fields), best.value)
     left =
       fields.count(field => model.reproduces(field, Sample { bytes: saved, value: best.value }))
     expect 1 <= left <= best.leaves < fields.size

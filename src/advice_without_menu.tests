@@ -1,4 +1,5 @@
 import random
+import ./devices
 import ./model
 import ./numbers { Scale, simple_scales }
 import ./search
@@ -67,7 +68,7 @@ test "the most extreme scales don't overflow" {
 test "whichever interpretation is true, a suggestion keeps its promise" (seed: u32) {
   var rng = random.new(seed)
   used = 1 + rng.below(3)
-  device = model.any_device(edit rng, used)
+  device = devices.any_device(edit rng, used)
   samples = device.samples(0, used)
   families = search.find_fits(samples, simple_scales)
   fields = interpretations.list_fields(families)
@@ -81,7 +82,7 @@ test "whichever interpretation is true, a suggestion keeps its promise" (seed: u
       fields.filter(field => matching.bytes_for(value, field.encoding, field.mapping) is not none)
     expect not holders.is_empty()
     for _ in 0..min(holders.size, 8) {
-      truth = model.pick(edit rng, holders)
+      truth = devices.pick(edit rng, holders)
       size = truth.encoding.size
       pattern = matching.bytes_for(value, truth.encoding, truth.mapping) else panic("it's a holder")
       var bytes = copy samples[used - 1].bytes
@@ -95,7 +96,7 @@ test "whichever interpretation is true, a suggestion keeps its promise" (seed: u
 test "an interpretation that can store a telling value can store one that's suggested" (seed: u32) {
   var rng = random.new(seed)
   used = 1 + rng.below(3)
-  device = model.any_device(edit rng, used)
+  device = devices.any_device(edit rng, used)
   samples = device.samples(0, used)
   latest = samples[used - 1]
   families = search.find_fits(samples, simple_scales)
@@ -109,7 +110,7 @@ test "an interpretation that can store a telling value can store one that's sugg
     // Then the device has no value that's sure to rule anything out.
     for _ in 0..20 {
       var bytes = copy latest.bytes
-      value = Reading { number: model.store_any(edit rng, truth, edit bytes) }
+      value = Reading { number: devices.store_any(edit rng, truth, edit bytes) }
       expect most_survivors(fields, latest.bytes, value).left.size == fields.size
     }
   }
@@ -138,8 +139,8 @@ fn distance_from(noted: [Value], value: Value) -> i128 {
 test "no value that's sure is nearer than the suggestion of its kind" (seed: u32) {
   var rng = random.new(seed)
   for _ in 0..10 {
-    truth = model.any_field(edit rng, rng.below(2), encodings.max_size)
-    blank = model.any_bytes(edit rng, truth.offset + truth.encoding.size + rng.below(2))
+    truth = devices.any_field(edit rng, rng.below(2), encodings.max_size)
+    blank = devices.any_bytes(edit rng, truth.offset + truth.encoding.size + rng.below(2))
     noted = List.filled_by(1 + rng.below(3), _ => any_value(edit rng, truth))
     files = noted.map(number => model.written(blank, truth, Reading { number }))
     samples = List.filled_by(noted.size, at => Sample {
@@ -153,7 +154,7 @@ test "no value that's sure is nearer than the suggestion of its kind" (seed: u32
     seen = summarize(samples)
 
     for _ in 0..200 {
-      number = any_value(edit rng, model.pick(edit rng, fields))
+      number = any_value(edit rng, devices.pick(edit rng, fields))
 
       // One with more decimal places is a last resort, which NOTES.md doesn't say is the nearest.
       if seen.reach(number) == :finer { continue }
@@ -173,17 +174,17 @@ test "no value that's sure is nearer than the suggestion of its kind" (seed: u32
 // Removing overlaps can leave any of the fits, and a pair is the hardest to tell apart.
 test "any two interpretations can be told apart" (seed: u32) {
   var rng = random.new(seed)
-  samples = model.any_device(edit rng, 1).samples(0, 1)
+  samples = devices.any_device(edit rng, 1).samples(0, 1)
   families = search.find_fits(samples, simple_scales)
   for _ in 0..10 {
     (first, second) = (rng.below(families.size), rng.below(families.size))
     if first == second { continue }
     pair = [first, second].map(at => {
       var family = copy families[at]
-      offset = model.pick(edit rng, family.offsets.spans).from
+      offset = devices.pick(edit rng, family.offsets.spans).from
       Family {
         encoding: family.encoding,
-        mappings: [model.pick(edit rng, family.mappings)],
+        mappings: [devices.pick(edit rng, family.mappings)],
         offsets: family.offsets.extract(offset, offset + 1),
       }
     })

@@ -1,6 +1,7 @@
 // Runs the command with --menus on made-up devices, and compares what it prints with the model.
 import random
 import server/scenarios { read_file, run_command, write_file }
+import ./devices
 import ./interpretations { Field, Sample }
 import ./main
 import ./mappings { Reading }
@@ -17,19 +18,19 @@ data Job { files: List<List<u8>>, columns: List<Column> = [] }
 fn any_job(edit rng: random.Rng) -> Job {
   var job = Job { files: List.filled(1 + rng.below(4), List<u8>()) }
   for _ in 0..2 + rng.below(3) {
-    text = model.any_menu(edit rng)
+    text = devices.any_menu(edit rng)
     menu = menus.parse(text)
-    field = model.any_menu_field(edit rng, 0, 1 + rng.below(2), menu.choices)
-    after = model.any_bytes(edit rng, rng.below(2))
+    field = devices.any_menu_field(edit rng, 0, 1 + rng.below(2), menu.choices)
+    after = devices.any_bytes(edit rng, rng.below(2))
     var cells = List<Reading?>()
     for edit bytes in job.files {
-      choice = model.pick(edit rng, menu.choices)
+      choice = devices.pick(edit rng, menu.choices)
       bytes.extend(model.written(List.filled(field.encoding.size, u8(0)) + after, field, choice))
 
       // Sometimes the technician leaves a cell blank, or notes a wrong choice.
       cells.push(match rng.below(12) {
         0 => none
-        1 => model.pick(edit rng, menu.choices)
+        1 => devices.pick(edit rng, menu.choices)
         else => choice
       })
     }
@@ -38,7 +39,7 @@ fn any_job(edit rng: random.Rng) -> Job {
     job.columns.push(Column { text, menu, is_given, cells })
   }
 
-  if rng.below(3) == 0 { job.columns.push(model.pick(edit rng, job.columns)) }
+  if rng.below(3) == 0 { job.columns.push(devices.pick(edit rng, job.columns)) }
   job
 }
 

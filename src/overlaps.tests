@@ -1,4 +1,5 @@
 import random
+import ./devices
 import ./interpretations { Field, Sample, list_fields }
 import ./mappings { Reading }
 import ./model
@@ -42,7 +43,7 @@ test "two settings can't both have the only byte that fits" {
 
 test "the true layout is never removed, and what's left only shrinks" (seed: u32) {
   var rng = random.new(seed)
-  device = model.any_device(edit rng, 4)
+  device = devices.any_device(edit rng, 4)
   var before = List<Set<Field>>()
   for used in 1..=4 {
     fits = List.filled_by(
@@ -59,7 +60,7 @@ test "the true layout is never removed, and what's left only shrinks" (seed: u32
 test "what's removed is what the model removes, even with settings that clash" (seed: u32) {
   var rng = random.new(seed)
   used = 1 + rng.below(3)
-  device = model.any_device(edit rng, used)
+  device = devices.any_device(edit rng, used)
 
   // A setting may be picked twice.
   fits = List

@@ -1,6 +1,7 @@
 // Runs the command on made-up devices, and compares what it prints with the model.
 import random
 import server/scenarios { run_command, write_file }
+import ./devices
 import ./interpretations { Field, Sample }
 import ./main
 import ./mappings { Reading }
@@ -22,8 +23,8 @@ fn any_job(edit rng: random.Rng) -> Job {
   added_scales = ["12.5", "1/256", "3", "0.1", "1/3"]
     .filter_map(text => Scale.read(text))
     .filter(_ => rng.below(3) == 0)
-  scales = added_scales + [model.pick(edit rng, simple_scales)]
-  device = model.any_device(edit rng, 1 + rng.below(4), scales)
+  scales = added_scales + [devices.pick(edit rng, simple_scales)]
+  device = devices.any_device(edit rng, 1 + rng.below(4), scales)
   var job = Job {
     files: device.files,
     values: device.values.map(column => column.map(value => some(value))),
@@ -36,7 +37,7 @@ fn any_job(edit rng: random.Rng) -> Job {
     job.values[0][rng.below(job.files.size)] = device.values[1][0]
   }
 
-  if rng.below(8) == 0 { job.values.push(model.pick(edit rng, job.values)) }
+  if rng.below(8) == 0 { job.values.push(devices.pick(edit rng, job.values)) }
   for edit column in job.values {
     for edit cell in column {
       if rng.below(6) == 0 { cell = none }
@@ -45,7 +46,7 @@ fn any_job(edit rng: random.Rng) -> Job {
 
   // A file may be longer than the others, or be cut short, even in the middle of a field.
   for edit bytes in job.files {
-    if rng.below(4) == 0 { bytes.extend(model.any_bytes(edit rng, 1 + rng.below(3))) }
+    if rng.below(4) == 0 { bytes.extend(devices.any_bytes(edit rng, 1 + rng.below(3))) }
     if rng.below(8) == 0 { bytes.truncate(rng.below(bytes.size)) }
   }
 
@@ -55,8 +56,13 @@ fn any_job(edit rng: random.Rng) -> Job {
 // Each value is read from any few bytes of one short file, so the settings compete for places. Most
 // of the bytes are high, which leaves no doubt about a sign, so that many settings are settled.
 fn crowded_job(edit rng: random.Rng) -> Job {
-  bytes =
-    List.filled_by(6 + rng.below(8), _ => model.pick(edit rng, [u8(0xa1), 0xb3, 0xc7, 0xdf, 0x1f]))
+  bytes = List.filled_by(6 + rng.below(8), _ => devices.pick(edit rng, [
+    u8(0xa1),
+    0xb3,
+    0xc7,
+    0xdf,
+    0x1f,
+  ]))
   var values = List<List<Value?>>()
   for _ in 0..3 + rng.below(3) {
     size = 1 + rng.below(3)
@@ -245,7 +251,7 @@ test "doing what the report says next leaves no more than it promises" (seed: u3
     // The device meets just those two conditions.
     holders =
       listed.filter(field => matching.bytes_for(value, field.encoding, field.mapping) is not none)
-    truth = model.pick(edit rng, holders)
+    truth = devices.pick(edit rng, holders)
     pattern = matching.bytes_for(value, truth.encoding, truth.mapping) else panic("it's a holder")
     var bytes = copy job.files[start]
     bytes[truth.offset..][..truth.encoding.size].copy_from(pattern[..truth.encoding.size])

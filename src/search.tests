@@ -1,4 +1,5 @@
 import random
+import ./devices
 import ./interpretations { list_fields }
 import ./mappings { Reading }
 import ./model
@@ -68,16 +69,16 @@ test "zero fits every scale" {
 
 test "the fits are exactly the model's, and each example only takes some away" (seed: u32) {
   var rng = random.new(seed)
-  truth = model.any_field(edit rng, rng.below(4), encodings.max_size)
+  truth = devices.any_field(edit rng, rng.below(4), encodings.max_size)
   var files = List<List<u8>>(), values = List<Value>()
   for _ in 0..4 {
-    var bytes = model.any_bytes(edit rng, truth.offset + truth.encoding.size + rng.below(4))
-    values.push(model.store_any(edit rng, truth, edit bytes))
+    var bytes = devices.any_bytes(edit rng, truth.offset + truth.encoding.size + rng.below(4))
+    values.push(devices.store_any(edit rng, truth, edit bytes))
     files.push(bytes)
   }
 
   // The last example may be wrong.
-  if rng.below(2) == 0 { files[3] = model.any_bytes(edit rng, rng.below(12)) }
+  if rng.below(2) == 0 { files[3] = devices.any_bytes(edit rng, rng.below(12)) }
 
   samples = List.filled_by(files.size, i => Sample {
     bytes: files[i],
@@ -118,12 +119,12 @@ test fits_with_menu {
 
 test "with a menu too, the fits are the model's, and an example only takes some away" (seed: u32) {
   var rng = random.new(seed)
-  menu = menus.parse(model.any_menu(edit rng))
+  menu = menus.parse(devices.any_menu(edit rng))
   scales = numbers.scales_with([Scale { numerator: 1 + rng.below(3), denominator: 1 }])
-  truth = model.any_menu_field(edit rng, rng.below(3), encodings.max_size, menu.choices, scales)
-  values = List.filled_by(3, _ => model.pick(edit rng, menu.choices))
+  truth = devices.any_menu_field(edit rng, rng.below(3), encodings.max_size, menu.choices, scales)
+  values = List.filled_by(3, _ => devices.pick(edit rng, menu.choices))
   files = values.map(value => {
-    bytes = model.any_bytes(edit rng, truth.offset + truth.encoding.size + rng.below(3))
+    bytes = devices.any_bytes(edit rng, truth.offset + truth.encoding.size + rng.below(3))
     model.written(bytes, truth, value)
   })
 
