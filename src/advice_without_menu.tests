@@ -1,13 +1,9 @@
 import random
 import ./devices
+import ./helpers { sample }
 import ./model
 import ./numbers { Scale, simple_scales }
 import ./search
-
-fn sample(bytes: [u8], shown: Str) -> Sample {
-  number = numbers.parse_value(shown) else panic("that's a number")
-  Sample { bytes, value: Reading { number } }
-}
 
 fn suggested(samples: [Sample]) -> Text {
   suggest(search.find_fits(samples, simple_scales), samples)

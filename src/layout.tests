@@ -1,9 +1,7 @@
+import ./helpers { gap }
 import ./menu_table
 import ./notes
 import ./numbers { simple_scales }
-
-// No setting fits this byte.
-const gap: u8 = 0x7e
 
 // Returns the table's lines after its header. The menus are given without theirs.
 fn lines_for(files: [List<u8>], notes_text: Str, menus: Str = "") -> List<Text> {

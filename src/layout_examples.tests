@@ -1,7 +1,7 @@
 // Runs the real main with --layout, on examples that were worked out by hand.
 import file_details
-import server/scenarios { CommandResult, read_file, run_command, write_file }
-import ./main
+import server/scenarios { read_file, run_command, write_file }
+import ./helpers { expect_refusal, expect_report, gap, with_files }
 
 const boiler = "d --menus menus.csv"
 const header = "setting,status,offset,size,byte order,scale,encoding\n"
@@ -12,17 +12,12 @@ const boiler_table =
 const boiler_notes = "file,mode,hour,trim\na,boost,7,0.3\nb,eco,5,2.5\n"
 
 fn with_boiler(scene: fn()) {
-  scenarios.run(main.main, autostart: false, () => {
-    write_file("d/a", "~\u{3}~\u{0}\u{2}~\u{7}~")
-    write_file("d/b", "~\u{19}~\u{0}\u{1}~\u{5}~")
-    write_file("d/notes.csv", boiler_notes)
-    write_file("menus.csv", "setting,menu\nmode,off|eco|boost\nhour,0 to 23\ntrim,-5 to 5 by 0.1\n")
-    scene()
-  })
-}
-
-fn expect_report(command: Str, exit_code: u8, printed: Str) {
-  expect run_command(command) == CommandResult { exit_code, stdout: "{printed}\n" }
+  with_files(
+    [[gap, 3, gap, 0, 2, gap, 7, gap], [gap, 25, gap, 0, 1, gap, 5, gap]],
+    boiler_notes,
+    "mode,off|eco|boost\nhour,0 to 23\ntrim,-5 to 5 by 0.1",
+    scene,
+  )
 }
 
 fn all_files() -> Map<Text, List<u8>> {
@@ -33,14 +28,14 @@ fn all_files() -> Map<Text, List<u8>> {
 
 fn expect_nothing_saved(command: Str, exit_code: u8, message: Str) {
   before = all_files()
-  expect run_command(command) == CommandResult { exit_code, stderr: "fieldfind: {message}\n" }
+  expect_refusal(run_command(command), message, exit_code)
   expect all_files() == before
 }
 
 test "each run replaces the table, unless its input is unusable" with scenarios {
   command = "{boiler} --layout d/layout.csv"
   with_boiler(() => {
-    expect_report(command, 0, """
+    expect_report(run_command(command), 0, """
       Layout: 1 of 3 settings settled, 1 more usable
         offset         size  byte order     scale     encoding           setting
         0x0001         1     -              0.1       signed             trim
@@ -63,7 +58,7 @@ test "each run replaces the table, unless its input is unusable" with scenarios 
 
     write_file("d/c", "~\u{19}~\u{0}\u{1}~\u{10}~")
     write_file("d/notes.csv", "{boiler_notes}c,eco,10,2.5\n")
-    expect_report(command, 0, """
+    expect_report(run_command(command), 0, """
       Layout: 2 of 3 settings settled, 1 more usable
         offset         size  byte order     scale     encoding           setting
         0x0001         1     -              0.1       signed             trim
@@ -81,7 +76,7 @@ test "each run replaces the table, unless its input is unusable" with scenarios 
     expect_nothing_saved(command, 2, `in the notes, line 4: hour is "24", which isn't in its menu`)
 
     write_file("d/notes.csv", "{boiler_notes}c,eco,11,2.5\n")
-    expect_report(command, 1, """
+    expect_report(run_command(command), 1, """
       Layout: 1 of 3 settings settled, 1 more usable
         offset         size  byte order     scale     encoding           setting
         0x0001         1     -              0.1       signed             trim
@@ -103,7 +98,7 @@ test "a name with a comma is quoted, and a clash leaves the header alone" with s
   with_boiler(() => {
     write_file("d/a", "~9~")
     write_file("d/notes.csv", "file,\"delay, fan\"\na,3\n")
-    expect_report("d --scale 1/3 --layout out.csv", 0, """
+    expect_report(run_command("d --scale 1/3 --layout out.csv"), 0, """
       Layout: 1 of 1 setting settled
         offset         size  byte order     scale     encoding           setting
         0x0001         1     -              1/3       zero-padded text   delay, fan (never changed, so it may fit by chance)
@@ -114,7 +109,7 @@ test "a name with a comma is quoted, and a clash leaves the header alone" with s
     write_file("d/a", "~7~1~")
     write_file("d/b", "~3~8~")
     write_file("d/notes.csv", "file,bass,treble,zone\na,7,7,1\nb,3,3,8\n")
-    expect_report("d --layout out.csv", 1, """
+    expect_report(run_command("d --layout out.csv"), 1, """
       No layout: wherever treble fits, it overlaps bass.
       Check their values. If two columns show the same stored number, delete one.
       Until then nothing is settled, and nothing is removed for overlapping.
@@ -143,7 +138,7 @@ test "settings whose rows would overlap get none" with scenarios {
     write_file("menus.csv", "setting,menu\nlimit,300 to 400\nbeep,off|on\n")
     earlier = "\u{feff}{header}limit,usable,0x0001,2,big-endian,1,unsigned\n"
     write_file("out.csv", earlier.replace("\n", "\r\n"))
-    expect_report("{boiler} --layout out.csv", 0, """
+    expect_report(run_command("{boiler} --layout out.csv"), 0, """
       Layout: 0 of 2 settings settled
 
       limit: not settled, 2 interpretations fit
@@ -208,7 +203,7 @@ test "nor does it replace a settings file or notes that this run doesn't read" w
 
     write_file("d/notes.csv", "file,bass\na,7\nnew.bin,3\n")
     write_file("d/empty.csv", "")
-    expect_report("d --layout d/empty.csv", 0, """
+    expect_report(run_command("d --layout d/empty.csv"), 0, """
       Layout: 1 of 1 setting settled
         offset         size  byte order     scale     encoding           setting
         0x0001         1     -              1         zero-padded text   bass

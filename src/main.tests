@@ -1,70 +1,64 @@
 // These tests run the real main on a simulated machine.
 import server/scenarios { CommandResult, run_command, start_command, write_file }
+import ./helpers { expect_refusal, expect_report, with_files }
 
 // Each file has a level in its first byte, and a signed big-endian number in the next two.
 const a: [u8] = [200, 0xff, 0xd3, 200]
 const b: [u8] = [131, 0x01, 0x31, 200]
 
-fn with_notes(rows: Str, scene: fn()) {
-  scenarios.run(
-    main,
-    autostart: false,
-    files: [("d/notes.csv", rows), ("d/a", a), ("d/b", b)],
-    scene,
-  )
-}
+fn with_notes(rows: Str, scene: fn()) { with_files([copy a, copy b], rows, "", scene) }
 
-fn expect_report(rows: Str, exit_code: u8, printed: Str) {
-  with_notes(rows, () => {
-    expect run_command("d") == CommandResult { exit_code, stdout: "{printed}\n" }
+test "one example leaves alternatives" with scenarios {
+  with_notes("file,level,heat,mode\na,200,-4.5,\nb,,,", () => {
+    expect_report(run_command("d"), 0, """
+      Layout: 0 of 3 settings settled
+
+      level: not settled, 2 interpretations fit
+        offset         size  byte order     scale     encoding
+        0x0000         1     -              1         unsigned
+        0x0003         1     -              1         unsigned
+        To tell them apart, try 201, or else 199.
+
+      heat: not settled, 2 interpretations fit
+        offset         size  byte order     scale     encoding
+        0x0001         2     big-endian     0.1       signed
+        0x0002         1     -              0.1       signed
+        To tell them apart, try -12.9, or else 12.8.
+
+      mode: no value was noted
+
+      Next: start from a, change only level, to 201, and save a new example.
+      If the device takes that value and no other byte changes, at most 1 of the 2 interpretations will be left.
+      """)
   })
 }
 
-test "one example leaves alternatives" with scenarios {
-  expect_report("file,level,heat,mode\na,200,-4.5,\nb,,,", 0, """
-    Layout: 0 of 3 settings settled
-
-    level: not settled, 2 interpretations fit
-      offset         size  byte order     scale     encoding
-      0x0000         1     -              1         unsigned
-      0x0003         1     -              1         unsigned
-      To tell them apart, try 201, or else 199.
-
-    heat: not settled, 2 interpretations fit
-      offset         size  byte order     scale     encoding
-      0x0001         2     big-endian     0.1       signed
-      0x0002         1     -              0.1       signed
-      To tell them apart, try -12.9, or else 12.8.
-
-    mode: no value was noted
-
-    Next: start from a, change only level, to 201, and save a new example.
-    If the device takes that value and no other byte changes, at most 1 of the 2 interpretations will be left.
-    """)
-}
-
 test "a second example settles them, in the order of their offsets" with scenarios {
-  expect_report("file,heat,limit,level\na,-4.5,200,200\n./b,30.5,200,131", 0, """
-    Layout: 3 of 3 settings settled
-      offset         size  byte order     scale     encoding           setting
-      0x0000         1     -              1         unsigned           level
-      0x0001         2     big-endian     0.1       signed             heat
-      0x0003         1     -              1         unsigned           limit (never changed, so it may fit by chance)
-    """)
+  with_notes("file,heat,limit,level\na,-4.5,200,200\n./b,30.5,200,131", () => {
+    expect_report(run_command("d"), 0, """
+      Layout: 3 of 3 settings settled
+        offset         size  byte order     scale     encoding           setting
+        0x0000         1     -              1         unsigned           level
+        0x0001         2     big-endian     0.1       signed             heat
+        0x0003         1     -              1         unsigned           limit (never changed, so it may fit by chance)
+      """)
+  })
 }
 
 test "a setting that nothing fits doesn't hide the others" with scenarios {
-  expect_report("file,level,heat,gain\na,200,-4.5,\nb,131,30.6,77", 1, """
-    Layout: 1 of 3 settings settled
-      offset         size  byte order     scale     encoding           setting
-      0x0000         1     -              1         unsigned           level
+  with_notes("file,level,heat,gain\na,200,-4.5,\nb,131,30.6,77", () => {
+    expect_report(run_command("d"), 1, """
+      Layout: 1 of 3 settings settled
+        offset         size  byte order     scale     encoding           setting
+        0x0000         1     -              1         unsigned           level
 
-    heat: nothing fits
-      b rules out all that fit the 1 example before it.
+      heat: nothing fits
+        b rules out all that fit the 1 example before it.
 
-    gain: nothing fits
-      No encoding and scale that was tried gives its value in b.
-    """)
+      gain: nothing fits
+        No encoding and scale that was tried gives its value in b.
+      """)
+  })
 }
 
 test "a value that's stored in a way that isn't tried isn't said to be absent" with scenarios {
@@ -77,19 +71,21 @@ test "a value that's stored in a way that isn't tried isn't said to be absent" w
 }
 
 test "settings that need the same byte aren't settled" with scenarios {
-  expect_report("file,level,double\na,200,400\nb,131,262", 1, """
-    No layout: wherever double fits, it overlaps level.
-    Check their values. If two columns show the same stored number, delete one.
-    Until then nothing is settled, and nothing is removed for overlapping.
+  with_notes("file,level,double\na,200,400\nb,131,262", () => {
+    expect_report(run_command("d"), 1, """
+      No layout: wherever double fits, it overlaps level.
+      Check their values. If two columns show the same stored number, delete one.
+      Until then nothing is settled, and nothing is removed for overlapping.
 
-    level: not settled, 1 interpretation fits
-      offset         size  byte order     scale     encoding
-      0x0000         1     -              1         unsigned
+      level: not settled, 1 interpretation fits
+        offset         size  byte order     scale     encoding
+        0x0000         1     -              1         unsigned
 
-    double: not settled, 1 interpretation fits
-      offset         size  byte order     scale     encoding
-      0x0000         1     -              2         unsigned
-    """)
+      double: not settled, 1 interpretation fits
+        offset         size  byte order     scale     encoding
+        0x0000         1     -              2         unsigned
+      """)
+  })
 }
 
 // The value 200 is in two places, and each is part of a different setting.
@@ -244,7 +240,7 @@ test "a digit of a settled text is removed from another setting" with scenarios 
   with_notes("file,zone,code\na,2,42\nb,5,135\n", () => {
     write_file("d/a", "~042~2~")
     write_file("d/b", "~135~5~")
-    printed = """
+    expect_report(run_command("d --removed"), 0, """
       Layout: 2 of 2 settings settled
         offset         size  byte order     scale     encoding           setting
         0x0001         3     -              1         zero-padded text   code
@@ -253,8 +249,7 @@ test "a digit of a settled text is removed from another setting" with scenarios 
       Removed from zone, for overlapping code:
         offset         size  byte order     scale     encoding
         0x0003         1     -              1         zero-padded text
-      """
-    expect run_command("d --removed") == CommandResult { exit_code: 0, stdout: "{printed}\n" }
+      """)
   })
 }
 
@@ -263,7 +258,7 @@ test "--notes reads the notes from outside the folder" with scenarios {
     write_file("d/a", "~042~2~")
     write_file("d/b", "~135~5~")
     write_file("other.csv", "file,code,spare,gain\na,42,,\nb,135,,77\n")
-    printed = """
+    expect_report(run_command("d --notes other.csv"), 1, """
       Layout: 1 of 3 settings settled
         offset         size  byte order     scale     encoding           setting
         0x0001         3     -              1         zero-padded text   code
@@ -272,16 +267,14 @@ test "--notes reads the notes from outside the folder" with scenarios {
 
       gain: nothing fits
         No encoding and scale that was tried gives its value in b.
-      """
-    expect run_command("d --notes other.csv")
-      == CommandResult { exit_code: 1, stdout: "{printed}\n" }
+      """)
   })
 }
 
 test "a setting that has always been 0 fits at any scale" with scenarios {
   with_notes("file,trim\na,0\n", () => {
     write_file("d/a", "~\u{0}\u{0}~")
-    printed = """
+    expect_report(run_command("d"), 0, """
       Layout: 0 of 1 setting settled
 
       trim: not settled, 228 interpretations fit
@@ -293,8 +286,7 @@ test "a setting that has always been 0 fits at any scale" with scenarios {
 
       Next: start from a, change only trim, to 1, and save a new example.
       If the device takes that value and no other byte changes, at most 7 of the 228 interpretations will be left.
-      """
-    expect run_command("d") == CommandResult { exit_code: 0, stdout: "{printed}\n" }
+      """)
   })
 }
 
@@ -302,39 +294,40 @@ test "notes may have spaces, blank rows, plus signs and CR LF" with scenarios {
   with_notes("File, zone ,offset,frequency\r\n a ,+3,-7,146.50\r\n,,,\r\nb,8,120,433.1\r\n", () => {
     write_file("d/a", "~\u{14}e~ -7~3~3")
     write_file("d/b", "~C1~120~8~")
-    printed = """
+    expect_report(run_command("d"), 0, """
       Layout: 3 of 3 settings settled
         offset         size  byte order     scale     encoding           setting
         0x0001         2     big-endian     0.1       BCD                frequency
         0x0004         3     -              1         space-padded text  offset
         0x0008         1     -              1         zero-padded text   zone
-      """
-    expect run_command("d") == CommandResult { exit_code: 0, stdout: "{printed}\n" }
+      """)
   })
-}
-
-fn expect_refusal(arguments: Str, message: Str) {
-  expect run_command(arguments) == CommandResult { exit_code: 2, stderr: "fieldfind: {message}\n" }
 }
 
 test "input that can't be used" with scenarios {
   with_notes("file,x\nc,1", () => {
-    expect_refusal("d", "\"d/c\": no such file or folder")
-    expect_refusal("e", "\"e/notes.csv\": no such file or folder")
+    expect_refusal(run_command("d"), "\"d/c\": no such file or folder")
+    expect_refusal(run_command("e"), "\"e/notes.csv\": no such file or folder")
     write_file("other.csv", "file,x\n../other.csv,1")
-    expect_refusal("d --notes other.csv", "\"../other.csv\" isn't a file inside the folder")
+    expect_refusal(
+      run_command("d --notes other.csv"),
+      "\"../other.csv\" isn't a file inside the folder",
+    )
     write_file("other.csv", "file,x\n,1")
-    expect_refusal("d --notes other.csv", "in the notes, line 2: the file's name is missing")
+    expect_refusal(
+      run_command("d --notes other.csv"),
+      "in the notes, line 2: the file's name is missing",
+    )
     write_file("other.csv", "file,x\n")
-    expect_refusal("d --notes other.csv", "in the notes, there are no examples")
+    expect_refusal(run_command("d --notes other.csv"), "in the notes, there are no examples")
     write_file("other.csv", "a,200\nb,131")
     expect_refusal(
-      "d --notes other.csv",
+      run_command("d --notes other.csv"),
       "in the notes, the first row must be \"file\" and then a name for each setting, with commas between",
     )
     write_file("other.csv", "file,gain\na,12 dB")
     expect_refusal(
-      "d --notes other.csv",
+      run_command("d --notes other.csv"),
       "in the notes, line 2: gain is \"12 dB\", but must be a number such as -12.5, with at most 20 digits before the point and 9 after",
     )
   })
@@ -344,7 +337,7 @@ test "a value with ten decimal places is refused, and not rounded" with scenario
   with_notes("file,gain\na,7.0000000001\n", () => {
     write_file("d/a", "~7~")
     expect_refusal(
-      "d",
+      run_command("d"),
       "in the notes, line 2: gain is \"7.0000000001\", but must be a number such as -12.5, with at most 20 digits before the point and 9 after",
     )
   })
@@ -354,7 +347,7 @@ test "an example outside the folder is refused, even after a good one" with scen
   with_notes("file,bass\na,7\n../outside.bin,3\n", () => {
     write_file("d/a", "~7~")
     write_file("outside.bin", "~3~")
-    expect_refusal("d", "\"../outside.bin\" isn't a file inside the folder")
+    expect_refusal(run_command("d"), "\"../outside.bin\" isn't a file inside the folder")
   })
 }
 

@@ -1,14 +1,10 @@
 import random
 import ./devices
+import ./helpers { sample }
 import ./interpretations { list_fields }
 import ./mappings { Reading }
 import ./model
 import ./numbers { Value, simple_scales }
-
-fn sample(bytes: [u8], shown: Str) -> Sample {
-  number = numbers.parse_value(shown) else panic("that's a number")
-  Sample { bytes, value: Reading { number } }
-}
 
 fn described(samples: [Sample], menu: Menu? = none) -> List<Text> {
   list_fields(find_fits(samples, simple_scales, menu)).map(
