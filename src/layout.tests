@@ -1,4 +1,8 @@
+import random
+import server/scenarios { read_file, run_command }
 import ./helpers { gap }
+import ./jobs
+import ./main
 import ./menu_table
 import ./notes
 import ./numbers { simple_scales }
@@ -55,4 +59,32 @@ test "a name is spelled as in the report, and only quoted for a comma or a quote
   )
   expect lines_for([[200]], "file,{noted}\na,200")
     == ["{saved},settled (never changed),0x0000,1,-,1,unsigned"]
+}
+
+test "--layout saves what the report calls settled or usable, and changes no answer" (seed: u32)
+    with scenarios {
+  var rng = random.new(seed)
+  job = jobs.any_menu_job(edit rng)
+  scenarios.run(main.main, autostart: false, () => {
+    (_, report) = job.run()
+    expect run_command("{job.arguments()} --layout d/out.csv") == run_command(job.arguments())
+    expect read_file("d/out.csv") == report.layout_table()
+  })
+}
+
+test "no two rows of a saved table share a byte" (seed: u32, is_crowded: Bool) with scenarios {
+  var rng = random.new(seed)
+  job = if is_crowded { jobs.crowded_menu_job(edit rng) } else { jobs.any_menu_job(edit rng) }
+  scenarios.run(main.main, autostart: false, () => {
+    _ = job.run()
+    _ = run_command("{job.arguments()} --layout out.csv")
+    saved = read_file("out.csv") else panic("the table was saved")
+    var end = 0
+    for row in saved.lines()[1..] {
+      cells = row.split(',').list()
+      offset = cells[2][2..].parse_digits(16) else panic("that's the offset")
+      expect offset >= end
+      end = offset + (cells[3].to_int() else panic("that's the size"))
+    }
+  })
 }

@@ -1,109 +1,15 @@
-// Runs the command on made-up devices, and compares what it prints with the model.
+// Runs the command on drawn jobs, with menus and without, and compares its report with the model.
 import random
 import server/scenarios { run_command, write_file }
 import ./devices
 import ./interpretations { Field, Sample }
+import ./jobs { Column, Job }
 import ./main
 import ./mappings { Reading }
 import ./matching
 import ./model
-import ./numbers { Scale, Value, simple_scales }
+import ./numbers
 import ./printed { Entry, Printed }
-
-// What a technician gives the command. `values[setting][file]` is none for a blank cell.
-data Job {
-  files: List<List<u8>>,
-  values: List<List<Value?>>,
-  added_scales: List<Scale>,
-  lists_removed: Bool,
-}
-
-fn any_job(edit rng: random.Rng) -> Job {
-  // One of these is tried anyway, and one gives values that a screen can't show exactly.
-  added_scales = ["12.5", "1/256", "3", "0.1", "1/3"]
-    .filter_map(text => Scale.read(text))
-    .filter(_ => rng.below(3) == 0)
-  scales = added_scales + [devices.pick(edit rng, simple_scales)]
-  device = devices.any_device(edit rng, 1 + rng.below(4), scales)
-  var job = Job {
-    files: device.files,
-    values: device.values.map(column => column.map(value => some(value))),
-    added_scales,
-    lists_removed: rng.below(2) == 0,
-  }
-
-  // Sometimes the technician notes a wrong value, notes a setting twice, or leaves cells blank.
-  if rng.below(3) == 0 {
-    job.values[0][rng.below(job.files.size)] = device.values[1][0]
-  }
-
-  if rng.below(8) == 0 { job.values.push(devices.pick(edit rng, job.values)) }
-  for edit column in job.values {
-    for edit cell in column {
-      if rng.below(6) == 0 { cell = none }
-    }
-  }
-
-  // A file may be longer than the others, or be cut short, even in the middle of a field.
-  for edit bytes in job.files {
-    if rng.below(4) == 0 { bytes.extend(devices.any_bytes(edit rng, 1 + rng.below(3))) }
-    if rng.below(8) == 0 { bytes.truncate(rng.below(bytes.size)) }
-  }
-
-  job
-}
-
-// Each value is read from any few bytes of one short file, so the settings compete for places. Most
-// of the bytes are high, which leaves no doubt about a sign, so that many settings are settled.
-fn crowded_job(edit rng: random.Rng) -> Job {
-  bytes = List.filled_by(6 + rng.below(8), _ => devices.pick(edit rng, [
-    u8(0xa1),
-    0xb3,
-    0xc7,
-    0xdf,
-    0x1f,
-  ]))
-  var values = List<List<Value?>>()
-  for _ in 0..3 + rng.below(3) {
-    size = 1 + rng.below(3)
-    var number: i128 = 0
-    for byte in bytes[rng.below(bytes.size - size + 1)..][..size] { number = number * 256 + byte }
-    values.push([numbers.parse_value("{number}")])
-  }
-
-  Job { files: [bytes], values, added_scales: [], lists_removed: true }
-}
-
-fn Job.scales(self) -> List<Scale> {
-  simple_scales + @added_scales.filter(scale => not simple_scales.has(scale))
-}
-
-// Returns the positions of the files that have a value for the setting.
-fn Job.noted_in(self, setting: Size) -> List<Int> {
-  List.filled_by(@files.size, file => file).filter(file => @values[setting][file] is not none)
-}
-
-fn Job.samples(self, setting: Size) -> List<Sample> {
-  @noted_in(setting)
-    .map(file => Sample { bytes: @files[file], value: Reading { number: @values[setting][file] } })
-}
-
-// Saves the files and the notes, and returns the command's exit code and its report.
-fn Job.run(self) -> (Int, Printed) {
-  var csv = "file,{List.filled_by(@values.size, at => "{at}").join(",")}"
-  for file, bytes in @files {
-    write_file("d/f{file}", bytes)
-    cells = @values.map(column => column[file].map(value => "{value}") else "")
-    csv.add("\nf{file},{cells.join(",")}")
-  }
-
-  write_file("d/notes.csv", csv)
-  var arguments = @added_scales.map(scale => "--scale {scale}") + ["d"]
-  if @lists_removed { arguments.push("--removed") }
-  result = run_command(arguments.join(" "))
-  expect result.stderr == ""
-  (result.exit_code, printed.read(result.stdout, @values.size, @scales()))
-}
 
 fn expect_each_once(listed: [Field], expected: [Field]) {
   expect Set.of(listed) == Set.of(expected) and listed.size == expected.size
@@ -128,21 +34,23 @@ fn expect_removals(job: Job, report: Printed, fitting: [List<Field>], left: [Lis
   expect counts == [total].filter(_ => total > 0 and not job.lists_removed)
 }
 
-fn Job.fitting(self) -> List<List<Field>> {
-  List.filled_by(@values.size, at => {
-    samples = @samples(at)
-    if samples.is_empty() { List<Field>() } else { model.fits(samples, @scales()).keys() }
-  })
+fn model_fits(job: Job, column: Column, samples: [Sample]) -> List<Field> {
+  if samples.is_empty() { return [] }
+  match column.menu {
+    some(menu) => model.menu_fits(samples, menu.choices, job.scales()).keys()
+    none => model.fits(samples, job.scales()).keys()
+  }
 }
 
 // Returns the lines that should explain why nothing is listed for a setting.
-fn Job.excuse(self, setting: Size) -> List<Text> {
-  samples = @samples(setting)
+fn excuse(job: Job, setting: Size) -> List<Text> {
+  column = job.columns[setting]
+  samples = job.samples(column)
   if samples.is_empty() { return ["{setting}: no value was noted"] }
 
   var earlier = 0
-  while not model.fits(samples[..=earlier], @scales()).is_empty() { earlier += 1 }
-  file = "f{@noted_in(setting)[earlier]}"
+  while not model_fits(job, column, samples[..=earlier]).is_empty() { earlier += 1 }
+  file = "f{column.noted_in()[earlier]}"
   reason = match earlier {
     0 => "No encoding and scale that was tried gives its value in {file}."
     1 => "{file} rules out all that fit the 1 example before it."
@@ -175,60 +83,153 @@ fn compete(a: [Field], b: [Field]) -> Bool {
   a.any(field => b.any(other => model.overlap(field, other)))
 }
 
+// What the model makes of a setting that has a menu and several interpretations.
+type Ending =
+  | no_menu_advice
+  | sure(choice: Text, leaves: Int)
+  | differs(choice: Text)
+  | alike(Field)
+
+fn ending_for(job: Job, column: Column, fields: [Field]) -> Ending {
+  menu = column.menu else return :no_menu_advice
+  if fields.size < 2 { return :no_menu_advice }
+  file = job.files[column.last_noted()]
+  if model.best_choice(fields, file, menu.choices) is some((at, leaves)) {
+    return :sure(menu.label(menu.choices[at]), leaves)
+  }
+
+  for choice in menu.choices {
+    if model.files_written(fields, file, choice).size > 1 { return :differs(menu.label(choice)) }
+  }
+
+  :alike(model.field_to_use(fields))
+}
+
+// Returns the line that should end the section on the setting at position `at`, if any should.
+fn last_line(job: Job, at: Size, endings: [Ending], has_clash: Bool) -> Text? {
+  match endings[at] {
+    :no_menu_advice => none
+    :sure(choice, _) => "  To tell them apart, try {choice}."
+    :differs(choice) => "  No choice is sure to tell them apart, but they differ on {choice}."
+    :alike(_) if has_clash => none
+    :alike(own) => {
+      var others = List<Text>()
+      for other, ending in endings {
+        if other != at and ending is :alike(theirs) and model.overlap(own, theirs) {
+          others.push("{other}")
+        }
+      }
+
+      if not others.is_empty() {
+        "  Not usable: it shares a byte with {others.join(", ")}."
+      } else if job.columns[at].has_changed() {
+        "  Usable: they all write the same file for every choice."
+      } else {
+        "  Usable: they all write the same file for every choice (never changed, so it may fit by chance)."
+      }
+    }
+  }
+}
+
+fn expect_next_choice(job: Job, report: Printed, endings: [Ending]) {
+  var expected = List<Text>(), most = 0
+  for at, ending in endings {
+    count = report.entries[at].listed.size
+    if ending is :sure(choice, leaves) and count - leaves > most {
+      most = count - leaves
+      expected = [
+        "Next: start from f{job.columns[at].last_noted()}, change only {at}, to {choice}, and save a new example.",
+        "If the device takes that value and no other byte changes, at most {leaves} of the {count.with_commas()} interpretations will be left.",
+      ]
+    }
+  }
+
+  expect report.other_lines.last_items(expected.size) == expected
+}
+
+// The harm that mustn't happen: a file that depends on which interpretation the technician picks.
+fn expect_safe_to_use(job: Job, column: Column, fields: [Field]) {
+  menu = column.menu else panic("only a setting with a menu is usable")
+  for file in column.noted_in() {
+    for choice in menu.choices {
+      expect model.files_written(fields, job.files[file], choice).size == 1
+    }
+  }
+}
+
 fn expect_same_as_model(job: Job) {
-  fitting = job.fitting()
+  fitting = job.columns.map(column => model_fits(job, column, job.samples(column)))
   coexisting = model.coexisting(fitting)
+  has_clash = coexisting is none
   left = coexisting else fitting
+  endings = List.filled_by(left.size, at => ending_for(job, job.columns[at], left[at]))
+
   scenarios.run(main.main, autostart: false, () => {
     (exit_code, report) = job.run()
+    var usable = 0, has_misfit = false
     for at, entry in report.entries {
+      column = job.columns[at]
       expect_each_once(entry.listed, left[at])
-      expect entry.is_settled == (left[at].size == 1 and coexisting is not none)
+      expect entry.is_settled == (left[at].size == 1 and not has_clash)
       for other, settled in report.entries {
         if other == at or not settled.is_settled { continue }
         expect not entry.listed.any(field => model.overlap(field, settled.listed[0]))
       }
-    }
 
-    for at, entry in report.entries {
       if entry.is_settled {
-        values = Set.of(job.values[at].filter_map(cell => cell))
-        expect entry.may_be_chance == (values.size == 1)
+        expect entry.may_be_chance != column.has_changed() and entry.lines.is_empty()
       } else if left[at].is_empty() {
-        expect entry.lines == job.excuse(at)
+        expect entry.lines == excuse(job, at)
+        if not column.noted_in().is_empty() { has_misfit = true }
       } else {
-        expect printed.numbers_in(entry.lines[0]) == [at, left[at].size]
+        expect printed.numbers_in(entry.lines[0]) == [at, left[at].size] and entry.lines.size <= 2
+        expect column.menu is none or entry.lines.get(1) == last_line(job, at, endings, has_clash)
+      }
+
+      if entry.lines.any(line => line.starts_with("  Usable")) {
+        usable += 1
+        expect_safe_to_use(job, column, entry.listed)
       }
     }
 
-    if coexisting is none {
+    if has_clash {
       expect_clash(report.other_lines[0], fitting)
     } else {
       settled = left.count(fields => fields.size == 1)
-      expect report.other_lines[0] == "Layout: {settled} of {left.size} settings settled"
+      more = if usable > 0 { ", {usable} more usable" } else { "" }
+      expect report.other_lines[0] == "Layout: {settled} of {left.size} settings settled{more}"
     }
 
     expect_removals(job, report, fitting, left)
-    misfits =
-      List.filled_by(left.size, at => left[at].is_empty() and not job.samples(at).is_empty())
-    expect exit_code == if coexisting is none or misfits.has(true) { 1 } else { 0 }
+    expect_next_choice(job, report, endings)
+    expect exit_code == if has_clash or has_misfit { 1 } else { 0 }
   })
 }
 
 test "the report lists what the model does, and settles only what has one fit" (seed: u32)
     with scenarios {
   var rng = random.new(seed)
-  expect_same_as_model(any_job(edit rng))
+  expect_same_as_model(jobs.any_job(edit rng))
 }
 
 test "so does a report on settings that compete for the same bytes" (seed: u32) with scenarios {
   var rng = random.new(seed)
-  expect_same_as_model(crowded_job(edit rng))
+  expect_same_as_model(jobs.crowded_job(edit rng))
+}
+
+test "with menus, the report says what the model does" (seed: u32) with scenarios {
+  var rng = random.new(seed)
+  expect_same_as_model(jobs.any_menu_job(edit rng))
+}
+
+test "so does a report on settings with menus that overlap" (seed: u32) with scenarios {
+  var rng = random.new(seed)
+  expect_same_as_model(jobs.crowded_menu_job(edit rng))
 }
 
 test "doing what the report says next leaves no more than it promises" (seed: u32) with scenarios {
   var rng = random.new(seed)
-  var job = any_job(edit rng)
+  var job = jobs.any_job(edit rng)
   scenarios.run(main.main, autostart: false, () => {
     (_, before) = job.run()
     at = before.other_lines.find_where(line => line.starts_with("Next: ")) else {
@@ -246,7 +247,7 @@ test "doing what the report says next leaves no more than it promises" (seed: u3
       == "If the device takes that value and no other byte changes, at most {at_most} of the {count.with_commas()} interpretations will be left."
 
     listed = before.entries[setting].listed[..]
-    expect start == job.noted_in(setting).last() and at_most < count and count == listed.size
+    expect start == job.columns[setting].last_noted() and at_most < count and count == listed.size
 
     // The device meets just those two conditions.
     holders =
@@ -256,8 +257,8 @@ test "doing what the report says next leaves no more than it promises" (seed: u3
     var bytes = copy job.files[start]
     bytes[truth.offset..][..truth.encoding.size].copy_from(pattern[..truth.encoding.size])
     job.files.push(bytes)
-    for other, edit column in job.values {
-      column.push(if other == setting { number } else { none })
+    for other, edit column in job.columns {
+      column.cells.push(if other == setting { value } else { none })
     }
 
     (_, after) = job.run()
