@@ -1,29 +1,16 @@
 #!/usr/bin/env python3
-# Runs the built program, $PROGRAM, on menus of 100,000 choices, with few interpretations and many.
-import os
+# Runs the built program, $PROGRAM, on menus of 100,000 choices, the most that are allowed, with few
+# interpretations and with many.
 import random
 import re
-import subprocess
-import time
+
+from harness import plain_lines, run, save_device
 
 rng = random.Random(1)
 
 
-def run(title, menus, examples):
-    """Takes each setting's menu, and each file's bytes and cells. Returns the report's lines."""
-    with open("menus.csv", "w") as table:
-        print("setting,menu", *(f"s{at},{menu}" for at, menu in enumerate(menus)), sep="\n", file=table)
-    with open("notes.csv", "w") as notes:
-        print("file", *(f"s{at}" for at in range(len(menus))), sep=",", file=notes)
-        for name, (contents, cells) in enumerate(examples):
-            print(name, *cells, sep=",", file=notes)
-            with open(str(name), "wb") as file:
-                file.write(contents)
-    start = time.monotonic()
-    command = [os.environ["PROGRAM"], ".", "--menus", "menus.csv", "--layout", "layout.csv"]
-    printed = subprocess.run(command, capture_output=True, text=True, check=True).stdout
-    print(f"{title} took {time.monotonic() - start:.2f} s")
-    return [" ".join(line.split()) for line in printed.splitlines()]
+def report_on(title, menus, examples):
+    return plain_lines(run(title, save_device(examples, menus) + ["--layout", "layout.csv"]))
 
 
 def promise(lines):
@@ -39,7 +26,7 @@ for _ in range(50):
     picks = [rng.randrange(100_000) for _ in menus]
     packed = b"".join(b"\xaa" + n.to_bytes(3, "little") for n in picks) + b"\xaa"
     examples.append((packed + noise, [f"w{picks[0]}", *picks[1:]]))
-lines = run("200 menus", menus, examples)
+lines = report_on("200 menus", menus, examples)
 assert lines[0] == "Layout: 0 of 200 settings settled, 200 more usable", lines[0]
 assert "0x0001 3 little-endian from 0 unsigned, signed" in lines
 with open("layout.csv") as table:
@@ -48,11 +35,11 @@ assert saved[1] == "s0,usable,0x0001,3,little-endian,from 0,unsigned"
 assert saved[2:] == [f"s{at},usable,0x{4 * at + 1:04x},3,little-endian,1,unsigned" for at in range(1, 200)]
 
 # These have nearly as many interpretations as are judged on every choice.
-left, count = promise(run("crowded fits", ["0 to 99999"], [(bytes(11), [0])]))
+left, count = promise(report_on("crowded fits", ["0 to 99999"], [(bytes(11), [0])]))
 assert 1000 < count <= 1244 and left < 20, (left, count)
-left, count = promise(run("scattered fits", ["0 to 99999"], [(b"\xaa\xab\xcd\x00" * 622, [0xCDAB])]))
+left, count = promise(report_on("scattered fits", ["0 to 99999"], [(b"\xaa\xab\xcd\x00" * 622, [0xCDAB])]))
 assert (left, count) == (2, 1244), (left, count)
 
-lines = run("blank files", ["0 to 99999"], [(bytes(1 << 20), [0])] * 50)
+lines = report_on("blank files", ["0 to 99999"], [(bytes(1 << 20), [0])] * 50)
 assert lines[-2] == "Next: start from 49, change only s0, to 1, and save a new example."
 assert not any(" any " in line for line in lines)

@@ -1,11 +1,10 @@
 #!/usr/bin/env python3
 # Runs the built program, $PROGRAM, on 50 files of a megabyte with 200 settings. The files are packed
 # by Python, so this also checks the encodings against another implementation.
-import os
 import random
-import subprocess
-import time
 from decimal import Decimal
+
+from harness import plain_lines, run, save_device
 
 SIZE, FILES, SETTINGS = 1 << 20, 50, 200
 rng = random.Random(1)
@@ -37,34 +36,28 @@ settings = [any_setting(offset) for offset in sorted(rng.sample(range(0, SIZE //
 for offset, *_ in settings:
     record[offset : offset + 8] = b"\xaa" * 8
 
-os.mkdir("device")
-with open("device/notes.csv", "w") as notes:
-    print("file", *(f"s{at}" for at in range(SETTINGS)), "unused", sep=",", file=notes)
-    for name in range(FILES):
+
+def examples():
+    """Yields each file's bytes and cells. The last cell is for one more setting, which is always 0."""
+    for _ in range(FILES):
         shown = []
         for offset, _, scale, pick, pack in settings:
             number = pick()
             packed = pack(number)
             record[offset : offset + len(packed)] = packed
             shown.append(f"{number * scale:f}")
-        with open(f"device/{name}", "wb") as file:
-            file.write(record)
-        print(name, *shown, 0, sep=",", file=notes)
+        yield record, [*shown, 0]
 
-start = time.monotonic()
-run = subprocess.run([os.environ["PROGRAM"], "device"], capture_output=True, text=True, check=True)
-print(f"took {time.monotonic() - start:.2f} s")
 
-lines = [" ".join(line.split()) for line in run.stdout.splitlines()]
+device = save_device(examples())
+report = run("large files", device)
+lines = plain_lines(report)
 assert lines[0] == f"Layout: {SETTINGS} of {SETTINGS + 1} settings settled", lines[0]
 assert lines[2 : 2 + SETTINGS] == [f"{row} s{at}" for at, (_, row, *_) in enumerate(settings)]
 assert "0x80000-0xbffff 1 - any unsigned, signed, BCD" in lines
-assert lines[-2] == f"Next: start from {FILES - 1}, change only unused, to 1, and save a new example."
+assert lines[-2] == f"Next: start from {FILES - 1}, change only s{SETTINGS}, to 1, and save a new example."
 
-start = time.monotonic()
-saving = subprocess.run(run.args + ["--layout", "layout.csv"], capture_output=True, text=True, check=True)
-print(f"with --layout, took {time.monotonic() - start:.2f} s")
-assert saving.stdout == run.stdout
+assert run("with --layout", device + ["--layout", "layout.csv"]) == report
 with open("layout.csv") as table:
     saved = table.read().replace(",", " ").splitlines()
 assert saved[1:] == [f"s{at} settled {row}" for at, (_, row, *_) in enumerate(settings)]
