@@ -1,8 +1,20 @@
 # fieldfind
 
-Works out where and how settings are stored in an undocumented file, from saved examples whose
-values you know. It prints the fields that are settled, every alternative for those that aren't, and
-a setting to try next.
+fieldfind works out where and how settings are stored in an undocumented file. It's for a technician
+who has an old device's saved settings files, and a note of what its screen showed for each. It never
+changes those files.
+
+This page and the report use a few words in a particular way:
+- An **example** is one saved file, together with the values that you noted for it.
+- An **interpretation** is one way in which a setting could be stored. It has an offset from the start
+  of the file, a size, a byte order, a scale and an encoding, such as "two bytes at offset 6, big-endian,
+  in tenths, signed". It **fits** if it gives the noted value in every example.
+- A setting is **settled** when just one interpretation is left, which is then its field. Any
+  interpretation of another setting that overlaps that field is removed, which may settle more.
+- There's a **clash** when everything that fits one setting overlaps fields that would be settled.
+
+The report gives the settled fields, lists every interpretation that's left for the other settings,
+and suggests a change to make on the device that would tell them apart.
 
 ## Running it
 
@@ -15,12 +27,14 @@ example/notes.csv:
     friday.bin,145.8,18,30,1200,9
 
 Values are plain numbers, with no units. Write on and off as 1 and 0, unless you give the setting a
-menu of words. Leave a cell blank if you didn't note it.
+menu of words. Leave a cell blank if you didn't note it. The files may differ in size.
+
+From the top of the project, build the program and run it on that folder:
 
     stet build -o tmp/fieldfind
     tmp/fieldfind example
 
-prints
+It prints this report:
 
     Layout: 2 of 5 settings settled
       offset         size  byte order     scale     encoding           setting
@@ -50,6 +64,10 @@ prints
 Save that example, add its row to the notes, and run it again. If the device refuses the value, try
 the next one in that setting's list.
 
+One row can stand for several interpretations. Volume's has two, since its byte may be unsigned or
+signed. The scale `any` means each scale that's tried, and a range of offsets means that the field may
+start at each.
+
 | Option | What it does |
 |-|-|
 | `--notes FILE` | Reads the notes from another file. The names in it are still inside the folder. |
@@ -58,9 +76,9 @@ the next one in that setting's list.
 | `--scale N` | Also tries this scale, such as `12.5` or `1/256`. It can be repeated. |
 | `--removed` | Also lists what was removed for overlapping another setting. |
 
-The exit code is 1 if nothing fits some setting, or there's a clash: all that fits a setting
-overlaps fields that would be settled. It's 2 for unusable input, 3 if output was lost or the
-layout couldn't be saved, and 141 if a pipe was closed. Otherwise it's 0, whether or not all is settled.
+The exit code is 1 if nothing fits some setting, or there's a clash. It's 2 for unusable input, 3 if
+output was lost or the layout couldn't be saved, and 141 if a pipe was closed. Otherwise it's 0, whether
+or not all is settled.
 
 ## Menus
 
@@ -91,8 +109,8 @@ that applies:
 | `Not usable: it shares a byte with beep, fan.` | Those settings get this far too, and the interpretations that the saved table would give for them overlap this one's. |
 | `Usable: they all write the same file for every choice.` | It makes no difference which of them you use to change the setting. |
 
-After a clash, neither of the last two is printed. A usable setting is counted in the layout's
-heading, but it isn't settled, and removes nothing. "Next" prefers a suggestion from a menu.
+A **usable** setting is counted in the layout's heading, but it isn't settled, and removes nothing.
+After a clash, neither "Usable" nor "Not usable" is printed. "Next" prefers a suggestion from a menu.
 
 ## Saving the layout
 
@@ -112,7 +130,7 @@ only the header to save. An ordinary file is replaced only if it's empty, or its
 the header, ignoring a byte-order mark before it and a carriage return after it. Any other is refused
 with exit code 2, as are the notes, the menus and the examples that the notes name, whatever they hold.
 Unusable input saves nothing. If FILE can't be read or saving fails, there's no report, and the exit
-code is 3.
+code is 3. The table is saved first, so it's there even if the report is then lost.
 
 ## What it tries
 
@@ -126,13 +144,13 @@ At every offset, the value on the screen has to be exactly the stored integer ti
 | space-padded text | 2 to 10 | -7 is `"  -7"` |
 
 The scales are 1, 2, 4, 5, 10, 60, 100, 1000, 0.5, 0.25, 0.2, 0.125, 0.05, and the powers of ten
-from 0.1 to 0.000001. In the report, the scale `any` means each of them, and a range of offsets
-means that the field may start at each.
+from 0.1 to 0.000001.
 
-An interpretation is removed if it overlaps a settled field.
-**Settled means that just one of these interpretations is left.** If the device uses something else,
+**A settled field is only the last one left of those that are tried.** If the device uses something else,
 such as a float, single bits, text with a decimal point or an added constant that isn't a menu's
 position, you'll see "nothing fits", or with few examples a fit by chance.
+
+## How long it takes
 
 On four cores, 50 files of a megabyte with 200 settings whose values change take about half a second,
 whether or not anything fits, or 3 seconds if the files differ throughout. A setting that never changes
@@ -165,11 +183,18 @@ about 1,200 interpretations each, 8 seconds.
 
 ## What's proved, and what's tested
 
-Proved, for any files, menus and noted values:
+What's proved holds for any files, menus and noted values. The proofs about fields and suggestions start
+once those have been read, and stop before the report is worded. None says that a run ends, or that it
+can't panic. Most of the rest is tested by running the command on made-up devices, and comparing its
+report with a slow model that decodes every offset.
+
+### Finding and settling fields
+
+These are proved of `analyze`, in src/analysis.stet:
 - **What's proposed is exactly what fits.** An interpretation that's tried is proposed just when its
-  bytes, read as the table above says, give the noted value in every example, by its scale or as a
-  position, unless it overlaps another setting's settled field. So one that an example contradicted
-  never comes back.
+  bytes give the noted value in every example, by its scale or as a position, unless it overlaps another
+  setting's settled field. So one that an example contradicted never comes back. What bytes mean is
+  defined by `Encoding.stores`, apart from the code that encodes them.
 - With a menu, just the interpretations that can store every choice are tried. `from 0` or `from 1` is
   left out if a scale that's tried stores every choice in the same way.
 - A setting is settled only if one interpretation is left, and the field is that one. Unless there's
@@ -179,53 +204,64 @@ Proved, for any files, menus and noted values:
   all its cells are blank.
 - If the settings can all be placed without overlapping, no field of such a layout is removed, and
   no clash is reported.
+
+It's only tested that the encodings and scales that are tried are those under "What it tries". The same
+goes for what `--removed` lists, which settings a clash names, and which example is blamed when nothing
+fits.
+
+### Suggestions with a menu
+
+These are proved:
 - For a usable setting, all the proposed interpretations write the same file, for every choice, from
   every example that notes it. Writing it may still change another setting that shares its bytes.
-- A setting with a menu and up to 1,244 interpretations gets a suggestion just when some choice is sure
-  to rule one out, starting from the last example that notes it, and it's always such a choice.
+- A setting with up to 1,244 interpretations gets a suggestion just when some choice is sure to rule one
+  out, starting from the last example that notes it, and it's always such a choice.
 - That choice leaves no more interpretations than promised. Of the choices that leave fewest at worst,
-  it's the first in the menu.
-- For a setting with no menu and up to 622 interpretations, a suggested value leaves no more of them
-  than it says, and fewer than there were, whichever is the true one. That's if the device takes the
-  value, starting from the last example that notes the setting, and changes nothing else in the file.
+  it's the first in the menu. This proof stops where `judge` returns, in src/advice_with_menu.stet.
 
-All but the last two are the claims on `analyze`, in src/analysis.stet. They start once the notes, the
-menus and the files have been read, and stop before the report is worded. What bytes mean is defined
-by `Encoding.stores`, apart from the code that encodes them. The last two are claimed of `judge`, in
-src/advice_with_menu.stet, and `suggest`, in src/advice_without_menu.stet, and stop where those return. None says that a run
-ends, or that it can't panic.
+Above 1,244 interpretations, the suggestion and its promise are only tested. So are the choice that the
+interpretations are said to differ on, the settings that "Not usable" names, and that no usable setting
+is missed.
 
-Proved of `--layout`:
+### Suggestions without a menu
+
+For a setting with up to 622 interpretations, it's proved that a suggested value leaves no more of them
+than it says, and fewer than there were, whichever is the true one. That's if the device takes the value,
+starting from the last example that notes the setting, and changes nothing else in the file. This proof
+stops where `suggest` returns, in src/advice_without_menu.stet.
+
+Whether the device will take the value is a guess. These are only tested:
+- There's a suggestion whenever several interpretations are left, and its promise holds above 622.
+- Each interpretation can store one of the suggestions, if it can store any value that's sure to rule
+  something out.
+- No such value is nearer than the suggestion on its side of those noted, unless it needs more decimal
+  places.
+
+### The saved table
+
+These are proved:
 - The table has one row for each settled or usable setting and no others, by offset, and **no two rows
-  share a byte.** Each has the settled field, or a proposed interpretation with fewest bytes. That's
-  claimed of `rows`, in src/layout.stet, and stops before the cells are spelled.
+  share a byte.** Each has the settled field, or a proposed interpretation with fewest bytes. This proof
+  stops where `rows` returns, in src/layout.stet, before the cells are spelled.
 - **An ordinary file is replaced only if it's empty or its first line is the header,** provided that no
-  other program makes or changes it between that check and the save. That's claimed of `main`.
-- A file is saved only if you give the option, only before the report is printed, and only once a check
-  has found that it isn't the notes, the menus or an example that the notes name. That's claimed of
-  `main` too, but that check itself is only tested.
+  other program makes or changes it between that check and the save.
+- A file is saved only if you give `--layout`, only before the report is printed, and only once a check
+  has found that it isn't the notes, the menus or an example that the notes name. That this check
+  recognizes an input by any name is only tested.
 
 The compiler checks that the program changes files in no other way. The runtime lets it read only
 under the paths on its command line, and write only to the one for `--layout`.
 
-Only tested, mostly by running the command on made-up devices, and comparing its report with a slow
-model that decodes every offset:
-- Reading the notes, their values, the menus and the options, and giving each row its file.
-- That the encodings and scales that are tried are those listed above.
-- That the report prints what was found, each interpretation once, with the right counts and exit
-  code.
-- What `--removed` lists, which settings a clash names, and which example left a setting with no fit.
-- Which suggestion comes next, and the file that it starts from.
-- With a menu: the suggestion and its promise above 1,244 interpretations, the choice that they're
-  said to differ on, which settings "Not usable" names, and that no usable setting is missed.
-- Without a menu: that there's a suggestion whenever several interpretations are left, its promise
-  above 622, and that each can store one of the suggestions, if it has any value that's sure to rule
-  something out. Also that no such value is nearer than the suggestion on its side of those noted, unless
-  it needs more decimal places. Whether the device will take the value is a guess.
-- With `--layout`: that the table does get saved, its text, which interpretation wins a tie, and that
-  the report stays the same. Also that unusable input saves nothing, that an input is recognized by any
-  name, and that FILE is whole after a simulated kill, power cut, disk fault or second run at the same
-  time.
-- The largest inputs, on files that Python packs, which is a second reference for the encodings. Those
-  that nothing fits, and the small file with wide menus, have to take under 20 seconds. The others' time
-  is only printed.
+It's only tested that the table does get saved, with the right text and the right winner of a tie, and
+that the report stays the same. Tests also show that unusable input saves nothing, and that FILE is whole
+after a simulated kill, power cut, disk fault or second run at the same time.
+
+### Reading, reporting and speed
+
+All of this is only tested:
+- The notes, their values, the menus and the options are read correctly, and each row gets its file.
+- The report prints what was found, each interpretation once, with the right counts and exit code.
+- "Next" gives the right suggestion, and the right file to start from.
+- The largest inputs get the right answers. Python packs their files, so it's a second reference for the
+  encodings. Those that nothing fits, and the small file with wide menus, have to take under 20 seconds.
+  The others' time is only printed.

@@ -383,6 +383,6 @@ test "the README shows what its example prints" with scenarios {
       .lines()
       .map(line => if line.is_empty() { "" } else { "    {line}" })
       .join("\n")
-    expect printed.size > 0 and readme.contains("prints\n\n{printed}\n\nSave")
+    expect printed.size > 0 and readme.contains("this report:\n\n{printed}\n\nSave")
   })
 }
