@@ -183,6 +183,7 @@ fn samples_of(setting: Setting, names: [Text], files: [List<u8>]) -> List<Sample
 
   var samples = List<Sample>()
   for at, noted in setting.values {
+    // Once the last noted example has been added, it stays last.
     invariant every earlier in 0..at {
       if is_last_noted(setting, earlier) {
         earlier < files.size and samples.last() is some(latest) and latest.bytes == files[earlier]

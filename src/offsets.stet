@@ -45,8 +45,9 @@ pub fn Offsets.holding(self, bytes: [u8], wanted: u8) -> Offsets {
 
   var spans = List<Span>()
   for done, span in @spans {
-    // The answer is complete for the spans that are done.
     invariant are_apart(spans)
+
+    // The answer is complete for the spans that are done.
     invariant every offset: Int {
       covers(spans, offset) == (covers(@spans[..done], offset) and bytes.get(offset) == wanted)
     }

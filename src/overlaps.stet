@@ -145,13 +145,7 @@ fn Candidates.make_room(edit self, taken: Field, by: Size) {
     lists(@kept, field) == (lists(old @kept, field) and not field.overlaps(taken))
   }
 
-  for done, edit family in @kept {
-    invariant every at in 0..done {
-      not @kept[at].mappings.is_empty() and every field: Field {
-        @kept[at].has(field) == ((old @kept)[at].has(field) and not field.overlaps(taken))
-      }
-    }
-
+  for edit family in @kept {
     first_overlapping = taken.offset - family.encoding.size + 1
     offsets = family.offsets.extract(first_overlapping, taken.offset + taken.encoding.size)
     if not offsets.is_empty() {

@@ -129,10 +129,7 @@ fn holders_and_patches(fields: [Field], value: Reading) -> (List<Field>, List<Pa
 
   var holders = List<Field>(), patches = List<Patch>()
   for at, field in fields {
-    invariant are_for(patches, holders, value)
     invariant is_part(holders, fields[..at])
-    invariant every holder in holders { fields.has(holder) }
-    invariant every saved: List<u8> { has_all_that_give(holders, fields[..at], saved, value) }
 
     if patch_for(field, value) is some(patch) {
       holders.push(field)

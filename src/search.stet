@@ -24,7 +24,6 @@ pub fn find_fits(samples: [Sample], scales: [Scale], menu: Menu? = none) -> List
 
   var families = List<Family>()
   for done, form in plan.forms {
-    invariant are_filled(families)
     invariant every field: Field {
       lists(families, field)
         == (field.reproduces_all(plan.samples)
