@@ -36,7 +36,7 @@ pub fn find_fits(samples: [Sample], scales: [Scale], menu: Menu? = none) -> List
   families
 }
 
-// However the examples are ordered, having more of them never adds an interpretation.
+// However the examples are named or ordered, having more of them never adds an interpretation.
 pub proof fn nothing_comes_back(
   fewer: [Sample],
   more: [Sample],
@@ -44,7 +44,11 @@ pub proof fn nothing_comes_back(
   menu: Menu?,
   field: Field,
 ) {
-  require not fewer.is_empty(), not scales.is_empty(), every sample in fewer { more.has(sample) }
+  require not fewer.is_empty(), not scales.is_empty()
+  require every sample in fewer {
+    any other in more { other.bytes == sample.bytes and other.value == sample.value }
+  }
+
   claim if find_fits(fewer, scales, menu) returns before {
     if lists(find_fits(more, scales, menu), field) { lists(before, field) }
   }
